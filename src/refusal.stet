@@ -1,0 +1,5 @@
+// Why a request was refused. The client gets "ERR" and the case's name, and nothing has changed.
+pub type Refusal =
+  | cluster_exists     // A cluster already has that ID.
+  | duplicate_address  // An address is listed twice, or is already in another cluster.
+  | office_full        // The office would have too many addresses.

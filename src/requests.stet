@@ -1,0 +1,42 @@
+// Reads requests from a connection. README.md describes the protocol.
+import server/listener
+import ./clusters { NewAddress, NewAddresses }
+import ./names { AddressId, ClusterId, Id, Street }
+
+const max_line_size = 512
+const max_cluster_size = 1_000
+
+pub type Request = load(cluster: ClusterId, listed: NewAddresses)
+
+// What arrived isn't a request, so there's no telling where the next one starts.
+pub data BadRequest {}
+
+pub fn read(edit connection: listener.Connection) -> Request {
+  line = read_line(edit connection)
+  match line.words().list() {
+    ["LOAD", cluster, count] =>
+      :load(ClusterId(parse_id(cluster)), read_addresses(edit connection, count))
+    else => fail BadRequest {}
+  }
+}
+
+fn read_line(edit connection: listener.Connection) -> Text {
+  connection.read_line(max_line_size).into_text() else fail BadRequest {}
+}
+
+fn read_addresses(edit connection: listener.Connection, count_word: Str) -> NewAddresses {
+  count = count_word.parse_digits(10) else fail BadRequest {}
+  if count > max_cluster_size { fail BadRequest {} }
+
+  var listed = List<NewAddress>()
+  for _ in 0..Int(count) { listed.push(parse_address(read_line(edit connection))) }
+  NewAddresses.of(listed) else fail BadRequest {}
+}
+
+fn parse_address(line: Str) -> NewAddress {
+  (id, some(rest)) = line.cut(' ') else fail BadRequest {}
+  street = Street.of(rest.trim()) else fail BadRequest {}
+  NewAddress { id: AddressId(parse_id(id)), street }
+}
+
+fn parse_id(word: Str) -> Id { Id.of(word) else fail BadRequest {} }
