@@ -1,4 +1,4 @@
-// followup --listen HOST:PORT [--data DIR]
+// SUPERVISORS=name:token,… ENUMERATORS=name:token,… followup --listen HOST:PORT [--data DIR]
 //
 // Hands clusters of nonresponding addresses to census enumerators. README.md has the protocol.
 import cli
@@ -8,6 +8,7 @@ import server/config
 import server/listener
 import server/state_machine
 import ./engine { Engine }
+import ./staff { Staff }
 import ./talk
 
 data Options is cli.Cli {
@@ -15,13 +16,13 @@ data Options is cli.Cli {
   data: cli.File?,      // the folder that holds the office's records (data by default)
 }
 
-fn serve(address: net.Address) {
+fn serve(address: net.Address, roster: Staff) {
   has_listened = listener.serve(
     address.host,
     address.port,
     talk.options,
     port => Console.line("listening on {address.line_with_port(port)}"),
-    connection => talk.handle_connection(edit connection),
+    connection => talk.handle_connection(edit connection, roster),
     talk.send_goodbye,
   )
   if not has_listened { fail config.exit_error(1, "couldn't listen") }
@@ -31,5 +32,6 @@ fn main() {
   system.private_file_modes()  // so that this machine's other users can't read what it saves
   options = cli.read<Options>("followup")
   folder: Path = options.data?.path() else "data"
-  with Engine = state_machine.new() { engine.run(folder, () => serve(options.listen)) }
+  roster = staff.from_env()
+  with Engine = state_machine.new() { engine.run(folder, () => serve(options.listen, roster)) }
 }

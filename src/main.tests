@@ -1,19 +1,39 @@
 // These tests run the real main on a simulated network, disk and clock.
-import server/scenarios { power_loss, start, write_bytes }
+import server/scenarios { checkpoint, close, power_loss, send_sigterm, start, write_bytes }
 
 with scenarios
 
 fn with_server(scenario: fn()) {
-  scenarios.run(main, settings: ["--listen", "127.0.0.1:8090"], scenario)
+  enumerators = ["ann", "bob", "cy", "dee"].map(name => "{name}:{token_of(name)}").join(",")
+  scenarios.run(
+    main,
+    settings: [
+      "--listen",
+      "127.0.0.1:8090",
+      "SUPERVISORS=sue:{token_of("sue")}",
+      "ENUMERATORS={enumerators}",
+    ],
+    scenario,
+  )
 }
+
+fn token_of(name: Str) -> Text { "{name}-0123456789abcdef" }
 
 // Sends a request on the named connection, which stays open, and returns what arrives in a second.
 fn send(connection: Str, request: Str) -> Text {
   write_bytes(connection, "{request}\n", 1s).bytes().utf8_lossy().trim_end()
 }
 
+// Signs each person in, on a connection with their name.
+fn sign_in(people: [Str]) {
+  for name in people {
+    expect send(name, "HELLO {token_of(name)}").ends_with(" {name}")
+  }
+}
+
 test "a cluster is loaded once, and an address is in only one" {
   with_server(() => {
+    sign_in(["sue"])
     expect send("sue", "LOAD elm 2\ne1 1 Elm St\ne2 2 Elm St") == "OK"
     expect send("sue", "LOAD elm 1\ne3 3 Elm St") == "ERR cluster_exists"
     expect send("sue", "LOAD oak 2\no1 1 Oak St\ne2 2 Elm St") == "ERR duplicate_address"
@@ -26,10 +46,13 @@ test "a cluster is loaded once, and an address is in only one" {
 
 test "a loaded cluster survives a power failure" {
   with_server(() => {
-    expect send("before", "LOAD elm 1\ne1 1 Elm St") == "OK"
+    sign_in(["sue"])
+    expect send("sue", "LOAD elm 1\ne1 1 Elm St") == "OK"
     power_loss()
     start([])
-    expect send("after", "LOAD elm 1\ne1 1 Elm St") == "ERR cluster_exists"
+    close("sue")
+    sign_in(["sue"])
+    expect send("sue", "LOAD elm 1\ne1 1 Elm St") == "ERR cluster_exists"
   })
 }
 
@@ -49,11 +72,43 @@ test "a malformed request closes the connection, and what follows it isn't run" 
       "LOAD elm 1\ne1 {"x".repeat(201)}",
       "x".repeat(600),
     ]
-    for index, request in malformed {
-      reply = write_bytes("client-{index}", "{request}\nLOAD oak 1\no1 1 Oak St\n", 1s)
+    for request in malformed {
+      sign_in(["sue"])
+      reply = write_bytes("sue", "{request}\nLOAD oak 1\no1 1 Oak St\n", 1s)
       expect reply.bytes() == "ERR bad_request\n" and reply.is_closed()
+      close("sue")
     }
 
+    sign_in(["sue"])
     expect send("sue", "LOAD oak 1\no1 1 Oak St") == "OK"
+  })
+}
+
+test "a token decides who the caller is, and nothing runs without one" {
+  with_server(() => {
+    load = "LOAD elm 1\ne1 1 Elm St"
+    for (name, opening, expected) in [
+      ("silent", "", "ERR bad_request\n"),
+      ("guesser", "HELLO sue\n", "ERR bad_token\n"),
+      ("blank", "HELLO \n", "ERR bad_token\n"),
+    ] {
+      reply = write_bytes(name, "{opening}{load}\n", 1s)
+      expect reply.bytes() == expected and reply.is_closed()
+    }
+
+    expect send("ann", "HELLO {token_of("ann")}") == "OK enumerator ann"
+    expect send("ann", load) == "ERR forbidden"
+    expect send("sue", "HELLO {token_of("sue")}") == "OK supervisor sue"
+    expect send("sue", load) == "OK"
+  })
+}
+
+test "the server won't start with a token in both roles, or a name that would break a reply" {
+  with_server(() => {
+    send_sigterm()
+    since = checkpoint()
+    start(["ENUMERATORS=ann:{token_of("sue")}"])
+    start(["ENUMERATORS=ann lee:{token_of("ann")}"])
+    expect since.exit_codes() == [2, 2]
   })
 }

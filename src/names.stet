@@ -6,6 +6,7 @@ pub type Street = Text where is_street(it)
 
 pub type AddressId = distinct Id
 pub type ClusterId = distinct Id
+pub type Enumerator = distinct Id
 
 // Upper case is left out so that one address can't be loaded under two spellings of its ID.
 fn is_id(text: Str) -> Bool {

@@ -1,5 +1,6 @@
 // Why a request was refused. The client gets "ERR" and the case's name, and nothing has changed.
 pub type Refusal =
+  | forbidden          // The request is for the other role.
   | cluster_exists     // A cluster already has that ID.
   | duplicate_address  // An address is listed twice, or is already in another cluster.
   | office_full        // The office would have too many addresses.

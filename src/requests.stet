@@ -11,6 +11,12 @@ pub type Request = load(cluster: ClusterId, listed: NewAddresses)
 // What arrived isn't a request, so there's no telling where the next one starts.
 pub data BadRequest {}
 
+// Reads the first line of a connection, and returns its token.
+pub fn read_hello(edit connection: listener.Connection) -> Text {
+  line = read_line(edit connection)
+  line.strip_prefix("HELLO ") else fail BadRequest {}
+}
+
 pub fn read(edit connection: listener.Connection) -> Request {
   line = read_line(edit connection)
   match line.words().list() {

@@ -5,14 +5,20 @@ import server/listener
 import ./engine
 import ./refusal { Refusal }
 import ./requests { BadRequest, Request }
+import ./staff { Caller, Staff }
+
+// An enumerator may take a long while to get from one door to the next.
+const signed_in_idle_timeout = 1h
 
 pub const options: listener.Options = listener.Options {
   files_per_connection: 0,
+  request_read_timeout: 2m,
+  read_timeout: 60s,
   shutdown_timeout: 4s,
 }
 
-pub fn handle_connection(edit connection: listener.Connection) {
-  serve_requests(edit connection) catch e {
+pub fn handle_connection(edit connection: listener.Connection, roster: Staff) {
+  sign_in_and_serve(edit connection, roster) catch e {
     match e {
       listener.EndReason(reason) => fail reason
       BadRequest(_) => connection.send("ERR bad_request\n")
@@ -24,21 +30,40 @@ pub fn handle_connection(edit connection: listener.Connection) {
   }
 }
 
-fn serve_requests(edit connection: listener.Connection) {
+fn sign_in_and_serve(edit connection: listener.Connection, roster: Staff) {
+  connection.mark_idle()
+  token = requests.read_hello(edit connection)
+  caller = match roster.identify(connection.socket, token) {
+    :valid(found) => found
+    :invalid => return connection.send("ERR bad_token\n")
+    :try_later => return connection.send("ERR unavailable\n")
+  }
+
+  connection.idle_timeout = signed_in_idle_timeout
+  match caller {
+    :supervisor(name) => connection.send("OK supervisor {name}\n")
+    :enumerator(name) => connection.send("OK enumerator {name}\n")
+  }
+
+  serve_requests(edit connection, caller)
+}
+
+fn serve_requests(edit connection: listener.Connection, caller: Caller) {
   loop {
     connection.mark_idle()  // A shutdown doesn't wait for a connection that is between requests.
     request = requests.read(edit connection)
-    reply = respond(request) catch Refusal(reason) { "ERR {reason.name}\n" }
+    reply = respond(caller, request) catch Refusal(reason) { "ERR {reason.name}\n" }
     connection.send(reply)
   }
 }
 
-fn respond(request: Request) -> Text {
-  match request {
-    :load(cluster, listed) => {
+fn respond(caller: Caller, request: Request) -> Text {
+  match (caller, request) {
+    (:supervisor(_), :load(cluster, listed)) => {
       _ = engine.execute(:load(cluster, listed))
       "OK\n"
     }
+    else => fail Refusal.forbidden
   }
 }
 
