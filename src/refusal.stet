@@ -4,3 +4,5 @@ pub type Refusal =
   | cluster_exists     // A cluster already has that ID.
   | duplicate_address  // An address is listed twice, or is already in another cluster.
   | office_full        // The office would have too many addresses.
+  | settled            // The address is already resolved, or marked for proxy follow-up.
+  | repeated_day_part  // The address has already been tried in that day-part.

@@ -1,0 +1,48 @@
+fn attempt(outcome: Outcome, part: DayPart) -> Attempt {
+  Attempt { by: Enumerator("ann"), outcome, day: time.Date { year: 2030, month: 5, day: 1 }, part }
+}
+
+fn after_failing_in(parts: [DayPart]) -> Address {
+  var address = Address.new("1 Elm St")
+  for part in parts { address.record(attempt(:no_answer, part)) }
+  address
+}
+
+test "the schedule rotates on from the last attempt, and skips what was tried" {
+  expect after_failing_in([]).schedule() == [:morning, :afternoon, :evening]
+  expect after_failing_in([:morning]).schedule() == [:afternoon, :evening]
+  expect after_failing_in([:afternoon]).schedule() == [:evening, :morning]
+  expect after_failing_in([:evening]).schedule() == [:morning, :afternoon]
+  expect after_failing_in([:morning, :evening]).schedule() == [:afternoon]
+  expect after_failing_in([:evening, :afternoon]).schedule() == [:morning]
+}
+
+test "a day-part can't be repeated, whatever the outcome or the day" {
+  part = each(DayPart.all)
+  var address = after_failing_in([part])
+  day = time.Date { year: each(2020, 2030, 9999), month: 5, day: 1 }
+  expect address.record(Attempt {
+    ..attempt(each(Outcome.all), part),
+    day,
+  }) fails :repeated_day_part
+
+  expect address.attempts.size == 1
+}
+
+test "the third attempt settles an address, and only a failed one marks it for proxy" {
+  var address = after_failing_in([:evening, :morning])
+  expect address.status() == :unresolved
+
+  outcome = each(Outcome.all)
+  address.record(attempt(outcome, :afternoon))
+  expect address.status() == if outcome is :interviewed | :vacant { :resolved } else { :proxy }
+  expect address.schedule().is_empty()
+  expect address.record(attempt(:interviewed, each(DayPart.all))) fails :settled
+}
+
+test "a resolved address takes no more attempts" {
+  var address = after_failing_in([])
+  address.record(attempt(each(:interviewed, :vacant), :evening))
+  expect address.schedule().is_empty()
+  expect address.record(attempt(:no_answer, :morning)) fails :settled
+}
