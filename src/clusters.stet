@@ -1,23 +1,42 @@
 // A group of addresses that one enumerator works at a time.
 import bytes { Bytes }
-import ./addresses { Address }
-import ./names { AddressId, Street }
+import ./addresses { Address, DayPart }
+import ./names { AddressId, Enumerator, Street }
 import ./refusal { Refusal }
 
 // An address as a supervisor loads it.
 pub data NewAddress { id: AddressId, street: Street }
 pub type NewAddresses = List<NewAddress> where not it.is_empty()
 
-pub type Cluster { pub readonly addresses: Map<AddressId, Address> }
+// An address as a handheld gets it.
+pub data Visit { id: AddressId, street: Street, schedule: List<DayPart> }
+
+// A cluster takes the next ticket each time that it joins the queue.
+pub type Place = queued(ticket: Size) | open(by: Enumerator)
+
+pub type Cluster { pub readonly addresses: Map<AddressId, Address>, pub readonly place: Place }
 
 pub Cluster is Bytes
 
-pub fn Cluster.new(listed: NewAddresses) -> Cluster {
+pub fn Cluster.new(listed: NewAddresses, ticket: Size) -> Cluster {
   var addresses = Map<AddressId, Address>()
   for entry in listed {
     if addresses.has(entry.id) { fail Refusal.duplicate_address }
     addresses[entry.id] = Address.new(entry.street)
   }
 
-  Cluster { addresses }
+  Cluster { addresses, place: :queued(ticket) }
 }
+
+pub fn Cluster.visits(self) -> List<Visit> {
+  var visits = List<Visit>()
+  for id, address in @addresses {
+    if address.status() is :unresolved {
+      visits.push(Visit { id, street: address.street, schedule: address.schedule() })
+    }
+  }
+
+  visits
+}
+
+pub fn Cluster.open(edit self, by: Enumerator) { @place = :open(by) }

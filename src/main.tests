@@ -1,4 +1,5 @@
 // These tests run the real main on a simulated network, disk and clock.
+import tasks
 import server/scenarios { checkpoint, close, power_loss, send_sigterm, start, write_bytes }
 
 with scenarios
@@ -29,6 +30,12 @@ fn sign_in(people: [Str]) {
   for name in people {
     expect send(name, "HELLO {token_of(name)}").ends_with(" {name}")
   }
+}
+
+// Loads a cluster whose addresses are named after it, as in elm1 and elm2.
+fn load_cluster(cluster: Str, size: Int) {
+  lines = List.filled_by(size, index => "{cluster}{index + 1} {index + 1} {cluster} St")
+  expect send("sue", "LOAD {cluster} {size}\n{lines.join("\n")}") == "OK"
 }
 
 test "a cluster is loaded once, and an address is in only one" {
@@ -110,5 +117,34 @@ test "the server won't start with a token in both roles, or a name that would br
     start(["ENUMERATORS=ann:{token_of("sue")}"])
     start(["ENUMERATORS=ann lee:{token_of("ann")}"])
     expect since.exit_codes() == [2, 2]
+  })
+}
+
+test "clusters go out in the order they were loaded, and an enumerator has one at a time" {
+  with_server(() => {
+    sign_in(["sue", "ann", "bob"])
+    load_cluster("oak", 2)
+    load_cluster("elm", 1)
+    expect send("sue", "CLUSTER elm") == "OK 1 queued\nelm1 unresolved 1 elm St"
+
+    oak = """
+      OK 2 oak
+      oak1 morning,afternoon,evening 1 oak St
+      oak2 morning,afternoon,evening 2 oak St
+      """
+    expect send("ann", "NEXT") == oak
+    expect send("ann", "NEXT") == oak
+    expect send("bob", "NEXT") == "OK 1 elm\nelm1 morning,afternoon,evening 1 elm St"
+    expect send("sue", "CLUSTER elm") == "OK 1 open bob\nelm1 unresolved 1 elm St"
+    expect send("sue", "CLUSTER ash") == "ERR no_such_cluster"
+  })
+}
+
+test "enumerators who ask at once each get a different cluster" {
+  with_server(() => {
+    sign_in(["sue", "ann", "bob", "cy"])
+    for cluster in ["ash", "elm", "oak"] { load_cluster(cluster, 1) }
+    replies = simulate(only: [], () => tasks.map(["ann", "bob", "cy"], name => send(name, "NEXT")))
+    expect replies.map(reply => reply.lines()[0]).sorted() == ["OK 1 ash", "OK 1 elm", "OK 1 oak"]
   })
 }

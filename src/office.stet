@@ -1,16 +1,22 @@
 // All that the field office knows. The engine doesn't undo a refused command, so each method makes
 // all of its checks before its first edit.
 import bytes { Bytes }
-import ./clusters { Cluster, NewAddresses }
-import ./names { AddressId, ClusterId }
+import ./clusters { Cluster, NewAddresses, Visit }
+import ./names { AddressId, ClusterId, Enumerator }
 import ./refusal { Refusal }
 
 // A snapshot is written whole, so the office has to stay well within memory.
 const max_addresses = 1_000_000
 
+// The work that's left in an enumerator's open cluster.
+pub data Handout { cluster: ClusterId, visits: List<Visit> }
+
 pub type Office {
   clusters: Map<ClusterId, Cluster> = Map(),
   cluster_of: Map<AddressId, ClusterId> = Map(),
+  queue: Deque<ClusterId> = Deque(),
+  first_ticket: Size = 0,  // The ticket of the cluster at the front of the queue.
+  held_by: Map<Enumerator, ClusterId> = Map(),
 }
 
 pub Office is Bytes
@@ -19,10 +25,33 @@ pub fn Office.new() -> Office { Office {} }
 
 pub fn Office.load(edit self, id: ClusterId, listed: NewAddresses) {
   if @clusters.has(id) { fail Refusal.cluster_exists }
-  cluster = Cluster.new(listed)
+  cluster = Cluster.new(listed, @first_ticket + @queue.size)
   if listed.any(entry => @cluster_of.has(entry.id)) { fail Refusal.duplicate_address }
   if @cluster_of.size + listed.size > max_addresses { fail Refusal.office_full }
 
   for address_id, _ in cluster.addresses { @cluster_of[address_id] = id }
   @clusters[id] = cluster
+  @queue.push_back(id)
+}
+
+pub fn Office.cluster(self, id: ClusterId) -> read Cluster? { @clusters.get(id) }
+
+pub fn Office.open_handout(self, name: Enumerator) -> Handout? {
+  id = try @held_by.get(name)
+  cluster = @clusters.get(id) else panic("a cluster is never removed")
+  Handout { cluster: id, visits: cluster.visits() }
+}
+
+// Opens the cluster at the front of the queue. An enumerator who already has one gets that again,
+// so it's safe to ask twice. Returns none if there's no cluster to give.
+pub fn Office.hand_out(edit self, name: Enumerator) -> Handout? {
+  if not @held_by.has(name) {
+    id = try @queue.pop_front()
+    @first_ticket += 1
+    edit cluster = @clusters.get(id) else panic("a cluster is never removed")
+    cluster.open(name)
+    @held_by[name] = id
+  }
+
+  @open_handout(name)
 }

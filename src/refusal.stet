@@ -6,3 +6,4 @@ pub type Refusal =
   | office_full        // The office would have too many addresses.
   | settled            // The address is already resolved, or marked for proxy follow-up.
   | repeated_day_part  // The address has already been tried in that day-part.
+  | no_such_cluster    // No cluster has that ID.

@@ -6,7 +6,7 @@ import ./names { AddressId, ClusterId, Id, Street }
 const max_line_size = 512
 const max_cluster_size = 1_000
 
-pub type Request = load(cluster: ClusterId, listed: NewAddresses)
+pub type Request = load(cluster: ClusterId, listed: NewAddresses) | cluster(ClusterId) | next
 
 // What arrived isn't a request, so there's no telling where the next one starts.
 pub data BadRequest {}
@@ -22,6 +22,8 @@ pub fn read(edit connection: listener.Connection) -> Request {
   match line.words().list() {
     ["LOAD", cluster, count] =>
       :load(ClusterId(parse_id(cluster)), read_addresses(edit connection, count))
+    ["CLUSTER", cluster] => :cluster(ClusterId(parse_id(cluster)))
+    ["NEXT"] => :next
     else => fail BadRequest {}
   }
 }

@@ -4,6 +4,7 @@ import net
 import server/listener
 import ./engine
 import ./refusal { Refusal }
+import ./replies
 import ./requests { BadRequest, Request }
 import ./staff { Caller, Staff }
 
@@ -60,9 +61,13 @@ fn serve_requests(edit connection: listener.Connection, caller: Caller) {
 fn respond(caller: Caller, request: Request) -> Text {
   match (caller, request) {
     (:supervisor(_), :load(cluster, listed)) => {
-      _ = engine.execute(:load(cluster, listed))
+      engine.load(cluster, listed)
       "OK\n"
     }
+    (:supervisor(_), :cluster(id)) =>
+      replies.cluster(engine.cluster(id) else fail Refusal.no_such_cluster)
+    (:enumerator(name), :next) =>
+      replies.handout(engine.hand_out(name) else return "ERR none_free\n")
     else => fail Refusal.forbidden
   }
 }
