@@ -1,6 +1,6 @@
 // A group of addresses that one enumerator works at a time.
 import bytes { Bytes }
-import ./addresses { Address, DayPart }
+import ./addresses { Address, Attempt, DayPart }
 import ./names { AddressId, Enumerator, Street }
 import ./refusal { Refusal }
 
@@ -40,3 +40,12 @@ pub fn Cluster.visits(self) -> List<Visit> {
 }
 
 pub fn Cluster.open(edit self, by: Enumerator) { @place = :open(by) }
+
+pub fn Cluster.record(edit self, id: AddressId, attempt: Attempt) {
+  edit address = @addresses.get(id) else fail Refusal.no_such_address
+
+  // A handheld that never got its reply sends the report again, perhaps after a recall.
+  if address.attempts.has(attempt) { return }
+  if @place != :open(attempt.by) { fail Refusal.not_yours }
+  address.record(attempt)
+}

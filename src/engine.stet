@@ -2,18 +2,22 @@
 import bytes { Bytes }
 import error
 import server/state_machine
+import ./addresses { Address, Attempt }
 import ./clusters { Cluster, NewAddresses }
-import ./names { ClusterId, Enumerator }
+import ./names { AddressId, ClusterId, Enumerator }
 import ./office { Handout, Office }
 import ./refusal { Refusal }
 
-type Command = load(cluster: ClusterId, listed: NewAddresses) | hand_out(to: Enumerator)
+type Command =
+  | load(cluster: ClusterId, listed: NewAddresses)
+  | hand_out(to: Enumerator)
+  | report(address: AddressId, attempt: Attempt)
 
 Command is Bytes
 
-type Answer = loaded | handed_out(Handout?)
-type Query = cluster(ClusterId)
-type Found = cluster(Cluster?)
+type Answer = loaded | handed_out(Handout?) | reported(Address)
+type Query = cluster(ClusterId) | address(AddressId)
+type Found = cluster(Cluster?) | address(Address?)
 
 pub shared port Engine = state_machine.Machine<Office, Command, Query, Answer, Refusal, Found>
 
@@ -24,12 +28,14 @@ fn apply(edit office: Office, command: Command) -> Answer {
       :loaded
     }
     :hand_out(name) => :handed_out(office.hand_out(name))
+    :report(id, attempt) => :reported(office.report(id, attempt))
   }
 }
 
 fn find(office: Office, query: Query) -> Found {
   match query {
     :cluster(id) => :cluster(office.cluster(id))
+    :address(id) => :address(office.address(id))
   }
 }
 
@@ -49,8 +55,18 @@ pub fn hand_out(name: Enumerator) -> Handout? {
   handout
 }
 
+pub fn report(id: AddressId, attempt: Attempt) -> Address {
+  :reported(updated) = state_machine.execute(Engine, :report(id, attempt)) else mismatched()
+  updated
+}
+
 pub fn cluster(id: ClusterId) -> Cluster? {
   :cluster(found) = state_machine.look_up(Engine, :cluster(id)) else mismatched()
+  found
+}
+
+pub fn address(id: AddressId) -> Address? {
+  :address(found) = state_machine.look_up(Engine, :address(id)) else mismatched()
   found
 }
 

@@ -77,6 +77,10 @@ test "a malformed request closes the connection, and what follows it isn't run" 
       "LOAD elm 1\ne1 1 Elm\rSt",
       "LOAD elm 1\n{"e".repeat(65)} 1 Elm St",
       "LOAD elm 1\ne1 {"x".repeat(201)}",
+      "REPORT e1 asleep 2030-05-01 morning",
+      "REPORT e1 vacant 2030-02-30 morning",
+      "REPORT e1 vacant 2030-05-01 night",
+      "REPORT e1 vacant 2030-05-01",
       "x".repeat(600),
     ]
     for request in malformed {
@@ -146,5 +150,52 @@ test "enumerators who ask at once each get a different cluster" {
     for cluster in ["ash", "elm", "oak"] { load_cluster(cluster, 1) }
     replies = simulate(only: [], () => tasks.map(["ann", "bob", "cy"], name => send(name, "NEXT")))
     expect replies.map(reply => reply.lines()[0]).sorted() == ["OK 1 ash", "OK 1 elm", "OK 1 oak"]
+  })
+}
+
+test "attempts are recorded in the address's history, each in a new day-part" {
+  with_server(() => {
+    sign_in(["sue", "ann"])
+    load_cluster("elm", 2)
+    _ = send("ann", "NEXT")
+    expect send("sue", "HISTORY elm1") == "OK 0 unresolved morning,afternoon,evening"
+
+    expect send("ann", "REPORT elm1 no_answer 2030-05-02 evening")
+      == "OK unresolved morning,afternoon"
+    expect send("ann", "REPORT elm1 no_answer 2030-05-03 evening") == "ERR repeated_day_part"
+    expect send("ann", "REPORT elm1 refused 2030-05-01 afternoon") == "OK unresolved morning"
+    expect send("ann", "REPORT elm1 no_answer 2030-05-03 morning") == "OK proxy"
+    expect send("ann", "REPORT elm1 interviewed 2030-05-04 morning") == "ERR settled"
+    expect send("ann", "REPORT elm2 interviewed 2030-05-03 morning") == "OK resolved"
+
+    expect send("sue", "HISTORY elm1") == """
+      OK 3 proxy
+      no_answer 2030-05-02 evening ann
+      refused 2030-05-01 afternoon ann
+      no_answer 2030-05-03 morning ann
+      """
+    expect send("sue", "CLUSTER elm")
+      == "OK 2 open ann\nelm1 proxy 1 elm St\nelm2 resolved 2 elm St"
+    expect send("sue", "HISTORY elm3") == "ERR no_such_address"
+    expect send("ann", "NEXT") == "OK 0 elm"
+  })
+}
+
+test "only the enumerator who has the cluster can report, and a repeated report counts once" {
+  with_server(() => {
+    sign_in(["sue", "ann", "bob"])
+    load_cluster("elm", 1)
+    report = "REPORT elm1 no_answer 2030-05-01 morning"
+    expect send("ann", report) == "ERR not_yours"
+
+    _ = send("ann", "NEXT")
+    for _ in 0..2 {
+      expect send("ann", report) == "OK unresolved afternoon,evening"
+    }
+
+    expect send("bob", report) == "ERR not_yours"
+    expect send("ann", "REPORT oak1 vacant 2030-05-01 morning") == "ERR no_such_address"
+    expect send("sue", "HISTORY elm1")
+      == "OK 1 unresolved afternoon,evening\nno_answer 2030-05-01 morning ann"
   })
 }

@@ -1,6 +1,7 @@
 // All that the field office knows. The engine doesn't undo a refused command, so each method makes
 // all of its checks before its first edit.
 import bytes { Bytes }
+import ./addresses { Address, Attempt }
 import ./clusters { Cluster, NewAddresses, Visit }
 import ./names { AddressId, ClusterId, Enumerator }
 import ./refusal { Refusal }
@@ -36,6 +37,11 @@ pub fn Office.load(edit self, id: ClusterId, listed: NewAddresses) {
 
 pub fn Office.cluster(self, id: ClusterId) -> read Cluster? { @clusters.get(id) }
 
+pub fn Office.address(self, id: AddressId) -> read Address? {
+  cluster = try @clusters.get(try @cluster_of.get(id))
+  cluster.addresses.get(id)
+}
+
 pub fn Office.open_handout(self, name: Enumerator) -> Handout? {
   id = try @held_by.get(name)
   cluster = @clusters.get(id) else panic("a cluster is never removed")
@@ -54,4 +60,12 @@ pub fn Office.hand_out(edit self, name: Enumerator) -> Handout? {
   }
 
   @open_handout(name)
+}
+
+// Records an attempt, and returns the address as it now stands.
+pub fn Office.report(edit self, id: AddressId, attempt: Attempt) -> Address {
+  cluster_id = @cluster_of.get(id) else fail Refusal.no_such_address
+  edit cluster = @clusters.get(cluster_id) else panic("a cluster is never removed")
+  cluster.record(id, attempt)
+  cluster.addresses.get(id) else panic("the attempt was just recorded there")
 }

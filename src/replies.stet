@@ -1,5 +1,5 @@
-// Writes the replies that have several lines. README.md describes the protocol.
-import ./addresses { DayPart }
+// Writes the replies that describe addresses and clusters. README.md describes the protocol.
+import ./addresses { Address, DayPart }
 import ./clusters { Cluster, Place }
 import ./office { Handout }
 
@@ -12,6 +12,14 @@ fn listing(details: [Text], lines: [Text]) -> Text {
 }
 
 fn schedule_word(schedule: [DayPart]) -> Text { schedule.map(part => part.name).join(",") }
+
+fn status_words(address: Address) -> Text {
+  match address.status() {
+    :unresolved => "unresolved {schedule_word(address.schedule())}"
+    :resolved => "resolved"
+    :proxy => "proxy"
+  }
+}
 
 fn place_words(place: Place) -> Text {
   match place {
@@ -31,5 +39,14 @@ pub fn cluster(found: Cluster) -> Text {
   listing(
     [place_words(found.place)],
     found.addresses.map((id, address) => "{id} {address.status().name} {address.street}"),
+  )
+}
+
+pub fn report(address: Address) -> Text { "OK {status_words(address)}\n" }
+
+pub fn history(address: Address) -> Text {
+  listing(
+    [status_words(address)],
+    address.attempts.map(each => "{each.outcome.name} {each.day} {each.part.name} {each.by}"),
   )
 }

@@ -1,12 +1,19 @@
 // Reads requests from a connection. README.md describes the protocol.
+import time
 import server/listener
+import ./addresses { DayPart, Outcome }
 import ./clusters { NewAddress, NewAddresses }
 import ./names { AddressId, ClusterId, Id, Street }
 
 const max_line_size = 512
 const max_cluster_size = 1_000
 
-pub type Request = load(cluster: ClusterId, listed: NewAddresses) | cluster(ClusterId) | next
+pub type Request =
+  | load(cluster: ClusterId, listed: NewAddresses)
+  | cluster(ClusterId)
+  | history(AddressId)
+  | next
+  | report(address: AddressId, outcome: Outcome, day: time.Date, part: DayPart)
 
 // What arrived isn't a request, so there's no telling where the next one starts.
 pub data BadRequest {}
@@ -23,7 +30,14 @@ pub fn read(edit connection: listener.Connection) -> Request {
     ["LOAD", cluster, count] =>
       :load(ClusterId(parse_id(cluster)), read_addresses(edit connection, count))
     ["CLUSTER", cluster] => :cluster(ClusterId(parse_id(cluster)))
+    ["HISTORY", address] => :history(AddressId(parse_id(address)))
     ["NEXT"] => :next
+    ["REPORT", address, outcome, day, part] => :report(
+      AddressId(parse_id(address)),
+      Outcome.from_name(outcome) else fail BadRequest {},
+      time.Date.parse(day) else fail BadRequest {},
+      DayPart.from_name(part) else fail BadRequest {},
+    )
     else => fail BadRequest {}
   }
 }

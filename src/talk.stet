@@ -2,6 +2,7 @@
 import error
 import net
 import server/listener
+import ./addresses { Attempt }
 import ./engine
 import ./refusal { Refusal }
 import ./replies
@@ -66,6 +67,10 @@ fn respond(caller: Caller, request: Request) -> Text {
     }
     (:supervisor(_), :cluster(id)) =>
       replies.cluster(engine.cluster(id) else fail Refusal.no_such_cluster)
+    (:supervisor(_), :history(id)) =>
+      replies.history(engine.address(id) else fail Refusal.no_such_address)
+    (:enumerator(name), :report(id, outcome, day, part)) =>
+      replies.report(engine.report(id, Attempt { by: name, outcome, day, part }))
     (:enumerator(name), :next) =>
       replies.handout(engine.hand_out(name) else return "ERR none_free\n")
     else => fail Refusal.forbidden
