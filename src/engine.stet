@@ -3,7 +3,7 @@ import bytes { Bytes }
 import error
 import server/state_machine
 import ./addresses { Address, Attempt }
-import ./clusters { Cluster, NewAddresses }
+import ./clusters { Cluster, NewAddresses, Place }
 import ./names { AddressId, ClusterId, Enumerator }
 import ./office { Handout, Office }
 import ./refusal { Refusal }
@@ -12,10 +12,11 @@ type Command =
   | load(cluster: ClusterId, listed: NewAddresses)
   | hand_out(to: Enumerator)
   | report(address: AddressId, attempt: Attempt)
+  | take_back(cluster: ClusterId, from: Enumerator)
 
 Command is Bytes
 
-type Answer = loaded | handed_out(Handout?) | reported(Address)
+type Answer = loaded | handed_out(Handout?) | reported(Address) | taken_back(Place)
 type Query = cluster(ClusterId) | address(AddressId)
 type Found = cluster(Cluster?) | address(Address?)
 
@@ -29,6 +30,7 @@ fn apply(edit office: Office, command: Command) -> Answer {
     }
     :hand_out(name) => :handed_out(office.hand_out(name))
     :report(id, attempt) => :reported(office.report(id, attempt))
+    :take_back(id, from) => :taken_back(office.take_back(id, from))
   }
 }
 
@@ -58,6 +60,11 @@ pub fn hand_out(name: Enumerator) -> Handout? {
 pub fn report(id: AddressId, attempt: Attempt) -> Address {
   :reported(updated) = state_machine.execute(Engine, :report(id, attempt)) else mismatched()
   updated
+}
+
+pub fn take_back(id: ClusterId, from: Enumerator) -> Place {
+  :taken_back(place) = state_machine.execute(Engine, :take_back(id, from)) else mismatched()
+  place
 }
 
 pub fn cluster(id: ClusterId) -> Cluster? {

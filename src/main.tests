@@ -186,16 +186,73 @@ test "only the enumerator who has the cluster can report, and a repeated report 
     sign_in(["sue", "ann", "bob"])
     load_cluster("elm", 1)
     report = "REPORT elm1 no_answer 2030-05-01 morning"
-    expect send("ann", report) == "ERR not_yours"
+    expect send("ann", report) == "ERR not_held"
 
     _ = send("ann", "NEXT")
     for _ in 0..2 {
       expect send("ann", report) == "OK unresolved afternoon,evening"
     }
 
-    expect send("bob", report) == "ERR not_yours"
+    expect send("bob", report) == "ERR not_held"
     expect send("ann", "REPORT oak1 vacant 2030-05-01 morning") == "ERR no_such_address"
     expect send("sue", "HISTORY elm1")
       == "OK 1 unresolved afternoon,evening\nno_answer 2030-05-01 morning ann"
+  })
+}
+
+test "a cluster that comes back is queued last, with only its unresolved addresses" {
+  with_server(() => {
+    sign_in(["sue", "ann", "bob"])
+    load_cluster("elm", 3)
+    load_cluster("oak", 1)
+    _ = send("ann", "NEXT")
+    _ = send("ann", "REPORT elm1 vacant 2030-05-01 afternoon")
+    _ = send("ann", "REPORT elm2 no_answer 2030-05-01 afternoon")
+    expect send("bob", "RETURN elm") == "ERR not_held"
+    expect send("ann", "RETURN elm") == "OK queued"
+    expect send("ann", "RETURN elm") == "ERR not_held"
+    expect send("ann", "RETURN ash") == "ERR no_such_cluster"
+
+    expect send("ann", "NEXT").starts_with("OK 1 oak\n")
+    expect send("bob", "NEXT")
+      == "OK 2 elm\nelm2 evening,morning 2 elm St\nelm3 morning,afternoon,evening 3 elm St"
+  })
+}
+
+test "an address leaves the queue after three failed rounds, and its cluster closes" {
+  with_server(() => {
+    sign_in(["sue", "ann"])
+    load_cluster("elm", 1)
+    for (schedule, part, place) in [
+      ("morning,afternoon,evening", "morning", "queued"),
+      ("afternoon,evening", "afternoon", "queued"),
+      ("evening", "evening", "closed"),
+    ] {
+      expect send("ann", "NEXT") == "OK 1 elm\nelm1 {schedule} 1 elm St"
+      expect send("ann", "REPORT elm1 no_answer 2030-05-01 {part}").starts_with("OK ")
+      expect send("ann", "RETURN elm") == "OK {place}"
+    }
+
+    expect send("sue", "CLUSTER elm") == "OK 1 closed\nelm1 proxy 1 elm St"
+    load_cluster("oak", 1)
+    expect send("ann", "NEXT").starts_with("OK 1 oak\n")
+  })
+}
+
+test "a supervisor recalls a cluster from a lost handheld, which can't change it afterward" {
+  with_server(() => {
+    sign_in(["sue", "ann", "bob"])
+    load_cluster("elm", 1)
+    _ = send("ann", "NEXT")
+    _ = send("ann", "REPORT elm1 refused 2030-05-01 morning")
+    expect send("sue", "RECALL elm ann") == "OK queued"
+    expect send("bob", "NEXT") == "OK 1 elm\nelm1 afternoon,evening 1 elm St"
+
+    expect send("sue", "RECALL elm ann") == "ERR not_held"
+    expect send("ann", "REPORT elm1 refused 2030-05-01 morning")
+      == "OK unresolved afternoon,evening"
+    expect send("ann", "REPORT elm1 vacant 2030-05-01 evening") == "ERR not_held"
+    expect send("ann", "RETURN elm") == "ERR not_held"
+    expect send("sue", "CLUSTER elm") == "OK 1 open bob\nelm1 unresolved 1 elm St"
   })
 }

@@ -2,7 +2,7 @@
 // all of its checks before its first edit.
 import bytes { Bytes }
 import ./addresses { Address, Attempt }
-import ./clusters { Cluster, NewAddresses, Visit }
+import ./clusters { Cluster, NewAddresses, Place, Visit }
 import ./names { AddressId, ClusterId, Enumerator }
 import ./refusal { Refusal }
 
@@ -24,9 +24,11 @@ pub Office is Bytes
 
 pub fn Office.new() -> Office { Office {} }
 
+fn Office.next_ticket(self) -> Size { @first_ticket + @queue.size }
+
 pub fn Office.load(edit self, id: ClusterId, listed: NewAddresses) {
   if @clusters.has(id) { fail Refusal.cluster_exists }
-  cluster = Cluster.new(listed, @first_ticket + @queue.size)
+  cluster = Cluster.new(listed, @next_ticket())
   if listed.any(entry => @cluster_of.has(entry.id)) { fail Refusal.duplicate_address }
   if @cluster_of.size + listed.size > max_addresses { fail Refusal.office_full }
 
@@ -68,4 +70,15 @@ pub fn Office.report(edit self, id: AddressId, attempt: Attempt) -> Address {
   edit cluster = @clusters.get(cluster_id) else panic("a cluster is never removed")
   cluster.record(id, attempt)
   cluster.addresses.get(id) else panic("the attempt was just recorded there")
+}
+
+// Takes a cluster back from the enumerator who has it open, and returns where it went.
+pub fn Office.take_back(edit self, id: ClusterId, from: Enumerator) -> Place {
+  ticket = @next_ticket()
+  edit cluster = @clusters.get(id) else fail Refusal.no_such_cluster
+  cluster.take_back(from, ticket)
+  place = cluster.place
+  @held_by.swap_remove(from)
+  if place is :queued(_) { @queue.push_back(id) }
+  place
 }

@@ -25,6 +25,7 @@ fn place_words(place: Place) -> Text {
   match place {
     :queued(_) => "queued"
     :open(name) => "open {name}"
+    :closed => "closed"
   }
 }
 
@@ -50,3 +51,5 @@ pub fn history(address: Address) -> Text {
     address.attempts.map(each => "{each.outcome.name} {each.day} {each.part.name} {each.by}"),
   )
 }
+
+pub fn taken_back(place: Place) -> Text { "OK {place_words(place)}\n" }

@@ -3,7 +3,7 @@ import time
 import server/listener
 import ./addresses { DayPart, Outcome }
 import ./clusters { NewAddress, NewAddresses }
-import ./names { AddressId, ClusterId, Id, Street }
+import ./names { AddressId, ClusterId, Enumerator, Id, Street }
 
 const max_line_size = 512
 const max_cluster_size = 1_000
@@ -12,8 +12,10 @@ pub type Request =
   | load(cluster: ClusterId, listed: NewAddresses)
   | cluster(ClusterId)
   | history(AddressId)
+  | recall(cluster: ClusterId, from: Enumerator)
   | next
   | report(address: AddressId, outcome: Outcome, day: time.Date, part: DayPart)
+  | give_back(ClusterId)
 
 // What arrived isn't a request, so there's no telling where the next one starts.
 pub data BadRequest {}
@@ -31,6 +33,7 @@ pub fn read(edit connection: listener.Connection) -> Request {
       :load(ClusterId(parse_id(cluster)), read_addresses(edit connection, count))
     ["CLUSTER", cluster] => :cluster(ClusterId(parse_id(cluster)))
     ["HISTORY", address] => :history(AddressId(parse_id(address)))
+    ["RECALL", cluster, from] => :recall(ClusterId(parse_id(cluster)), Enumerator(parse_id(from)))
     ["NEXT"] => :next
     ["REPORT", address, outcome, day, part] => :report(
       AddressId(parse_id(address)),
@@ -38,6 +41,7 @@ pub fn read(edit connection: listener.Connection) -> Request {
       time.Date.parse(day) else fail BadRequest {},
       DayPart.from_name(part) else fail BadRequest {},
     )
+    ["RETURN", cluster] => :give_back(ClusterId(parse_id(cluster)))
     else => fail BadRequest {}
   }
 }

@@ -69,6 +69,8 @@ fn respond(caller: Caller, request: Request) -> Text {
       replies.cluster(engine.cluster(id) else fail Refusal.no_such_cluster)
     (:supervisor(_), :history(id)) =>
       replies.history(engine.address(id) else fail Refusal.no_such_address)
+    (:supervisor(_), :recall(id, name)) | (:enumerator(name), :give_back(id)) =>
+      replies.taken_back(engine.take_back(id, name))
     (:enumerator(name), :report(id, outcome, day, part)) =>
       replies.report(engine.report(id, Attempt { by: name, outcome, day, part }))
     (:enumerator(name), :next) =>
