@@ -17,8 +17,8 @@ type Command =
 Command is Bytes
 
 type Answer = loaded | handed_out(Handout?) | reported(Address) | taken_back(Place)
-type Query = cluster(ClusterId) | address(AddressId)
-type Found = cluster(Cluster?) | address(Address?)
+type Query = cluster(ClusterId) | address(AddressId) | has_free_cluster | open_handout(Enumerator)
+type Found = cluster(Cluster?) | address(Address?) | has_free_cluster(Bool) | open_handout(Handout?)
 
 pub shared port Engine = state_machine.Machine<Office, Command, Query, Answer, Refusal, Found>
 
@@ -38,6 +38,8 @@ fn find(office: Office, query: Query) -> Found {
   match query {
     :cluster(id) => :cluster(office.cluster(id))
     :address(id) => :address(office.address(id))
+    :has_free_cluster => :has_free_cluster(office.has_free_cluster())
+    :open_handout(name) => :open_handout(office.open_handout(name))
   }
 }
 
@@ -53,7 +55,8 @@ pub fn load(cluster: ClusterId, listed: NewAddresses) {
 }
 
 pub fn hand_out(name: Enumerator) -> Handout? {
-  :handed_out(handout) = state_machine.execute(Engine, :hand_out(name)) else mismatched()
+  answer = state_machine.execute(Engine, :hand_out(name)) catch Refusal(_) { mismatched() }
+  :handed_out(handout) = answer else mismatched()
   handout
 }
 
@@ -74,6 +77,16 @@ pub fn cluster(id: ClusterId) -> Cluster? {
 
 pub fn address(id: AddressId) -> Address? {
   :address(found) = state_machine.look_up(Engine, :address(id)) else mismatched()
+  found
+}
+
+pub fn has_free_cluster() -> Bool {
+  :has_free_cluster(found) = state_machine.look_up(Engine, :has_free_cluster) else mismatched()
+  found
+}
+
+pub fn open_handout(name: Enumerator) -> Handout? {
+  :open_handout(found) = state_machine.look_up(Engine, :open_handout(name)) else mismatched()
   found
 }
 

@@ -8,6 +8,7 @@ import server/config
 import server/listener
 import server/state_machine
 import ./engine { Engine }
+import ./line { Line }
 import ./staff { Staff }
 import ./talk
 
@@ -24,6 +25,7 @@ fn serve(address: net.Address, roster: Staff) {
     port => Console.line("listening on {address.line_with_port(port)}"),
     connection => talk.handle_connection(edit connection, roster),
     talk.send_goodbye,
+    background: line.follow_queue,
   )
   if not has_listened { fail config.exit_error(1, "couldn't listen") }
 }
@@ -33,5 +35,7 @@ fn main() {
   options = cli.read<Options>("followup")
   folder: Path = options.data?.path() else "data"
   roster = staff.from_env()
-  with Engine = state_machine.new() { engine.run(folder, () => serve(options.listen, roster)) }
+  with Engine = state_machine.new(), Line = line.new() {
+    engine.run(folder, () => serve(options.listen, roster))
+  }
 }

@@ -1,6 +1,6 @@
 // These tests run the real main on a simulated network, disk and clock.
 import tasks
-import server/scenarios { checkpoint, close, power_loss, send_sigterm, start, write_bytes }
+import server/scenarios { checkpoint, close, power_loss, send_sigterm, start, wait, write_bytes }
 
 with scenarios
 
@@ -25,6 +25,11 @@ fn send(connection: Str, request: Str) -> Text {
   write_bytes(connection, "{request}\n", 1s).bytes().utf8_lossy().trim_end()
 }
 
+// Returns what has arrived on the named connection, or arrives in a second.
+fn receive(connection: Str) -> Text {
+  write_bytes(connection, "", 1s).bytes().utf8_lossy().trim_end()
+}
+
 // Signs each person in, on a connection with their name.
 fn sign_in(people: [Str]) {
   for name in people {
@@ -36,6 +41,11 @@ fn sign_in(people: [Str]) {
 fn load_cluster(cluster: Str, size: Int) {
   lines = List.filled_by(size, index => "{cluster}{index + 1} {index + 1} {cluster} St")
   expect send("sue", "LOAD {cluster} {size}\n{lines.join("\n")}") == "OK"
+}
+
+// The names that the supervisor sees in the line.
+fn waiting_names() -> List<Text> {
+  send("sue", "WAITING").lines()[1..].map(waiter => Text(waiter.cut(' ').0))
 }
 
 test "a cluster is loaded once, and an address is in only one" {
@@ -254,5 +264,69 @@ test "a supervisor recalls a cluster from a lost handheld, which can't change it
     expect send("ann", "REPORT elm1 vacant 2030-05-01 evening") == "ERR not_held"
     expect send("ann", "RETURN elm") == "ERR not_held"
     expect send("sue", "CLUSTER elm") == "OK 1 open bob\nelm1 unresolved 1 elm St"
+  })
+}
+
+test "handhelds wait for as long as it takes, and are served in the order that they asked" {
+  with_server(() => {
+    sign_in(["sue", "ann", "bob", "cy"])
+    expect send("sue", "WAITING") == "OK 0"
+    for name in ["cy", "ann", "bob"] { expect send(name, "NEXT") == "" }
+
+    wait(3h)
+    close("sue")
+    sign_in(["sue"])
+    expect waiting_names() == ["cy", "ann", "bob"]
+    load_cluster("elm", 1)
+    expect receive("cy") == "OK 1 elm\nelm1 morning,afternoon,evening 1 elm St"
+
+    // Cy can't take it straight back, past those who were waiting.
+    expect send("cy", "REPORT elm1 refused 2030-05-01 evening\nRETURN elm\nNEXT")
+      == "OK unresolved morning,afternoon\nOK queued"
+    expect receive("ann") == "OK 1 elm\nelm1 morning,afternoon 1 elm St"
+    expect waiting_names() == ["bob", "cy"]
+  })
+}
+
+test "a handheld that hangs up leaves the line, and is given nothing" {
+  with_server(() => {
+    sign_in(["sue", "ann", "bob"])
+    for name in ["ann", "bob"] { expect send(name, "NEXT") == "" }
+    close("ann")
+    wait(1s)
+    expect waiting_names() == ["bob"]
+    load_cluster("elm", 1)
+    expect receive("bob").starts_with("OK 1 elm\n")
+  })
+}
+
+test "when clusters come free together, a newcomer still doesn't pass those in line" {
+  with_server(() => {
+    sign_in(["sue", "ann", "bob", "cy"])
+    for name in ["ann", "bob"] { expect send(name, "NEXT") == "" }
+    replies = simulate(
+      only: [],
+      () => tasks.all(
+        () => send("sue", "LOAD elm 1\ne1 1 Elm St\nLOAD oak 1\no1 1 Oak St"),
+        () => send("cy", "NEXT"),
+      ),
+    )
+    expect replies == ("OK\nOK", "")
+    expect receive("ann").starts_with("OK 1 elm\n") and receive("bob").starts_with("OK 1 oak\n")
+    expect waiting_names() == ["cy"]
+  })
+}
+
+test "a shutdown doesn't wait for handhelds that are idle or in line" {
+  with_server(() => {
+    sign_in(["ann", "bob"])
+    expect send("ann", "NEXT") == ""
+    since = checkpoint()
+    send_sigterm()
+    expect since.exit_codes() == [0]
+
+    // A waiter looks for a shutdown once a second, and a busy connection would be given two.
+    expect checkpoint().at - since.at < 1100
+    expect write_bytes("ann", "", 1s).is_closed()
   })
 }

@@ -44,6 +44,8 @@ pub fn Office.address(self, id: AddressId) -> read Address? {
   cluster.addresses.get(id)
 }
 
+pub fn Office.has_free_cluster(self) -> Bool { not @queue.is_empty() }
+
 pub fn Office.open_handout(self, name: Enumerator) -> Handout? {
   id = try @held_by.get(name)
   cluster = @clusters.get(id) else panic("a cluster is never removed")

@@ -1,13 +1,15 @@
-// Writes the replies that describe addresses and clusters. README.md describes the protocol.
+// Writes the replies that describe addresses, clusters and the line. README.md describes the
+// protocol.
 import ./addresses { Address, DayPart }
 import ./clusters { Cluster, Place }
+import ./line { Waiter }
 import ./office { Handout }
 
 // The first line says how many follow it.
 fn listing(details: [Text], lines: [Text]) -> Text {
   heading: List<Text> = ["OK {lines.size}"]
   var reply = (heading + details).join(" ") + "\n"
-  for line in lines { reply.add("{line}\n") }
+  for each in lines { reply.add("{each}\n") }
   reply
 }
 
@@ -53,3 +55,7 @@ pub fn history(address: Address) -> Text {
 }
 
 pub fn taken_back(place: Place) -> Text { "OK {place_words(place)}\n" }
+
+pub fn waiting(waiters: [Waiter]) -> Text {
+  listing([], waiters.map(waiter => "{waiter.name} {waiter.since}"))
+}

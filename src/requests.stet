@@ -13,6 +13,7 @@ pub type Request =
   | cluster(ClusterId)
   | history(AddressId)
   | recall(cluster: ClusterId, from: Enumerator)
+  | waiting
   | next
   | report(address: AddressId, outcome: Outcome, day: time.Date, part: DayPart)
   | give_back(ClusterId)
@@ -34,6 +35,7 @@ pub fn read(edit connection: listener.Connection) -> Request {
     ["CLUSTER", cluster] => :cluster(ClusterId(parse_id(cluster)))
     ["HISTORY", address] => :history(AddressId(parse_id(address)))
     ["RECALL", cluster, from] => :recall(ClusterId(parse_id(cluster)), Enumerator(parse_id(from)))
+    ["WAITING"] => :waiting
     ["NEXT"] => :next
     ["REPORT", address, outcome, day, part] => :report(
       AddressId(parse_id(address)),

@@ -4,6 +4,7 @@ import net
 import server/listener
 import ./addresses { Attempt }
 import ./engine
+import ./line { Line }
 import ./refusal { Refusal }
 import ./replies
 import ./requests { BadRequest, Request }
@@ -54,12 +55,15 @@ fn serve_requests(edit connection: listener.Connection, caller: Caller) {
   loop {
     connection.mark_idle()  // A shutdown doesn't wait for a connection that is between requests.
     request = requests.read(edit connection)
-    reply = respond(caller, request) catch Refusal(reason) { "ERR {reason.name}\n" }
+    reply = respond(edit connection, caller, request) catch Refusal(reason) {
+      "ERR {reason.name}\n"
+    }
+
     connection.send(reply)
   }
 }
 
-fn respond(caller: Caller, request: Request) -> Text {
+fn respond(edit connection: listener.Connection, caller: Caller, request: Request) -> Text {
   match (caller, request) {
     (:supervisor(_), :load(cluster, listed)) => {
       engine.load(cluster, listed)
@@ -69,12 +73,12 @@ fn respond(caller: Caller, request: Request) -> Text {
       replies.cluster(engine.cluster(id) else fail Refusal.no_such_cluster)
     (:supervisor(_), :history(id)) =>
       replies.history(engine.address(id) else fail Refusal.no_such_address)
+    (:supervisor(_), :waiting) => replies.waiting(Line.waiting())
     (:supervisor(_), :recall(id, name)) | (:enumerator(name), :give_back(id)) =>
       replies.taken_back(engine.take_back(id, name))
     (:enumerator(name), :report(id, outcome, day, part)) =>
       replies.report(engine.report(id, Attempt { by: name, outcome, day, part }))
-    (:enumerator(name), :next) =>
-      replies.handout(engine.hand_out(name) else return "ERR none_free\n")
+    (:enumerator(name), :next) => replies.handout(line.wait_for_cluster(edit connection, name))
     else => fail Refusal.forbidden
   }
 }
