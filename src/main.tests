@@ -330,3 +330,33 @@ test "a shutdown doesn't wait for handhelds that are idle or in line" {
     expect write_bytes("ann", "", 1s).is_closed()
   })
 }
+
+test "a handheld that signs in again replaces its old connection, in the line too" {
+  with_server(() => {
+    sign_in(["sue", "ann", "bob"])
+    for name in ["ann", "bob"] { expect send(name, "NEXT") == "" }
+    expect send("ann again", "HELLO {token_of("ann")}\nNEXT") == "OK enumerator ann"
+    expect write_bytes("ann", "", 1s).is_closed()
+    expect waiting_names() == ["bob", "ann"]
+
+    for cluster in ["elm", "oak"] { load_cluster(cluster, 1) }
+    expect receive("bob").starts_with("OK 1 elm\n")
+    expect receive("ann again").starts_with("OK 1 oak\n")
+  })
+}
+
+test "a handheld that reconnects just as a cluster comes free gets that cluster" {
+  with_server(() => {
+    sign_in(["sue", "ann"])
+    expect send("ann", "NEXT") == ""
+    (_, reply) = simulate(
+      only: [],
+      () => tasks.all(
+        () => send("sue", "LOAD elm 1\ne1 1 Elm St"),
+        () => send("ann again", "HELLO {token_of("ann")}\nNEXT"),
+      ),
+    )
+    expect reply == "OK enumerator ann\nOK 1 elm\ne1 morning,afternoon,evening 1 Elm St"
+    expect waiting_names().is_empty()
+  })
+}

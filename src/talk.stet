@@ -1,10 +1,12 @@
 // Handles one connection: it reads each request, carries it out, and sends the reply.
 import error
 import net
+import tasks
 import server/listener
 import ./addresses { Attempt }
 import ./engine
 import ./line { Line }
+import ./names { Enumerator }
 import ./refusal { Refusal }
 import ./replies
 import ./requests { BadRequest, Request }
@@ -12,6 +14,8 @@ import ./staff { Caller, Staff }
 
 // An enumerator may take a long while to get from one door to the next.
 const signed_in_idle_timeout = 1h
+
+const signed_in_again = tasks.Notify.new()
 
 pub const options: listener.Options = listener.Options {
   files_per_connection: 0,
@@ -44,11 +48,24 @@ fn sign_in_and_serve(edit connection: listener.Connection, roster: Staff) {
 
   connection.idle_timeout = signed_in_idle_timeout
   match caller {
-    :supervisor(name) => connection.send("OK supervisor {name}\n")
-    :enumerator(name) => connection.send("OK enumerator {name}\n")
+    :supervisor(name) => {
+      connection.send("OK supervisor {name}\n")
+      serve_requests(edit connection, caller)
+    }
+    :enumerator(name) => as_only_connection(name, () => {
+      connection.send("OK enumerator {name}\n")
+      serve_requests(edit connection, caller)
+    })
   }
+}
 
-  serve_requests(edit connection, caller)
+// Ends the enumerator's earlier connection, and runs `serve` until there's a later one. A handheld
+// that loses its signal leaves a connection that still looks open. That one mustn't take a cluster
+// while the new one waits behind it, or deliver a stale request.
+fn as_only_connection<E>(name: Enumerator, serve: fn() fails E) {
+  replaced = signed_in_again.derive_from_text("{name}")
+  replaced.wake_all()
+  tasks.cancel_on_wake(replaced, serve)
 }
 
 fn serve_requests(edit connection: listener.Connection, caller: Caller) {
