@@ -1,6 +1,8 @@
 // These tests run the real main on a simulated network, disk and clock.
 import tasks
-import server/scenarios { checkpoint, close, power_loss, send_sigterm, start, wait, write_bytes }
+import server/scenarios {
+  checkpoint, close, kill, power_loss, send_sigterm, set_disk_fault, start, wait, write_bytes,
+}
 
 with scenarios
 
@@ -37,6 +39,11 @@ fn sign_in(people: [Str]) {
   }
 }
 
+fn reconnect(people: [Str]) {
+  for name in people { close(name) }
+  sign_in(people)
+}
+
 // Loads a cluster whose addresses are named after it, as in elm1 and elm2.
 fn load_cluster(cluster: Str, size: Int) {
   lines = List.filled_by(size, index => "{cluster}{index + 1} {index + 1} {cluster} St")
@@ -67,8 +74,7 @@ test "a loaded cluster survives a power failure" {
     expect send("sue", "LOAD elm 1\ne1 1 Elm St") == "OK"
     power_loss()
     start([])
-    close("sue")
-    sign_in(["sue"])
+    reconnect(["sue"])
     expect send("sue", "LOAD elm 1\ne1 1 Elm St") == "ERR cluster_exists"
   })
 }
@@ -274,8 +280,7 @@ test "handhelds wait for as long as it takes, and are served in the order that t
     for name in ["cy", "ann", "bob"] { expect send(name, "NEXT") == "" }
 
     wait(3h)
-    close("sue")
-    sign_in(["sue"])
+    reconnect(["sue"])
     expect waiting_names() == ["cy", "ann", "bob"]
     load_cluster("elm", 1)
     expect receive("cy") == "OK 1 elm\nelm1 morning,afternoon,evening 1 elm St"
@@ -358,5 +363,104 @@ test "a handheld that reconnects just as a cluster comes free gets that cluster"
     )
     expect reply == "OK enumerator ann\nOK 1 elm\ne1 morning,afternoon,evening 1 Elm St"
     expect waiting_names().is_empty()
+  })
+}
+
+test "each role is refused the other's requests" {
+  with_server(() => {
+    sign_in(["sue", "ann"])
+    load_cluster("elm", 1)
+    _ = send("ann", "NEXT")
+    for request in ["CLUSTER elm", "HISTORY elm1", "WAITING", "RECALL elm ann"] {
+      expect send("ann", request) == "ERR forbidden"
+    }
+
+    for request in ["NEXT", "REPORT elm1 vacant 2030-05-01 morning", "RETURN elm"] {
+      expect send("sue", request) == "ERR forbidden"
+    }
+  })
+}
+
+type Ending = killed | lost_power | stopped
+
+test "histories, open clusters and the queue's order all come back after a restart" {
+  with_server(() => {
+    sign_in(["sue", "ann", "bob", "cy"])
+    for cluster in ["elm", "oak", "ash"] { load_cluster(cluster, 1) }
+    for name in ["ann", "bob"] { _ = send(name, "NEXT") }
+    _ = send("ann", "REPORT elm1 refused 2030-05-01 evening")
+    expect send("ann", "RETURN elm") == "OK queued"
+
+    match each(Ending.all) {
+      :killed => kill()
+      :lost_power => power_loss()
+      :stopped => send_sigterm()
+    }
+
+    start([])
+    reconnect(["sue", "ann", "bob", "cy"])
+    expect send("sue", "HISTORY elm1")
+      == "OK 1 unresolved morning,afternoon\nrefused 2030-05-01 evening ann"
+    expect send("cy", "NEXT").starts_with("OK 1 ash\n")
+    expect send("ann", "NEXT") == "OK 1 elm\nelm1 morning,afternoon 1 elm St"
+    expect send("bob", "NEXT").starts_with("OK 1 oak\n")
+  })
+}
+
+test "a cluster isn't handed out unless that can be saved" {
+  with_server(() => {
+    sign_in(["sue", "ann", "bob"])
+    load_cluster("elm", 1)
+    set_disk_fault(:full)
+    reply = write_bytes("ann", "NEXT\n", 30s)
+    expect reply.bytes() == "ERR unavailable\n" and reply.is_closed()
+    expect send("sue", "CLUSTER elm").starts_with("OK 1 queued\n")
+
+    set_disk_fault(:ok)
+    wait(10s)
+    expect send("bob", "NEXT").starts_with("OK 1 elm\n")
+  })
+}
+
+// These two run many times, with a crash, a power loss or a bad disk at each write in turn.
+test "whatever fails, a confirmed attempt is kept, and a retry doesn't count it twice" {
+  with_server(() => {
+    sign_in(["sue", "ann"])
+    load_cluster("elm", 1)
+    _ = send("ann", "NEXT")
+    report = "REPORT elm1 no_answer 2030-05-01 morning"
+    history = "OK 1 unresolved afternoon,evening\nno_answer 2030-05-01 morning ann"
+    reply = simulate(() => send("ann", report))
+
+    reconnect(["sue", "ann"])
+    if reply.starts_with("OK") { expect send("sue", "HISTORY elm1") == history }
+    expect send("ann", report) == "OK unresolved afternoon,evening"
+
+    power_loss()
+    start([])
+    reconnect(["sue"])
+    expect send("sue", "HISTORY elm1") == history
+  })
+}
+
+test "whatever fails as a cluster changes hands, exactly one enumerator ends up with it" {
+  with_server(() => {
+    sign_in(["sue", "ann", "bob", "cy"])
+    load_cluster("elm", 1)
+    handout = send("ann", "NEXT")
+    for name in ["bob", "cy"] { expect send(name, "NEXT") == "" }
+    (returned, to_bob, to_cy) =
+      simulate(() => (send("ann", "RETURN elm"), receive("bob"), receive("cy")))
+
+    reconnect(["ann", "bob", "cy"])
+    retried = send("ann", "RETURN elm")
+    expect retried == "ERR not_held" or (retried == "OK queued" and returned != "OK queued")
+
+    // Whoever was told that they have it still does, even if the other asks first.
+    askers = if to_bob == handout { ["cy", "bob"] } else { ["bob", "cy"] }
+    replies = askers.map(name => (name, send(name, "NEXT")))
+    expect replies.map(reply => reply.1).sorted() == ["", handout]
+    if to_bob == handout { expect replies.has(("bob", handout)) }
+    if to_cy == handout { expect replies.has(("cy", handout)) }
   })
 }
