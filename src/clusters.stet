@@ -15,10 +15,25 @@ pub data Visit { id: AddressId, street: Street, schedule: List<DayPart> }
 pub type Place = queued(ticket: Size) | open(by: Enumerator) | closed
 
 pub type Cluster { pub readonly addresses: Map<AddressId, Address>, pub readonly place: Place }
+  // Nobody is handed a cluster with nothing to do, and none closes with a household left to visit.
+  claim if @place is :queued(_) {
+    any _, address in @addresses { address.status() is :unresolved }
+  }
+  claim if @place is :closed {
+    every _, address in @addresses { address.status() is not :unresolved }
+  }
 
 pub Cluster is Bytes
 
 pub fn Cluster.new(listed: NewAddresses, ticket: Size) -> Cluster {
+  claim if succeeds {
+    result.place == :queued(ticket)
+      and every entry in listed { result.addresses.has(entry.id) }
+      and every id, _ in result.addresses {
+        any entry in listed { entry.id == id }
+      }
+  }
+
   var addresses = Map<AddressId, Address>()
   for entry in listed {
     if addresses.has(entry.id) { fail Refusal.duplicate_address }
@@ -28,7 +43,33 @@ pub fn Cluster.new(listed: NewAddresses, ticket: Size) -> Cluster {
   Cluster { addresses, place: :queued(ticket) }
 }
 
+pub spec fn Cluster.continues(self, earlier: Cluster) -> Bool {
+  every id, address in earlier.addresses {
+    @addresses.get(id) is some(now)
+      and now.attempts.first_items(address.attempts.size) == address.attempts
+  }
+}
+
+pub spec fn is_due(visit: Visit, address: Address) -> Bool {
+  address.status() is :unresolved
+    and not visit.schedule.is_empty()
+    and every part in visit.schedule {
+      every attempt in address.attempts { attempt.part != part }
+    }
+}
+
 pub fn Cluster.visits(self) -> List<Visit> {
+  // A handheld gets all of the unresolved addresses, no others, and no day-part that was tried.
+  claim every visit in result {
+    @addresses.get(visit.id) is some(address) and is_due(visit, address)
+  }
+
+  claim every id, address in @addresses {
+    if address.status() is :unresolved {
+      any visit in result { visit.id == id }
+    }
+  }
+
   var visits = List<Visit>()
   for id, address in @addresses {
     if address.status() is :unresolved {

@@ -19,6 +19,30 @@ pub type Office {
   first_ticket: Size = 0,  // The ticket of the cluster at the front of the queue.
   held_by: Map<Enumerator, ClusterId> = Map(),
 }
+  // An address is in only one cluster.
+  claim every id, cluster in @clusters {
+    every address_id, _ in cluster.addresses { @cluster_of.get(address_id) == id }
+  }
+
+  // No cluster is mislaid: it's where its place says.
+  claim every id, cluster in @clusters {
+    match cluster.place {
+      :queued(ticket) => @queue.get(ticket - @first_ticket) == id
+      :open(name) => @held_by.get(name) == id
+      :closed => true
+    }
+  }
+
+  // And it's nowhere else, so it's never queued twice, queued while open, or held by two people.
+  claim every at in 0..@queue.size {
+    @clusters.get(@queue[at])?.place is some(:queued(ticket)) and ticket - @first_ticket == at
+  }
+  claim every name, id in @held_by { @clusters.get(id)?.place == :open(name) }
+
+  // No address is dropped, and no attempt is changed or removed.
+  claim every method {
+    every id, cluster in old @clusters { @clusters.get(id) is some(now) and now.continues(cluster) }
+  }
 
 pub Office is Bytes
 
@@ -27,12 +51,24 @@ pub fn Office.new() -> Office { Office {} }
 fn Office.next_ticket(self) -> Size { @first_ticket + @queue.size }
 
 pub fn Office.load(edit self, id: ClusterId, listed: NewAddresses) {
+  claim if succeeds {
+    every entry in listed { @address(entry.id) is not none }
+  }
+
+  claim if fails { identical(self, old self) }
+
   if @clusters.has(id) { fail Refusal.cluster_exists }
   cluster = Cluster.new(listed, @next_ticket())
   if listed.any(entry => @cluster_of.has(entry.id)) { fail Refusal.duplicate_address }
   if @cluster_of.size + listed.size > max_addresses { fail Refusal.office_full }
 
-  for address_id, _ in cluster.addresses { @cluster_of[address_id] = id }
+  for at, entry in listed {
+    invariant every done in listed[..at] { @cluster_of.get(done.id) == id }
+    invariant every known, home in old @cluster_of { @cluster_of.get(known) == home }
+
+    @cluster_of[entry.id] = id
+  }
+
   @clusters[id] = cluster
   @queue.push_back(id)
 }
@@ -46,7 +82,18 @@ pub fn Office.address(self, id: AddressId) -> read Address? {
 
 pub fn Office.has_free_cluster(self) -> Bool { not @queue.is_empty() }
 
+spec fn Office.is_work_due(self, handout: Handout) -> Bool {
+  every visit in handout.visits {
+    @cluster_of.get(visit.id) == handout.cluster
+      and @address(visit.id) is some(address)
+      and clusters.is_due(visit, address)
+  }
+}
+
 pub fn Office.open_handout(self, name: Enumerator) -> Handout? {
+  claim result?.cluster == @held_by.get(name)
+  claim if result is some(handout) { @is_work_due(handout) }
+
   id = try @held_by.get(name)
   cluster = @clusters.get(id) else panic("a cluster is never removed")
   Handout { cluster: id, visits: cluster.visits() }
@@ -55,12 +102,19 @@ pub fn Office.open_handout(self, name: Enumerator) -> Handout? {
 // Opens the cluster at the front of the queue. An enumerator who already has one gets that again,
 // so it's safe to ask twice. Returns none if there's no cluster to give.
 pub fn Office.hand_out(edit self, name: Enumerator) -> Handout? {
+  claim if result is some(handout) { @is_work_due(handout) }
+  claim result?.cluster == @held_by.get(name)
+  claim result?.cluster == ((old @held_by).get(name) else (old @queue).first())
+
   if not @held_by.has(name) {
     id = try @queue.pop_front()
     @first_ticket += 1
     edit cluster = @clusters.get(id) else panic("a cluster is never removed")
     cluster.open(name)
     @held_by[name] = id
+    prove every at in 0..@queue.size {
+      @queue[at] == (old @queue)[at + 1] and @queue[at] != (old @queue)[0]
+    }
   }
 
   @open_handout(name)
@@ -68,6 +122,8 @@ pub fn Office.hand_out(edit self, name: Enumerator) -> Handout? {
 
 // Records an attempt, and returns the address as it now stands.
 pub fn Office.report(edit self, id: AddressId, attempt: Attempt) -> Address {
+  claim if succeeds { @address(id) == result and result.attempts.has(attempt) }
+
   cluster_id = @cluster_of.get(id) else fail Refusal.no_such_address
   edit cluster = @clusters.get(cluster_id) else panic("a cluster is never removed")
   cluster.record(id, attempt)
@@ -83,4 +139,15 @@ pub fn Office.take_back(edit self, id: ClusterId, from: Enumerator) -> Place {
   @held_by.swap_remove(from)
   if place is :queued(_) { @queue.push_back(id) }
   place
+}
+
+// Two enumerators are never sent to the same address.
+pub proof fn handouts_never_overlap(office: Office, one: Enumerator, other: Enumerator) {
+  require one != other
+
+  claim if office.open_handout(one) is some(first) and office.open_handout(other) is some(second) {
+    every mine in first.visits {
+      every theirs in second.visits { mine.id != theirs.id }
+    }
+  }
 }
