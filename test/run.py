@@ -1,0 +1,141 @@
+#!/usr/bin/env python3
+# Runs the built server with a full office and a long line, through a kill and a shutdown.
+# The test runner sets PROGRAM and PORT, and starts this in an empty folder.
+import os
+import socket
+import subprocess
+import time
+
+PORT = int(os.environ["PORT"])
+CLUSTERS = 1000
+CLUSTER_SIZE = 1000
+HANDHELDS = [f"e{number}" for number in range(500)]
+STREET = "x" * 200
+
+
+def token(name):
+    return f"{name}-0123456789abcdef"
+
+
+# IDs are padded to the longest that's allowed.
+def cluster_id(cluster):
+    return f"{cluster:064}"
+
+
+def address_id(cluster, index):
+    return f"{cluster * CLUSTER_SIZE + index:064}"
+
+
+def check(actual, expected):
+    if actual != expected:
+        raise SystemExit(f"expected {expected!r:.300}, but got {actual!r:.300}")
+
+
+class Client:
+    def __init__(self, name):
+        self.socket = socket.create_connection(("127.0.0.1", PORT), timeout=120)
+        self.replies = self.socket.makefile()
+        check(self.ask(f"HELLO {token(name)}").split()[::2], ["OK", name])
+
+    def send(self, *lines):
+        self.socket.sendall("".join(f"{line}\n" for line in lines).encode())
+
+    def line(self):
+        return self.replies.readline().rstrip("\n")
+
+    def ask(self, *lines):
+        self.send(*lines)
+        return self.line()
+
+    def listing(self):
+        _, count, *details = self.line().split()
+        return details, [self.line() for _ in range(int(count))]
+
+    def ask_listing(self, request):
+        self.send(request)
+        return self.listing()
+
+
+def start():
+    global server
+    server = subprocess.Popen(
+        [os.environ["PROGRAM"], "--listen", f"127.0.0.1:{PORT}"],
+        env={
+            **os.environ,
+            "SUPERVISORS": f"sue:{token('sue')}",
+            "ENUMERATORS": ",".join(f"{name}:{token(name)}" for name in HANDHELDS),
+        },
+        stdout=subprocess.PIPE,
+        text=True,
+    )
+    check(server.stdout.readline(), f"listening on 127.0.0.1:{PORT}\n")
+    return Client("sue")
+
+
+def line_up(supervisor):
+    handhelds = []
+    for name in HANDHELDS:
+        handhelds.append(Client(name))
+        handhelds[-1].send("NEXT")
+        deadline = time.monotonic() + 30
+        while len(supervisor.ask_listing("WAITING")[1]) < len(handhelds):
+            if time.monotonic() > deadline:
+                raise SystemExit(f"{name} never joined the line")
+
+    check([waiter.split()[0] for waiter in supervisor.ask_listing("WAITING")[1]], HANDHELDS)
+    return handhelds
+
+
+def load(supervisor, cluster):
+    addresses = [f"{address_id(cluster, index)} {STREET}" for index in range(CLUSTER_SIZE)]
+    check(supervisor.ask(f"LOAD {cluster_id(cluster)} {CLUSTER_SIZE}", *addresses), "OK")
+
+
+def work_first_cluster(handheld):
+    for index in range(CLUSTER_SIZE):
+        report = f"REPORT {address_id(0, index)} no_answer 2030-05-01 evening"
+        check(handheld.ask(report), "OK unresolved morning,afternoon")
+
+    check(handheld.ask(f"RETURN {cluster_id(0)}"), "OK queued")
+
+
+def check_recovered(supervisor):
+    check(
+        supervisor.ask_listing(f"HISTORY {address_id(0, CLUSTER_SIZE - 1)}"),
+        (["unresolved", "morning,afternoon"], ["no_answer 2030-05-01 evening e0"]),
+    )
+    for cluster, place in [(0, ["queued"]), (1, ["open", "e1"]), (CLUSTERS - 1, ["queued"])]:
+        details, addresses = supervisor.ask_listing(f"CLUSTER {cluster_id(cluster)}")
+        check((details, len(addresses)), (place, CLUSTER_SIZE))
+
+
+def main():
+    supervisor = start()
+    handhelds = line_up(supervisor)
+    for cluster, handheld in enumerate(handhelds):
+        load(supervisor, cluster)
+        details, visits = handheld.listing()
+        check((details, len(visits)), ([cluster_id(cluster)], CLUSTER_SIZE))
+
+    for cluster in range(len(handhelds), CLUSTERS):
+        load(supervisor, cluster)
+
+    check(supervisor.ask("LOAD extra 1", "extra 1 Elm St"), "ERR office_full")
+    work_first_cluster(handhelds[0])
+
+    server.kill()
+    server.wait()
+    check_recovered(start())
+
+    server.terminate()
+    check(server.wait(60), 0)
+    check_recovered(start())
+
+
+server = None
+try:
+    main()
+finally:
+    if server:
+        server.kill()
+        server.wait()
