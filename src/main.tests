@@ -464,3 +464,25 @@ test "whatever fails as a cluster changes hands, exactly one enumerator ends up 
     if to_cy == handout { expect replies.has(("cy", handout)) }
   })
 }
+
+test "a silent connection is closed after a minute, or after an hour once it has signed in" {
+  with_server(() => {
+    expect receive("stranger") == ""
+    sign_in(["ann"])
+    wait(61s)
+    expect write_bytes("stranger", "", 1s).is_closed()
+
+    wait(55m, jumps: 10)
+    expect send("ann", "RETURN elm") == "ERR no_such_cluster"
+    wait(61m, jumps: 10)
+    expect write_bytes("ann", "", 1s).is_closed()
+  })
+}
+
+test "a street is passed on as it was written" {
+  with_server(() => {
+    sign_in(["sue", "ann"])
+    expect send("sue", "LOAD c.1 1\r\n0042_a 7½ Cañón  Rd, Apt #3\r") == "OK"
+    expect send("ann", "NEXT") == "OK 1 c.1\n0042_a morning,afternoon,evening 7½ Cañón  Rd, Apt #3"
+  })
+}
