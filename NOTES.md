@@ -14,3 +14,14 @@
 5. No household is forgotten: an unresolved address is always in the queue or in someone's open cluster.
 6. An attempt that the server has confirmed is never lost or counted twice, even after a crash or a retry.
 7. Handhelds get clusters in the order in which they began to wait.
+
+## Other rules
+- A cluster that's loaded, returned or recalled joins the back of the queue, even if nothing was tried.
+- An enumerator has one open cluster at most. It stays theirs through disconnects and restarts until they return it or a supervisor recalls it, even once all of its addresses are settled.
+- Only the enumerator who has a cluster open can report on it, so new reports that arrive after a recall are refused. They may try an address in several day-parts before they return it.
+- An attempt's day is recorded as reported, and isn't compared with the clock or with other attempts. Histories and the rotation follow the order of the reports.
+- A first visit is scheduled for the morning.
+- An enumerator has one connection at most, and signing in ends the earlier one.
+- A handheld loses its place in line if it disconnects, closes its sending side or signs in again, or if the server restarts.
+- A silent connection is closed after a minute, or after an hour once it has signed in. A wait for a cluster has no limit.
+- A load is all or nothing. Clusters and addresses can't be edited or removed.
