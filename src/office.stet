@@ -90,9 +90,17 @@ spec fn Office.is_work_due(self, handout: Handout) -> Bool {
   }
 }
 
+spec fn Office.is_work_complete(self, handout: Handout) -> Bool {
+  @clusters.get(handout.cluster) is some(cluster) and every id, address in cluster.addresses {
+    if address.status() is :unresolved {
+      any visit in handout.visits { visit.id == id }
+    }
+  }
+}
+
 pub fn Office.open_handout(self, name: Enumerator) -> Handout? {
   claim result?.cluster == @held_by.get(name)
-  claim if result is some(handout) { @is_work_due(handout) }
+  claim if result is some(handout) { @is_work_due(handout) and @is_work_complete(handout) }
 
   id = try @held_by.get(name)
   cluster = @clusters.get(id) else panic("a cluster is never removed")
@@ -102,7 +110,7 @@ pub fn Office.open_handout(self, name: Enumerator) -> Handout? {
 // Opens the cluster at the front of the queue. An enumerator who already has one gets that again,
 // so it's safe to ask twice. Returns none if there's no cluster to give.
 pub fn Office.hand_out(edit self, name: Enumerator) -> Handout? {
-  claim if result is some(handout) { @is_work_due(handout) }
+  claim if result is some(handout) { @is_work_due(handout) and @is_work_complete(handout) }
   claim result?.cluster == @held_by.get(name)
   claim result?.cluster == ((old @held_by).get(name) else (old @queue).first())
 
