@@ -74,10 +74,20 @@ pub fn Address.schedule(self) -> List<DayPart> {
   [first, second, next_in_rotation(second)].filter(part => not @has_tried(part))
 }
 
+pub spec fn Address.is_due_in(self, part: DayPart) -> Bool {
+  @status() is :unresolved and every attempt in @attempts { attempt.part != part }
+}
+
+// Whether this is `earlier` with the attempt at the end of its history, or as it was if the attempt
+// was there already.
+pub spec fn Address.is_after_report(self, earlier: Address, attempt: Attempt) -> Bool {
+  @street == earlier.street
+    and @attempts
+      == if earlier.attempts.has(attempt) { earlier.attempts } else { earlier.attempts + [attempt] }
+}
+
 pub fn Address.record(edit self, attempt: Attempt) {
-  claim succeeds
-    == ((old self).status() is :unresolved
-      and every earlier in old @attempts { earlier.part != attempt.part })
+  claim succeeds == (old self).is_due_in(attempt.part)
   claim @attempts == if succeeds { old @attempts + [attempt] } else { old @attempts }
 
   if @status() is not :unresolved { fail Refusal.settled }

@@ -93,6 +93,25 @@ pub fn Cluster.take_back(edit self, from: Enumerator, ticket: Size) {
 }
 
 pub fn Cluster.record(edit self, id: AddressId, attempt: Attempt) {
+  // A new attempt is accepted exactly if it's the holder's and is due. A repeat always is.
+  claim succeeds
+    == ((old @addresses).get(id) is some(was)
+      and (was.attempts.has(attempt)
+        or (old @place == :open(attempt.by) and was.is_due_in(attempt.part))))
+
+  claim if succeeds {
+    (old @addresses).get(id) is some(was)
+      and @addresses.get(id) is some(now)
+      and now.is_after_report(was, attempt)
+  }
+
+  claim every other: AddressId {
+    other == id or @addresses.get(other) == (old @addresses).get(other)
+  }
+
+  claim @place == old @place
+  claim if fails { identical(self, old self) }
+
   edit address = @addresses.get(id) else fail Refusal.no_such_address
 
   // A handheld that never got its reply sends the report again, perhaps after a recall.

@@ -128,9 +128,26 @@ pub fn Office.hand_out(edit self, name: Enumerator) -> Handout? {
   @open_handout(name)
 }
 
+// A new attempt has to be due, and made by whoever has the address's cluster open. One that's
+// already recorded may be sent again.
+pub spec fn Office.allows_report(self, id: AddressId, attempt: Attempt) -> Bool {
+  @address(id) is some(address)
+    and (address.attempts.has(attempt)
+      or (@held_by.get(attempt.by) == @cluster_of.get(id) and address.is_due_in(attempt.part)))
+}
+
 // Records an attempt, and returns the address as it now stands.
 pub fn Office.report(edit self, id: AddressId, attempt: Attempt) -> Address {
+  claim succeeds == (old self).allows_report(id, attempt)
   claim if succeeds { @address(id) == result and result.attempts.has(attempt) }
+  claim if succeeds {
+    (old self).address(id) is some(was) and result.is_after_report(was, attempt)
+  }
+
+  // No other address changes, and no cluster moves.
+  claim every other: AddressId { other == id or @address(other) == (old self).address(other) }
+  claim identical(@queue, old @queue) and identical(@held_by, old @held_by)
+  claim if fails { identical(self, old self) }
 
   cluster_id = @cluster_of.get(id) else fail Refusal.no_such_address
   edit cluster = @clusters.get(cluster_id) else panic("a cluster is never removed")
