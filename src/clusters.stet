@@ -88,6 +88,11 @@ fn Cluster.has_work(self) -> Bool {
 
 // Ends an enumerator's turn. The cluster takes `ticket` only if it still has work.
 pub fn Cluster.take_back(edit self, from: Enumerator, ticket: Size) {
+  claim succeeds == (old @place == :open(from))
+  claim if succeeds { @place == :queued(ticket) or @place == :closed }
+  claim identical(@addresses, old @addresses)
+  claim if fails { identical(self, old self) }
+
   if @place != :open(from) { fail Refusal.not_held }
   @place = if @has_work() { :queued(ticket) } else { :closed }
 }

@@ -50,6 +50,19 @@ pub fn Office.new() -> Office { Office {} }
 
 fn Office.next_ticket(self) -> Size { @first_ticket + @queue.size }
 
+// The clusters that are waiting to go out, with the next one first.
+pub spec fn Office.queue_order(self) -> [ClusterId] { @queue.into_list() }
+
+pub spec fn Office.keeps_addresses(self, earlier: Office) -> Bool {
+  every id: AddressId { @address(id) == earlier.address(id) }
+}
+
+pub spec fn Office.keeps_other_holders(self, earlier: Office, name: Enumerator) -> Bool {
+  every other: Enumerator {
+    other == name or @held_by.get(other) == earlier.held_by.get(other)
+  }
+}
+
 pub fn Office.load(edit self, id: ClusterId, listed: NewAddresses) {
   claim if succeeds {
     every entry in listed { @address(entry.id) is not none }
@@ -157,6 +170,23 @@ pub fn Office.report(edit self, id: AddressId, attempt: Attempt) -> Address {
 
 // Takes a cluster back from the enumerator who has it open, and returns where it went.
 pub fn Office.take_back(edit self, id: ClusterId, from: Enumerator) -> Place {
+  claim succeeds == ((old @held_by).get(from) == id)
+
+  // It goes to the back of the queue if it has an address left to visit, and otherwise closes.
+  claim if succeeds {
+    @clusters.get(id) is some(cluster)
+      and result == cluster.place
+      and if any _, address in cluster.addresses { address.status() is :unresolved } {
+        result is :queued(_) and @queue_order() == (old self).queue_order() + [id]
+      } else {
+        result is :closed and @queue_order() == (old self).queue_order()
+      }
+  }
+
+  claim if succeeds { not @held_by.has(from) }
+  claim @keeps_other_holders(old self, from) and @keeps_addresses(old self)
+  claim if fails { identical(self, old self) }
+
   ticket = @next_ticket()
   edit cluster = @clusters.get(id) else fail Refusal.no_such_cluster
   cluster.take_back(from, ticket)
