@@ -23,6 +23,9 @@ type Found = cluster(Cluster?) | address(Address?) | has_free_cluster(Bool) | op
 pub shared port Engine = state_machine.Machine<Office, Command, Query, Answer, Refusal, Found>
 
 fn apply(edit office: Office, command: Command) -> Answer {
+  // Nothing undoes a refused command, so it mustn't have made an edit.
+  claim if fails { identical(office, old office) }
+
   match command {
     :load(cluster, listed) => {
       office.load(cluster, listed)
