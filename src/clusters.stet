@@ -25,10 +25,16 @@ pub type Cluster { pub readonly addresses: Map<AddressId, Address>, pub readonly
 
 pub Cluster is Bytes
 
+pub spec fn is_as_loaded(address: Address, entry: NewAddress) -> Bool {
+  address.street == entry.street and address.attempts.is_empty()
+}
+
 pub fn Cluster.new(listed: NewAddresses, ticket: Size) -> Cluster {
   claim if succeeds {
     result.place == :queued(ticket)
-      and every entry in listed { result.addresses.has(entry.id) }
+      and every entry in listed {
+        result.addresses.get(entry.id) is some(address) and is_as_loaded(address, entry)
+      }
       and every id, _ in result.addresses {
         any entry in listed { entry.id == id }
       }
@@ -46,12 +52,14 @@ pub fn Cluster.new(listed: NewAddresses, ticket: Size) -> Cluster {
 pub spec fn Cluster.continues(self, earlier: Cluster) -> Bool {
   every id, address in earlier.addresses {
     @addresses.get(id) is some(now)
+      and now.street == address.street
       and now.attempts.first_items(address.attempts.size) == address.attempts
   }
 }
 
 pub spec fn is_due(visit: Visit, address: Address) -> Bool {
   address.status() is :unresolved
+    and visit.street == address.street
     and not visit.schedule.is_empty()
     and every part in visit.schedule {
       every attempt in address.attempts { attempt.part != part }

@@ -39,7 +39,7 @@ pub type Office {
   }
   claim every name, id in @held_by { @clusters.get(id)?.place == :open(name) }
 
-  // No address is dropped, and no attempt is changed or removed.
+  // No address is dropped or given another street, and no attempt is changed or removed.
   claim every method {
     every id, cluster in old @clusters { @clusters.get(id) is some(now) and now.continues(cluster) }
   }
@@ -65,7 +65,11 @@ pub spec fn Office.keeps_other_holders(self, earlier: Office, name: Enumerator) 
 
 pub fn Office.load(edit self, id: ClusterId, listed: NewAddresses) {
   claim if succeeds {
-    every entry in listed { @address(entry.id) is not none }
+    every entry in listed {
+      @cluster_of.get(entry.id) == id
+        and @address(entry.id) is some(address)
+        and clusters.is_as_loaded(address, entry)
+    }
   }
 
   claim if fails { identical(self, old self) }
