@@ -23,6 +23,9 @@ type Found = cluster(Cluster?) | address(Address?) | has_free_cluster(Bool) | op
 pub shared port Engine = state_machine.Machine<Office, Command, Query, Answer, Refusal, Found>
 
 fn apply(edit office: Office, command: Command) -> Answer {
+  // A panic here would end the server.
+  claim never panics except [office.ticket_after]
+
   // Nothing undoes a refused command, so it mustn't have made an edit.
   claim if fails { identical(office, old office) }
 
@@ -38,6 +41,8 @@ fn apply(edit office: Office, command: Command) -> Answer {
 }
 
 fn find(office: Office, query: Query) -> Found {
+  claim never panics
+
   match query {
     :cluster(id) => :cluster(office.cluster(id))
     :address(id) => :address(office.address(id))

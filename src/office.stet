@@ -24,6 +24,11 @@ pub type Office {
     every address_id, _ in cluster.addresses { @cluster_of.get(address_id) == id }
   }
 
+  // The index has no other addresses, so it can't send a report astray or block a load.
+  claim every address_id, id in @cluster_of {
+    @clusters.get(id) is some(cluster) and cluster.addresses.has(address_id)
+  }
+
   // No cluster is mislaid: it's where its place says.
   claim every id, cluster in @clusters {
     match cluster.place {
@@ -48,7 +53,10 @@ pub Office is Bytes
 
 pub fn Office.new() -> Office { Office {} }
 
-fn Office.next_ticket(self) -> Size { @first_ticket + @queue.size }
+// This overflows only once 2^56 tickets have been taken.
+fn ticket_after(ticket: Size, count: Size) -> Size { ticket + count }
+
+fn Office.next_ticket(self) -> Size { ticket_after(@first_ticket, @queue.size) }
 
 // The clusters that are waiting to go out, with the next one first.
 pub spec fn Office.queue_order(self) -> [ClusterId] { @queue.into_list() }
@@ -93,6 +101,11 @@ pub fn Office.load(edit self, id: ClusterId, listed: NewAddresses) {
 pub fn Office.cluster(self, id: ClusterId) -> read Cluster? { @clusters.get(id) }
 
 pub fn Office.address(self, id: AddressId) -> read Address? {
+  claim (result is not none) == @cluster_of.has(id)
+  claim every _, home in @clusters {
+    if home.addresses.has(id) { result == home.addresses.get(id) }
+  }
+
   cluster = try @clusters.get(try @cluster_of.get(id))
   cluster.addresses.get(id)
 }
@@ -133,7 +146,8 @@ pub fn Office.hand_out(edit self, name: Enumerator) -> Handout? {
 
   if not @held_by.has(name) {
     id = try @queue.pop_front()
-    @first_ticket += 1
+    prove id == (old @queue)[0] and @clusters.has(id)
+    @first_ticket = ticket_after(@first_ticket, 1)
     edit cluster = @clusters.get(id) else panic("a cluster is never removed")
     cluster.open(name)
     @held_by[name] = id
