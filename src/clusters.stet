@@ -25,11 +25,18 @@ pub type Cluster { pub readonly addresses: Map<AddressId, Address>, pub readonly
 
 pub Cluster is Bytes
 
+pub spec fn has_no_repeats(listed: [NewAddress]) -> Bool {
+  every later in 0..listed.size {
+    every earlier in 0..later { listed[earlier].id != listed[later].id }
+  }
+}
+
 pub spec fn is_as_loaded(address: Address, entry: NewAddress) -> Bool {
   address.street == entry.street and address.attempts.is_empty()
 }
 
 pub fn Cluster.new(listed: NewAddresses, ticket: Size) -> Cluster {
+  claim succeeds == has_no_repeats(listed)
   claim if succeeds {
     result.place == :queued(ticket)
       and every entry in listed {
@@ -41,7 +48,11 @@ pub fn Cluster.new(listed: NewAddresses, ticket: Size) -> Cluster {
   }
 
   var addresses = Map<AddressId, Address>()
-  for entry in listed {
+  for at, entry in listed {
+    invariant every id, _ in addresses {
+      any earlier in 0..at { listed[earlier].id == id }
+    }
+
     if addresses.has(entry.id) { fail Refusal.duplicate_address }
     addresses[entry.id] = Address.new(entry.street)
   }

@@ -49,6 +49,9 @@ pub type Office {
     every id, cluster in old @clusters { @clusters.get(id) is some(now) and now.continues(cluster) }
   }
 
+  // Only a load adds an address, and only a report adds an attempt.
+  claim every method except [load, report] { @keeps_addresses(old self) }
+
 pub Office is Bytes
 
 pub fn Office.new() -> Office { Office {} }
@@ -72,6 +75,12 @@ pub spec fn Office.keeps_other_holders(self, earlier: Office, name: Enumerator) 
 }
 
 pub fn Office.load(edit self, id: ClusterId, listed: NewAddresses) {
+  claim succeeds
+    == (not (old @clusters).has(id)
+      and clusters.has_no_repeats(listed)
+      and every entry in listed { (old self).address(entry.id) is none }
+      and (old @cluster_of).size + listed.size <= 1_000_000)
+
   claim if succeeds {
     every entry in listed {
       @cluster_of.get(entry.id) == id
@@ -80,6 +89,12 @@ pub fn Office.load(edit self, id: ClusterId, listed: NewAddresses) {
     }
   }
 
+  claim every other: AddressId {
+    @address(other) == (old self).address(other) or any entry in listed { entry.id == other }
+  }
+
+  claim if succeeds { @queue_order() == (old self).queue_order() + [id] }
+  claim identical(@held_by, old @held_by)
   claim if fails { identical(self, old self) }
 
   if @clusters.has(id) { fail Refusal.cluster_exists }
@@ -110,7 +125,11 @@ pub fn Office.address(self, id: AddressId) -> read Address? {
   cluster.addresses.get(id)
 }
 
-pub fn Office.has_free_cluster(self) -> Bool { not @queue.is_empty() }
+pub fn Office.has_free_cluster(self) -> Bool {
+  claim result == any _, cluster in @clusters { cluster.place is :queued(_) }
+
+  not @queue.is_empty()
+}
 
 spec fn Office.is_work_due(self, handout: Handout) -> Bool {
   every visit in handout.visits {
@@ -143,6 +162,15 @@ pub fn Office.hand_out(edit self, name: Enumerator) -> Handout? {
   claim if result is some(handout) { @is_work_due(handout) and @is_work_complete(handout) }
   claim result?.cluster == @held_by.get(name)
   claim result?.cluster == ((old @held_by).get(name) else (old @queue).first())
+
+  // Only that cluster leaves the queue, and the rest keep their order.
+  claim if result is some(handout) and not (old @held_by).has(name) {
+    (old self).queue_order() == [handout.cluster] + @queue_order()
+  } else {
+    identical(self, old self)
+  }
+
+  claim @keeps_other_holders(old self, name)
 
   if not @held_by.has(name) {
     id = try @queue.pop_front()
@@ -202,7 +230,7 @@ pub fn Office.take_back(edit self, id: ClusterId, from: Enumerator) -> Place {
   }
 
   claim if succeeds { not @held_by.has(from) }
-  claim @keeps_other_holders(old self, from) and @keeps_addresses(old self)
+  claim @keeps_other_holders(old self, from)
   claim if fails { identical(self, old self) }
 
   ticket = @next_ticket()
