@@ -54,11 +54,25 @@ pub fn Address.status(self) -> Status {
   :unresolved
 }
 
+pub spec fn Address.is_due_in(self, part: DayPart) -> Bool {
+  @status() is :unresolved and every attempt in @attempts { attempt.part != part }
+}
+
+// How many day-parts lie between the last attempt's, or else the start of the day, and `part`.
+spec fn Address.parts_before(self, part: DayPart) -> Int {
+  last = @attempts.last() else return Int(part)
+  (Int(part) - Int(last.part) + 2) % 3
+}
+
 // The day-parts of the attempts that are still to be made, with the next one first.
 pub fn Address.schedule(self) -> List<DayPart> {
   claim every part in result {
     every attempt in @attempts { attempt.part != part }
   }
+
+  // It has each day-part that's due, once, going round the day from the last attempt.
+  claim every part in DayPart.all { result.has(part) == @is_due_in(part) }
+  claim every at in 1..result.size { @parts_before(result[at - 1]) < @parts_before(result[at]) }
 
   // An address is never left unresolved with no visit to make, or visited once it's settled.
   claim result.is_empty() == (@status() is not :unresolved)
@@ -72,10 +86,6 @@ pub fn Address.schedule(self) -> List<DayPart> {
 
   second = next_in_rotation(first)
   [first, second, next_in_rotation(second)].filter(part => not @has_tried(part))
-}
-
-pub spec fn Address.is_due_in(self, part: DayPart) -> Bool {
-  @status() is :unresolved and every attempt in @attempts { attempt.part != part }
 }
 
 // Whether this is `earlier` with the attempt at the end of its history, or as it was if the attempt

@@ -71,10 +71,17 @@ pub spec fn Cluster.continues(self, earlier: Cluster) -> Bool {
 pub spec fn is_due(visit: Visit, address: Address) -> Bool {
   address.status() is :unresolved
     and visit.street == address.street
+    and visit.schedule == address.schedule()
     and not visit.schedule.is_empty()
     and every part in visit.schedule {
       every attempt in address.attempts { attempt.part != part }
     }
+}
+
+pub spec fn lists_each_once(visits: [Visit]) -> Bool {
+  every later in 0..visits.size {
+    every earlier in 0..later { visits[earlier].id != visits[later].id }
+  }
 }
 
 pub fn Cluster.visits(self) -> List<Visit> {
@@ -89,8 +96,12 @@ pub fn Cluster.visits(self) -> List<Visit> {
     }
   }
 
+  claim lists_each_once(result)
+
   var visits = List<Visit>()
   for id, address in @addresses {
+    invariant lists_each_once(visits) and every visit in visits { not _rest.has(visit.id) }
+
     if address.status() is :unresolved {
       visits.push(Visit { id, street: address.street, schedule: address.schedule() })
     }

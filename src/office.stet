@@ -132,7 +132,7 @@ pub fn Office.has_free_cluster(self) -> Bool {
 }
 
 spec fn Office.is_work_due(self, handout: Handout) -> Bool {
-  every visit in handout.visits {
+  clusters.lists_each_once(handout.visits) and every visit in handout.visits {
     @cluster_of.get(visit.id) == handout.cluster
       and @address(visit.id) is some(address)
       and clusters.is_due(visit, address)
