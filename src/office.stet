@@ -203,6 +203,13 @@ pub fn Office.report(edit self, id: AddressId, attempt: Attempt) -> Address {
     (old self).address(id) is some(was) and result.is_after_report(was, attempt)
   }
 
+  // The refusal tells anyone but the holder nothing about the address's history.
+  claim if not succeeds
+      and (old @cluster_of).get(id) is some(home)
+      and (old @held_by).get(attempt.by) != home {
+    fails :not_held
+  }
+
   // No other address changes, and no cluster moves.
   claim every other: AddressId { other == id or @address(other) == (old self).address(other) }
   claim identical(@queue, old @queue) and identical(@held_by, old @held_by)

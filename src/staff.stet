@@ -23,6 +23,16 @@ pub fn from_env() -> Staff {
 }
 
 pub fn Staff.identify(self, socket: net.Conn, token: Str) -> auth_throttle.Outcome<Caller> {
+  // The caller is the token's owner, in the role whose list has it.
+  claim if result is :valid(caller) {
+    any auth_throttle.verify_token_text(_, given, tokens) returned :valid(owner) {
+      given == token and match caller {
+        :supervisor(name) => identical(tokens, @supervisors) and name == owner
+        :enumerator(name) => identical(tokens, @enumerators) and name.value == owner
+      }
+    }
+  }
+
   // Enumerators come first, or each of their many sign-ins would count as a wrong guess.
   match auth_throttle.verify_token_text(socket, token, @enumerators) {
     :valid(name) => return :valid(:enumerator(Enumerator(checked_name(name))))

@@ -4,7 +4,7 @@ import net
 import tasks
 import server/listener
 import ./addresses { Attempt }
-import ./engine
+import ./engine { Engine }
 import ./line { Line }
 import ./names { Enumerator }
 import ./refusal { Refusal }
@@ -25,6 +25,12 @@ pub const options: listener.Options = listener.Options {
 }
 
 pub fn handle_connection(edit connection: listener.Connection, roster: Staff) {
+  // A connection reaches the office only by requests, made as the person whose token it gave.
+  claim never uses Engine except [respond]
+  claim before respond(_, caller, _) {
+    last Staff.identify returned :valid(found) and found == caller
+  }
+
   sign_in_and_serve(edit connection, roster) catch e {
     match e {
       listener.EndReason(reason) => fail reason
@@ -81,6 +87,20 @@ fn serve_requests(edit connection: listener.Connection, caller: Caller) {
 }
 
 fn respond(edit connection: listener.Connection, caller: Caller, request: Request) -> Text {
+  // Only a supervisor loads addresses, or looks at clusters, histories or the line.
+  claim if caller is not :supervisor(_) {
+    engine.load never called
+      and engine.cluster never called
+      and engine.address never called
+      and Line.waiting never called
+  }
+
+  // An enumerator acts only in their own name, and nobody else takes a cluster or reports for them.
+  claim before engine.open_handout(name) { caller == :enumerator(name) }
+  claim before engine.hand_out(name) { caller == :enumerator(name) }
+  claim before engine.report(_, attempt) { caller == :enumerator(attempt.by) }
+  claim before engine.take_back(_, from) { caller is :supervisor(_) or caller == :enumerator(from) }
+
   match (caller, request) {
     (:supervisor(_), :load(cluster, listed)) => {
       engine.load(cluster, listed)

@@ -3,7 +3,6 @@ import fake_net
 import system { FakeDisk, FakeEnv }
 import test_peers { Client, Step, with_peers }
 import server/state_machine
-import ./engine { Engine }
 
 const server_port = 7000
 
