@@ -1,65 +1,8 @@
-// Compares the office with a slow model, which is written from the spec and shares none of its
-// code.
+// Compares the office with the slow model.
 import random
-import time
-import ./addresses { DayPart, Outcome }
+import ./addresses { DayPart }
 import ./clusters { NewAddress }
-
-type Model {
-  members: List<(AddressId, ClusterId)> = [],
-  attempts: List<(AddressId, Attempt)> = [],
-  queue: List<ClusterId> = [],
-  open: List<(Enumerator, ClusterId)> = [],
-}
-
-fn Model.history(self, id: AddressId) -> List<Attempt> {
-  @attempts.filter(entry => entry.0 == id).map(entry => entry.1)
-}
-
-fn Model.needs_visit(self, id: AddressId) -> Bool {
-  history = @history(id)
-  history.size < 3 and history.all(attempt => attempt.outcome is :no_answer | :refused)
-}
-
-fn Model.work_in(self, id: ClusterId) -> List<AddressId> {
-  @members.filter(member => member.1 == id and @needs_visit(member.0)).map(member => member.0)
-}
-
-fn Model.load(edit self, id: ClusterId, listed: [AddressId]) -> Refusal? {
-  if @members.any(member => member.1 == id) { return :cluster_exists }
-  all = @members.map(member => member.0) + listed
-  if Set.of(all).size < all.size { return :duplicate_address }
-  for address in listed { @members.push((address, id)) }
-  @queue.push(id)
-  none
-}
-
-fn Model.hand_out(edit self, name: Enumerator) -> (ClusterId, List<AddressId>)? {
-  if not @open.any(entry => entry.0 == name) and not @queue.is_empty() {
-    @open.push((name, @queue.remove(0)))
-  }
-
-  (_, id) = try @open.first_where(entry => entry.0 == name)
-  (id, @work_in(id))
-}
-
-fn Model.report(edit self, id: AddressId, attempt: Attempt) -> Refusal? {
-  (_, cluster) = @members.first_where(member => member.0 == id) else return :no_such_address
-  if @attempts.has((id, attempt)) { return none }
-  if not @open.has((attempt.by, cluster)) { return :not_held }
-  if not @needs_visit(id) { return :settled }
-  if @history(id).any(earlier => earlier.part == attempt.part) { return :repeated_day_part }
-  @attempts.push((id, attempt))
-  none
-}
-
-fn Model.take_back(edit self, id: ClusterId, from: Enumerator) -> Refusal? {
-  if not @members.any(member => member.1 == id) { return :no_such_cluster }
-  if not @open.has((from, id)) { return :not_held }
-  @open.retain(entry => entry.1 != id)
-  if not @work_in(id).is_empty() { @queue.push(id) }
-  none
-}
+import ./model { Model, any_attempt }
 
 fn refusal_of(change: fn() fails Refusal) -> Refusal? {
   change() catch reason { return reason }
@@ -71,13 +14,6 @@ fn new_addresses(ids: [AddressId]) -> NewAddresses {
 }
 
 fn any_address(edit rng: random.Rng) -> AddressId { AddressId("a{rng.below(6)}") }
-
-// Most attempts fail, so that addresses often get as far as proxy follow-up.
-fn any_attempt(edit rng: random.Rng, by: Enumerator) -> Attempt {
-  outcome: Outcome = if rng.below(2) == 0 { Outcome.all[rng.below(4)] } else { :no_answer }
-  day = time.Date { year: 2030, month: 5, day: 1 + rng.below(2) }
-  Attempt { by, outcome, day, part: DayPart.all[rng.below(3)] }
-}
 
 fn take_step(edit office: Office, edit model: Model, edit rng: random.Rng) {
   name = Enumerator("e{rng.below(3)}")
