@@ -1,8 +1,12 @@
 // These tests run the real main on a simulated network, disk and clock.
+import random
 import tasks
 import server/scenarios {
   checkpoint, close, kill, power_loss, send_sigterm, set_disk_fault, start, wait, write_bytes,
 }
+import ./model { any_attempt }
+import ./names { AddressId, ClusterId, Enumerator, Id }
+import ./server_model { ServerModel, street_of }
 
 with scenarios
 
@@ -383,6 +387,16 @@ test "each role is refused the other's requests" {
 
 type Ending = killed | lost_power | stopped
 
+fn restart(ending: Ending) {
+  match ending {
+    :killed => kill()
+    :lost_power => power_loss()
+    :stopped => send_sigterm()
+  }
+
+  start([])
+}
+
 test "histories, open clusters and the queue's order all come back after a restart" {
   with_server(() => {
     sign_in(["sue", "ann", "bob", "cy"])
@@ -391,13 +405,7 @@ test "histories, open clusters and the queue's order all come back after a resta
     _ = send("ann", "REPORT elm1 refused 2030-05-01 evening")
     expect send("ann", "RETURN elm") == "OK queued"
 
-    match each(Ending.all) {
-      :killed => kill()
-      :lost_power => power_loss()
-      :stopped => send_sigterm()
-    }
-
-    start([])
+    restart(each(Ending.all))
     reconnect(["sue", "ann", "bob", "cy"])
     expect send("sue", "HISTORY elm1")
       == "OK 1 unresolved morning,afternoon\nrefused 2030-05-01 evening ann"
@@ -484,5 +492,84 @@ test "a street is passed on as it was written" {
     sign_in(["sue", "ann"])
     expect send("sue", "LOAD c.1 1\r\n0042_a 7½ Cañón  Rd, Apt #3\r") == "OK"
     expect send("ann", "NEXT") == "OK 1 c.1\n0042_a morning,afternoon,evening 7½ Cañón  Rd, Apt #3"
+  })
+}
+
+// ## The whole server against the slow model
+
+const handhelds: List<Text> = ["ann", "bob", "cy", "dee"]
+const everyone: List<Text> = handhelds + ["sue"]
+const cluster_ids: List<ClusterId> = List.filled_by(6, number => ClusterId("c{number}"))
+const address_ids: List<AddressId> = List.filled_by(12, number => AddressId("a{number}"))
+
+fn pick<T: Copy>(edit rng: random.Rng, choices: [T]) -> T { choices[rng.below(choices.size)] }
+
+// It's usually the one that the enumerator has open, so that most requests are accepted.
+fn likely_cluster(model: ServerModel, edit rng: random.Rng, name: Enumerator) -> ClusterId {
+  held = model.office.open.first_where(entry => entry.0 == name)
+  if held is some((_, id)) and rng.below(5) > 0 { id } else { pick(edit rng, cluster_ids) }
+}
+
+fn load_any(edit model: ServerModel, edit rng: random.Rng) {
+  id = pick(edit rng, cluster_ids)
+  listed = List.filled_by(1 + rng.below(3), _ => pick(edit rng, address_ids))
+  lines = listed.map(address => "{address} {street_of(address, id)}").join("\n")
+  expect send("sue", "LOAD {id} {listed.size}\n{lines}") == model.load(id, listed)
+}
+
+fn make_request(edit model: ServerModel, edit rng: random.Rng, name: Enumerator) {
+  cluster = likely_cluster(model, edit rng, name)
+  match rng.below(8) {
+    0 | 1 => expect send("{name}", "NEXT") == model.next(name)
+    2 => expect send("{name}", "RETURN {cluster}") == model.take_back(cluster, name)
+    else => {
+      members = model.office.members.filter(member => member.1 == cluster).map(member => member.0)
+      id = pick(edit rng, members + [pick(edit rng, address_ids)])
+      attempt = any_attempt(edit rng, name)
+      expect send("{name}", "REPORT {id} {attempt.outcome.name} {attempt.day} {attempt.part.name}")
+        == model.report(id, attempt)
+    }
+  }
+}
+
+fn take_step(edit model: ServerModel, edit rng: random.Rng) {
+  name = Enumerator(Id(pick(edit rng, handhelds)))
+  match rng.below(40) {
+    0 => {
+      restart(pick(edit rng, Ending.all))
+      reconnect(everyone)
+      model.line.clear()
+      expect_same_records(model)
+    }
+    1 | 2 => {
+      reconnect(["{name}"])
+      model.line.retain(waiter => waiter != name)
+    }
+    3 | 4 => {
+      cluster = likely_cluster(model, edit rng, name)
+      expect send("sue", "RECALL {cluster} {name}") == model.take_back(cluster, name)
+    }
+    5..=7 => load_any(edit model, edit rng)
+    else => if not model.line.has(name) { make_request(edit model, edit rng, name) }
+  }
+}
+
+fn expect_same_records(model: ServerModel) {
+  requests = cluster_ids.map(id => "CLUSTER {id}") + address_ids.map(id => "HISTORY {id}")
+  replies = cluster_ids.map(id => model.cluster(id)) + address_ids.map(id => model.history(id))
+  expect send("sue", requests.join("\n")) == replies.join("\n")
+}
+
+test "every reply and the line agree with the model, through drops and restarts" (seed: u32) {
+  with_server(() => {
+    var model = ServerModel {}, rng = random.new(seed)
+    sign_in(everyone)
+    for _ in 0..150 {
+      take_step(edit model, edit rng)
+      if model.serve_line() is some((name, handout)) { expect receive("{name}") == handout }
+      expect waiting_names() == model.line.map(name => "{name}")
+    }
+
+    expect_same_records(model)
   })
 }

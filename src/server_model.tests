@@ -1,0 +1,89 @@
+// What README.md says that the server replies, worked out from the slow model and a plain list of
+// who is waiting.
+import ./addresses { Attempt }
+import ./model { Model }
+import ./names { AddressId, ClusterId, Enumerator }
+
+pub data ServerModel { office: Model = Model {}, line: List<Enumerator> = [] }
+
+// No two entries have the same street, so a reply can't get one from another by luck.
+pub fn street_of(address: AddressId, cluster: ClusterId) -> Text { "{address} {cluster} St" }
+
+fn with_lines(heading: Text, lines: [Text]) -> Text { ([heading] + lines).join("\n") }
+
+fn ServerModel.schedule(self, id: AddressId) -> Text {
+  tried = @office.history(id).map(attempt => Text(attempt.part.name))
+  two_days: List<Text> = ["morning", "afternoon", "evening", "morning", "afternoon", "evening"]
+  start = if tried.last() is some(last) and two_days.find(last) is some(at) { at + 1 } else { 0 }
+  two_days[start..start + 3].filter(part => not tried.has(part)).join(",")
+}
+
+fn ServerModel.status(self, id: AddressId) -> Text {
+  if @office.needs_visit(id) { return "unresolved" }
+  is_resolved = @office.history(id).any(attempt => attempt.outcome is :interviewed | :vacant)
+  if is_resolved { "resolved" } else { "proxy" }
+}
+
+fn ServerModel.status_and_schedule(self, id: AddressId) -> Text {
+  if @office.needs_visit(id) { "unresolved {@schedule(id)}" } else { @status(id) }
+}
+
+fn ServerModel.place(self, id: ClusterId) -> Text {
+  if @office.open.first_where(entry => entry.1 == id) is some((name, _)) { return "open {name}" }
+  if @office.queue.has(id) { "queued" } else { "closed" }
+}
+
+fn ServerModel.hand_out(edit self, name: Enumerator) -> Text? {
+  (cluster, work) = try @office.hand_out(name)
+  with_lines(
+    "OK {work.size} {cluster}",
+    work.map(id => "{id} {@schedule(id)} {street_of(id, cluster)}"),
+  )
+}
+
+// Returns nothing if the enumerator has to wait.
+pub fn ServerModel.next(edit self, name: Enumerator) -> Text {
+  if @hand_out(name) is some(reply) { return reply }
+  @line.push(name)
+  ""
+}
+
+// Returns who is served now, and what they're sent, if anyone is.
+pub fn ServerModel.serve_line(edit self) -> (Enumerator, Text)? {
+  name = copy try @line.first()
+  reply = try @hand_out(name)
+  @line.remove(0)
+  (name, reply)
+}
+
+pub fn ServerModel.load(edit self, id: ClusterId, listed: [AddressId]) -> Text {
+  if @office.load(id, listed) is some(refusal) { "ERR {refusal.name}" } else { "OK" }
+}
+
+pub fn ServerModel.report(edit self, id: AddressId, attempt: Attempt) -> Text {
+  if @office.report(id, attempt) is some(refusal) { return "ERR {refusal.name}" }
+  "OK {@status_and_schedule(id)}"
+}
+
+pub fn ServerModel.take_back(edit self, id: ClusterId, from: Enumerator) -> Text {
+  if @office.take_back(id, from) is some(refusal) { return "ERR {refusal.name}" }
+  "OK {@place(id)}"
+}
+
+pub fn ServerModel.cluster(self, id: ClusterId) -> Text {
+  members = @office.members.filter(member => member.1 == id).map(member => member.0)
+  if members.is_empty() { return "ERR no_such_cluster" }
+  with_lines(
+    "OK {members.size} {@place(id)}",
+    members.map(address => "{address} {@status(address)} {street_of(address, id)}"),
+  )
+}
+
+pub fn ServerModel.history(self, id: AddressId) -> Text {
+  if not @office.members.any(member => member.0 == id) { return "ERR no_such_address" }
+  history = @office.history(id)
+  with_lines(
+    "OK {history.size} {@status_and_schedule(id)}",
+    history.map(each => "{each.outcome.name} {each.day} {each.part.name} {each.by}"),
+  )
+}
