@@ -22,6 +22,7 @@
 - An attempt's day is recorded as reported, and isn't compared with the clock or with other attempts. Histories and the rotation follow the order of the reports.
 - A first visit is scheduled for the morning.
 - An enumerator has one connection at most, and signing in ends the earlier one.
+- A handheld is in line from when the server reads its `NEXT` until it's answered. So one that asks for its open cluster again is briefly listed as waiting.
 - A handheld loses its place in line if it disconnects, closes its sending side or signs in again, or if the server restarts.
 - A silent connection is closed after a minute, or after an hour once it has signed in. A wait for a cluster has no limit.
 - A load is all or nothing. Clusters and addresses can't be edited or removed.

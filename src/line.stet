@@ -9,17 +9,19 @@ import ./engine
 import ./names { Enumerator }
 import ./office { Handout }
 
-const queue_key = "clusters"
-
 pub data Waiter { name: Enumerator, since: Moment }
+
+// A handheld takes the next number each time that it joins the line.
+data Member { number: u64, waiter: Waiter }
 
 pub shared port Line = WaitingLine { join, leave, waiting, set_has_free_cluster, answer_waiter }
 
 pub type WaitingLine {
-  turns: waiters.Waiters = waiters.Waiters.new(),
+  members: List<Member> = [],
+  next_number: u64 = 0,
 
-  // `turns` can't be listed, so this says who is in it, in the same order.
-  members: List<(tasks.UnitId, Waiter)> = [],
+  // Each member waits here at a key of its own, so that `members` alone decides whose turn it is.
+  turns: waiters.Waiters = waiters.Waiters.new(),
 
   // This trails the office's queue. It only says when to try, and the office decides who gets what.
   has_free_cluster: Bool = false,
@@ -27,34 +29,42 @@ pub type WaitingLine {
 
 pub fn new() -> WaitingLine { WaitingLine {} }
 
-// However a wait ends, even in a panic, this is dropped, and its handheld is no longer listed.
-unique type Membership { session: tasks.UnitId } cleanup Line.leave(session)
+fn key_of(number: u64) -> [u8; 8] { number.be_bytes() }
+
+// However a wait ends, even in a panic, this is dropped, and its handheld leaves the line.
+unique type Membership { number: u64 } cleanup Line.leave(number)
 
 fn WaitingLine.join(edit self, waiter: Waiter) -> Membership {
-  session = tasks.current_unit()
-  @members.push((session, waiter))
-  Membership { session }
+  number = @next_number
+  @next_number += 1
+  @members.push(Member { number, waiter })
+  Membership { number }
 }
 
-fn WaitingLine.leave(edit self, session: tasks.UnitId) {
-  @members.retain(((member, _)) => member != session)
+fn WaitingLine.leave(edit self, number: u64) {
+  @members.retain(member => member.number != number)
+  @wake_next()
 }
 
-fn WaitingLine.waiting(self) -> List<Waiter> { @members.map(((_, waiter)) => waiter) }
+fn WaitingLine.waiting(self) -> List<Waiter> { @members.map(member => member.waiter) }
 
 // Only one waiter is let through at a time, so that the first in line gets the first cluster.
-fn WaitingLine.available(self) -> Size {
-  if @has_free_cluster { 1 } else { 0 }
+fn WaitingLine.whose_turn(self) -> u64? {
+  if @has_free_cluster { @members.first()?.number } else { none }
+}
+
+fn WaitingLine.wake_next(edit self) {
+  if @whose_turn() is some(number) { @turns.wake(key_of(number), 1) }
 }
 
 fn WaitingLine.set_has_free_cluster(edit self, has_free_cluster: Bool) {
   @has_free_cluster = has_free_cluster
-  @turns.wake(queue_key, @available())
+  @wake_next()
 }
 
 fn WaitingLine.answer_waiter(edit self, query: waiters.Query) -> waiters.Reply {
-  available = @available()
-  @turns.answer(query, _ => available)
+  turn = @whose_turn()
+  @turns.answer(query, key => if turn is some(number) and key == key_of(number) { 1 } else { 0 })
 }
 
 // Tells the line whether a cluster is free, at the start and after each command, until it's
@@ -78,13 +88,15 @@ type Turn = served(Handout) | failed(error.Error)
 
 // Returns the enumerator's open cluster, and first waits in line for one if they have none.
 pub fn wait_for_cluster(edit connection: listener.Connection, name: Enumerator) -> Handout {
+  connection.flush()  // This comes first, or a handheld that isn't reading would hold up the line.
+
+  // The look-up may wait for the disk, and a handheld that asks meanwhile mustn't pass this one.
+  membership = Line.join(Waiter { name, since: Clock.now() })
   if engine.open_handout(name) is some(handout) { return handout }
 
-  connection.flush()
-  _membership = Line.join(Waiter { name, since: Clock.now() })
   turn = waiters.wait_in_queue(
     edit connection,
-    [queue_key],
+    [key_of(membership.number)],
     forever,
     waiters.WaitOptions {},
     query => Line.answer_waiter(query),

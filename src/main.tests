@@ -495,6 +495,107 @@ test "a street is passed on as it was written" {
   })
 }
 
+// ## Races
+
+test "handhelds that ask at once are served in the order that the supervisor is shown" {
+  with_server(() => {
+    sign_in(["sue", "ann", "bob", "cy"])
+    line = simulate(only: [], () => {
+      expect tasks.map(["ann", "bob", "cy"], name => send(name, "NEXT")) == ["", "", ""]
+      waiting_names()
+    })
+
+    expect line.sorted() == ["ann", "bob", "cy"]
+    for at, name in line {
+      load_cluster("c{at}", 1)
+      expect receive(name).starts_with("OK 1 c{at}\n")
+    }
+  })
+}
+
+test "handhelds that ask while the disk is slow keep the order in which they asked" {
+  with_server(() => {
+    sign_in(["sue", "ann", "bob", "cy", "dee"])
+    load_cluster("elm", 1)
+    _ = send("dee", "NEXT")
+    set_disk_fault(:slow(5s))
+    simulate(only: [], () => {
+      expect send("dee", "REPORT elm1 refused 2030-05-01 morning") == ""
+      for name in ["cy", "ann", "bob"] { expect send(name, "NEXT") == "" }
+      wait(10s)
+    })
+
+    set_disk_fault(:ok)
+    expect waiting_names() == ["cy", "ann", "bob"]
+  })
+}
+
+test "each handheld in line is served as soon as there's a cluster for it" {
+  with_server(() => {
+    sign_in(["sue", "ann", "bob"])
+    for name in ["ann", "bob"] { expect send(name, "NEXT") == "" }
+    expect send("sue", "LOAD elm 1\ne1 1 Elm St\nLOAD oak 1\no1 1 Oak St") == "OK\nOK"
+
+    // A waiter that nobody woke would only look again after a second.
+    expect send("sue", "WAITING") == "OK 0"
+  })
+}
+
+test "a report that races a recall is either refused, or left out of the next schedule" {
+  with_server(() => {
+    sign_in(["sue", "ann", "bob"])
+    load_cluster("elm", 1)
+    _ = send("ann", "NEXT")
+    expect send("bob", "NEXT") == ""
+    (reported, recalled) = simulate(
+      only: [],
+      () => tasks.all(
+        () => send("ann", "REPORT elm1 refused 2030-05-01 morning"),
+        () => send("sue", "RECALL elm ann"),
+      ),
+    )
+    expect recalled == "OK queued"
+    is_accepted = reported == "OK unresolved afternoon,evening"
+    expect is_accepted or reported == "ERR not_held"
+    schedule = if is_accepted { "afternoon,evening" } else { "morning,afternoon,evening" }
+    expect receive("bob") == "OK 1 elm\nelm1 {schedule} 1 elm St"
+  })
+}
+
+test "a cluster that's returned and recalled at once goes out again only once" {
+  with_server(() => {
+    sign_in(["sue", "ann", "bob", "cy"])
+    load_cluster("elm", 1)
+    handout = send("ann", "NEXT")
+    for name in ["bob", "cy"] { expect send(name, "NEXT") == "" }
+    (returned, recalled) = simulate(
+      only: [],
+      () => tasks.all(() => send("ann", "RETURN elm"), () => send("sue", "RECALL elm ann")),
+    )
+    expect [returned, recalled].sorted() == ["ERR not_held", "OK queued"]
+    expect receive("bob") == handout
+    expect waiting_names() == ["cy"]
+  })
+}
+
+test "of two loads that race for an address, one is accepted and the other leaves nothing" {
+  with_server(() => {
+    clusters: List<Text> = ["elm", "oak"]
+    for id in clusters {
+      expect send(id, "HELLO {token_of("sue")}") == "OK supervisor sue"
+    }
+
+    replies = simulate(
+      only: [],
+      () => tasks.map(clusters, id => send(id, "LOAD {id} 2\n{id}1 1 {id} St\ncorner 1 Main St")),
+    )
+    expect replies.sorted() == ["ERR duplicate_address", "OK"]
+    for at, id in clusters {
+      expect (send(id, "HISTORY {id}1") == "ERR no_such_address") == (replies[at] != "OK")
+    }
+  })
+}
+
 // ## The whole server against the slow model
 
 const handhelds: List<Text> = ["ann", "bob", "cy", "dee"]
