@@ -26,6 +26,11 @@ pub type WaitingLine {
   // This trails the office's queue. It only says when to try, and the office decides who gets what.
   has_free_cluster: Bool = false,
 }
+  // The members are in the order in which they joined, and no two share a number.
+  claim every later in 0..@members.size {
+    @members[later].number < @next_number
+      and every earlier in 0..later { @members[earlier].number < @members[later].number }
+  }
 
 pub fn new() -> WaitingLine { WaitingLine {} }
 
@@ -35,6 +40,8 @@ fn key_of(number: u64) -> [u8; 8] { number.be_bytes() }
 unique type Membership { number: u64 } cleanup Line.leave(number)
 
 fn WaitingLine.join(edit self, waiter: Waiter) -> Membership {
+  claim @members == old @members + [Member { number: result.number, waiter }]
+
   number = @next_number
   @next_number += 1
   @members.push(Member { number, waiter })
@@ -42,6 +49,8 @@ fn WaitingLine.join(edit self, waiter: Waiter) -> Membership {
 }
 
 fn WaitingLine.leave(edit self, number: u64) {
+  claim @members == (old @members).filter(member => member.number != number)
+
   @members.retain(member => member.number != number)
   @wake_next()
 }
@@ -50,6 +59,12 @@ fn WaitingLine.waiting(self) -> List<Waiter> { @members.map(member => member.wai
 
 // Only one waiter is let through at a time, so that the first in line gets the first cluster.
 fn WaitingLine.whose_turn(self) -> u64? {
+  claim (result is not none) == (@has_free_cluster and not @members.is_empty())
+  claim if result is some(turn) {
+    any member in @members { member.number == turn }
+      and every member in @members { turn <= member.number }
+  }
+
   if @has_free_cluster { @members.first()?.number } else { none }
 }
 
@@ -88,6 +103,9 @@ type Turn = served(Handout) | failed(error.Error)
 
 // Returns the enumerator's open cluster, and first waits in line for one if they have none.
 pub fn wait_for_cluster(edit connection: listener.Connection, name: Enumerator) -> Handout {
+  // It has its place in line before it waits for the office at all.
+  claim before engine.open_handout(_) { Line.join called }
+
   connection.flush()  // This comes first, or a handheld that isn't reading would hold up the line.
 
   // The look-up may wait for the disk, and a handheld that asks meanwhile mustn't pass this one.
