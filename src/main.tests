@@ -430,7 +430,7 @@ test "a cluster isn't handed out unless that can be saved" {
   })
 }
 
-// These two run many times, with a crash, a power loss or a bad disk at each write in turn.
+// These three run many times, with a crash, a power loss or a bad disk at each write in turn.
 test "whatever fails, a confirmed attempt is kept, and a retry doesn't count it twice" {
   with_server(() => {
     sign_in(["sue", "ann"])
@@ -470,6 +470,100 @@ test "whatever fails as a cluster changes hands, exactly one enumerator ends up 
     expect replies.map(reply => reply.1).sorted() == ["", handout]
     if to_bob == handout { expect replies.has(("bob", handout)) }
     if to_cy == handout { expect replies.has(("cy", handout)) }
+  })
+}
+
+test "whatever fails, a load is all or nothing, and a confirmed one reaches the line" {
+  with_server(() => {
+    sign_in(["sue", "ann"])
+    load = "LOAD elm 2\ne1 1 Elm St\ne2 2 Elm St"
+    expect send("ann", "NEXT") == ""
+    reply = simulate(() => send("sue", load))
+
+    reconnect(["sue", "ann"])
+    retried = send("sue", load)
+    expect retried == "ERR cluster_exists" or (retried == "OK" and reply != "OK")
+    expect send("ann", "NEXT")
+      == "OK 2 elm\ne1 morning,afternoon,evening 1 Elm St\ne2 morning,afternoon,evening 2 Elm St"
+  })
+}
+
+test "the line keeps its order while syncs fail, and moves again once they work" {
+  with_server(() => {
+    sign_in(["sue", "ann", "bob"])
+    for name in ["bob", "ann"] { expect send(name, "NEXT") == "" }
+    set_disk_fault(:error)
+    expect send("sue", "LOAD elm 1\ne1 1 Elm St") == ""
+    wait(2m)
+
+    set_disk_fault(:ok)
+    wait(1m)
+    expect receive("bob").starts_with("OK 1 elm\n")
+    reconnect(["sue"])
+    expect waiting_names() == ["ann"]
+  })
+}
+
+test "a request that's cut off isn't run, even if what arrived would be one" {
+  with_server(() => {
+    sign_in(["sue", "ann"])
+    _ = write_bytes("sue", each("LOAD oak 2\no1 1 Oak St\n", "LOAD oak 1\no1 1 Oak"), 1s)
+    reconnect(["sue"])
+    load_cluster("elm", 1)
+    _ = send("ann", "NEXT")
+    _ = write_bytes("ann", "RETURN elm", 1s)
+    close("ann")
+    wait(1s)
+    expect send("sue", "CLUSTER oak\nHISTORY o1\nCLUSTER elm")
+      == "ERR no_such_cluster\nERR no_such_address\nOK 1 open ann\nelm1 unresolved 1 elm St"
+  })
+}
+
+test "requests that were left on a replaced connection aren't run" {
+  with_server(() => {
+    sign_in(["sue", "ann"])
+    load_cluster("elm", 1)
+    _ = send("ann", "NEXT")
+    set_disk_fault(:slow(5s))
+    expect send("ann", "REPORT elm1 refused 2030-05-01 morning\nRETURN elm") == ""
+    expect send("ann again", "HELLO {token_of("ann")}") == "OK enumerator ann"
+    set_disk_fault(:ok)
+    wait(10s)
+    expect send("sue", "CLUSTER elm").starts_with("OK 1 open ann\n")
+  })
+}
+
+test "a handheld that stops reading doesn't hold up the line" {
+  with_server(() => {
+    sign_in(["sue", "ann", "bob"])
+    load_cluster("elm", 100)
+    _ = write_bytes("ann", "NEXT\n".repeat(200), 0s)
+    wait(1s)
+    expect send("bob", "NEXT") == ""
+    load_cluster("oak", 1)
+    expect receive("bob").starts_with("OK 1 oak\n")
+  })
+}
+
+test "the earliest and latest days are recorded as reported, and read back" {
+  with_server(() => {
+    sign_in(["sue", "ann"])
+    load_cluster("elm", 1)
+    _ = send("ann", "NEXT")
+    _ = send("ann", "REPORT elm1 refused 9999-12-31 morning")
+    _ = send("ann", "REPORT elm1 refused 0000-01-01 evening")
+    restart(each(Ending.all))
+    reconnect(["sue"])
+    expect send("sue", "HISTORY elm1")
+      == "OK 2 unresolved afternoon\nrefused 9999-12-31 morning ann\nrefused 0000-01-01 evening ann"
+  })
+}
+
+test "a street that isn't UTF-8 is refused" {
+  with_server(() => {
+    sign_in(["sue"])
+    reply = write_bytes("sue", concat(["LOAD elm 1\ne1 1 Ca", [0xf1], "on Rd\n"]), 1s)
+    expect reply.bytes() == "ERR bad_request\n" and reply.is_closed()
   })
 }
 
