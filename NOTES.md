@@ -19,6 +19,7 @@
 - A cluster that's loaded, returned or recalled joins the back of the queue, even if nothing was tried.
 - An enumerator has one open cluster at most. It stays theirs through disconnects and restarts until they return it or a supervisor recalls it, even once all of its addresses are settled.
 - Only the enumerator who has a cluster open can report on it, so new reports that arrive after a recall are refused. They may try an address in several day-parts before they return it.
+- A repeat of a recorded report is answered with the address's present status and schedule, even after its cluster has gone to someone else.
 - An attempt's day is recorded as reported, and isn't compared with the clock or with other attempts. Histories and the rotation follow the order of the reports.
 - A first visit is scheduled for the morning.
 - An enumerator has one connection at most, and signing in ends the earlier one.

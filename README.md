@@ -63,13 +63,33 @@ After `unavailable` or a lost connection, the last request may or may not have b
 
 ## What's proved
 
-These are about the office's records, in src/addresses.stet, src/clusters.stet and src/office.stet.
+**Of the office's records,** in src/addresses.stet, src/clusters.stet and src/office.stet:
 
-- No address has two attempts in one day-part, and no schedule has a day-part that was tried.
+- No address has two attempts in one day-part. An unresolved address's schedule is exactly its untried day-parts, going round the day from its last attempt, or from the morning if it has none.
 - An address is marked for proxy follow-up exactly when an attempt has failed in each of the three day-parts.
 - An address is in one cluster, and two enumerators' open clusters never share an address.
-- A cluster is handed out with all of its unresolved addresses and no others, each with a day-part to try.
-- A cluster with an unresolved address is either in the queue, once, or open to one enumerator. An enumerator who has none open is given the one at the front.
-- An accepted report is in the address's history, and no attempt is ever changed or removed.
+- A cluster with an unresolved address is either in the queue, once, or open to one enumerator.
+- No address is dropped or given another street, and no attempt is changed or removed. Only a load adds an address, and only a report adds an attempt.
+- A **load** is accepted exactly when the cluster and its addresses are new, none is listed twice, and the office stays within a million. Each address then has its street and no attempts, no other address changes, and the cluster joins the back of the queue.
+- A **handout** is the enumerator's open cluster, or else the one at the front of the queue. It has each of that cluster's unresolved addresses once, with its street and schedule, and no others.
+- A new **report** is accepted exactly when its enumerator has the address's cluster open, the address is unresolved, and the day-part is untried. It adds that one attempt to that address, and none to any other. A repeat is always accepted, and adds nothing. Anyone but the holder is refused with `not_held`, whatever the address's history.
+- A **return or recall** is accepted exactly when that enumerator has that cluster open. It joins the back of the queue if it has an unresolved address, and otherwise closes.
+- None of those four reorders the rest of the queue, or changes another enumerator's open cluster.
 
-The rest is only tested: the order of the rotation, who may do what, parsing and replies, the order of the line, retries and reconnecting, and that confirmed changes survive a crash, a power loss or a bad disk. The tests include a slow model of the office, scripted handhelds, and a run of the built server with a million addresses.
+**Of every command and query on those records,** in src/engine.stet: a refused command changes nothing, and none panics unless clusters have been queued 2^56 times.
+
+These stop at the records. That a request is read rightly and reaches the right command, and that the reply says what the office answered, is only tested. So is the word for each refusal, apart from the one above. A valid request can still get `unavailable` if the disk or memory is short.
+
+**Of who may do what,** in src/staff.stet and src/talk.stet: a connection reaches the office only after its token has been accepted, and then as the token's owner, in that token's role. Only a supervisor's request loads addresses or shows a cluster, a history or the line. Only an enumerator's takes a cluster or reports, and they take, report and return only in their own name. That a good token is accepted, and that a permitted request is carried out, is only tested. Checking the token itself is left to Stet's library.
+
+**Of the line,** in src/line.stet: a handheld joins at the back before the office is asked for its open cluster, one that leaves doesn't reorder the others, and the turn only goes to the one that joined first. That a handheld waits for its turn, is woken for it, and leaves when its connection ends is only tested.
+
+## What's checked as it runs
+
+IDs, names and streets are checked whenever they're read, from a request or from the disk. A snapshot is also checked, as it's loaded, against the rules above that can be told from the records alone.
+
+## What's only tested
+
+Besides what's named above: retries and reconnecting, timeouts, the limit of 1,000 addresses in a cluster, and that confirmed changes survive a crash, a power loss or a bad disk. The tests compare the office, and the whole server's replies and line, with a slow model. They also race callers against each other, script handhelds that drop, and run the built server with a million addresses.
+
+No test reaches the `unavailable` that a client gets after too many wrong tokens, or when the server has no room for another connection.
