@@ -72,7 +72,7 @@ After `unavailable` or a lost connection, the last request may or may not have b
 - No address is dropped or given another street, and no attempt is changed or removed. Only a load adds an address, and only a report adds an attempt.
 - A **load** is accepted exactly when the cluster and its addresses are new, none is listed twice, and the office stays within a million. Each address then has its street and no attempts, no other address changes, and the cluster joins the back of the queue.
 - A **handout** is the enumerator's open cluster, or else the one at the front of the queue. It has each of that cluster's unresolved addresses once, with its street and schedule, and no others.
-- A new **report** is accepted exactly when its enumerator has the address's cluster open, the address is unresolved, and the day-part is untried. It adds that one attempt to that address, and none to any other. A repeat is always accepted, and adds nothing. Anyone but the holder is refused with `not_held`, whatever the address's history.
+- A new **report** is accepted exactly when its enumerator has the address's cluster open, the address is unresolved, and the day-part is untried. It adds that one attempt to that address, and none to any other. A repeat is always accepted, and adds nothing. A new report on a loaded address from anyone but the holder gets `not_held`, whatever its history.
 - A **return or recall** is accepted exactly when that enumerator has that cluster open. It joins the back of the queue if it has an unresolved address, and otherwise closes.
 - None of those four reorders the rest of the queue, or changes another enumerator's open cluster.
 
