@@ -624,6 +624,19 @@ test "handhelds that ask while the disk is slow keep the order in which they ask
   })
 }
 
+test "a handheld that hangs up while the disk is slow doesn't take the next one's cluster" {
+  with_server(() => {
+    sign_in(["sue", "ann", "bob"])
+    set_disk_fault(:slow(8s))
+    expect send("sue", "LOAD elm 1\ne1 1 Elm St") == ""
+    for name in ["ann", "bob"] { expect send(name, "NEXT") == "" }
+    close("ann")
+    set_disk_fault(:ok)
+    wait(10s)
+    expect receive("bob") == "OK 1 elm\ne1 morning,afternoon,evening 1 Elm St"
+  })
+}
+
 test "each handheld in line is served as soon as there's a cluster for it" {
   with_server(() => {
     sign_in(["sue", "ann", "bob"])
