@@ -637,6 +637,50 @@ test "a handheld that hangs up while the disk is slow doesn't take the next one'
   })
 }
 
+// Each of these leaves a NEXT at a different stage while the disk is slow.
+type Asking = already_in_line | alone | behind_a_request | before_more_input
+
+data Plan { asking: Asking, hangs_up: Bool }
+
+test "wherever a slow disk holds up NEXT, only handhelds that stay get clusters" (
+  plans: [Plan; 4],
+) {
+  with_server(() => {
+    sign_in(everyone)
+    for at, name in handhelds {
+      if plans[at].asking is :already_in_line { expect send(name, "NEXT") == "" }
+    }
+
+    set_disk_fault(:slow(20s))
+    clusters = List.filled_by(handhelds.size, at => "c{at}")
+    expect send("sue", clusters.map(id => "LOAD {id} 1\n{id}1 1 Elm St").join("\n")) == ""
+    for at, name in handhelds {
+      match plans[at].asking {
+        :already_in_line => {}
+        :alone => expect send(name, "NEXT") == ""
+        :behind_a_request => expect send(name, "RETURN elm\nNEXT") == ""
+        :before_more_input => for request in ["NEXT", "RETURN elm"] {
+          expect send(name, request) == ""
+        }
+      }
+
+      if plans[at].hangs_up { close(name) }
+    }
+
+    set_disk_fault(:ok)
+    wait(25s)
+    reconnect(["sue"])
+    places = clusters.map(id => Text(send("sue", "CLUSTER {id}").lines()[0]))
+    expected = List.filled_by(handhelds.size, at => if plans[at].hangs_up {
+      "OK 1 queued"
+    } else {
+      "OK 1 open {handhelds[at]}"
+    })
+
+    expect places.sorted() == expected.sorted()
+  })
+}
+
 test "each handheld in line is served as soon as there's a cluster for it" {
   with_server(() => {
     sign_in(["sue", "ann", "bob"])
