@@ -112,6 +112,9 @@ pub fn wait_for_cluster(edit connection: listener.Connection, name: Enumerator) 
   membership = Line.join(Waiter { name, since: Clock.now() })
   if engine.open_handout(name) is some(handout) { return handout }
 
+  // It may have hung up by now, which wait_in_queue won't notice if it's already this one's turn.
+  if has_hung_up(edit connection) { fail listener.EndReason.closed }
+
   turn = waiters.wait_in_queue(
     edit connection,
     [key_of(membership.number)],
@@ -125,6 +128,10 @@ pub fn wait_for_cluster(edit connection: listener.Connection, name: Enumerator) 
     :served(handout) => handout
     :failed(failure) => fail failure
   }
+}
+
+fn has_hung_up(edit connection: listener.Connection) -> Bool {
+  connection.wait_for(tasks.Notify.new(), 0s, () => false) is :peer_closed
 }
 
 // Returns none if the queue turns out to be empty, and the waiter then keeps its place.
