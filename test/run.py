@@ -1,16 +1,19 @@
 #!/usr/bin/env python3
-# Runs the built server with a full office and a long line, through a kill and a shutdown.
+# Runs the built server with a full office and a long line, through a kill and a shutdown, and then
+# with little memory.
 # The test runner sets PROGRAM and PORT, and starts this in an empty folder.
 import os
 import socket
 import subprocess
 import time
+from concurrent.futures import ThreadPoolExecutor
 
 PORT = int(os.environ["PORT"])
 CLUSTERS = 1000
 CLUSTER_SIZE = 1000
 HANDHELDS = [f"e{number}" for number in range(500)]
 STREET = "x" * 200
+SMALL_MEMORY = {"STET_MEMORY": "96M"}
 
 
 def token(name):
@@ -56,12 +59,13 @@ class Client:
         return self.listing()
 
 
-def start():
+def start(folder="data", settings={}):
     global server
     server = subprocess.Popen(
-        [os.environ["PROGRAM"], "--listen", f"127.0.0.1:{PORT}"],
+        [os.environ["PROGRAM"], "--listen", f"127.0.0.1:{PORT}", "--data", folder],
         env={
             **os.environ,
+            **settings,
             "SUPERVISORS": f"sue:{token('sue')}",
             "ENUMERATORS": ",".join(f"{name}:{token(name)}" for name in HANDHELDS),
         },
@@ -70,6 +74,11 @@ def start():
     )
     check(server.stdout.readline(), f"listening on 127.0.0.1:{PORT}\n")
     return Client("sue")
+
+
+def stop():
+    server.terminate()
+    check(server.wait(60), 0)
 
 
 def line_up(supervisor):
@@ -86,9 +95,30 @@ def line_up(supervisor):
     return handhelds
 
 
+def try_load(supervisor, cluster, size):
+    addresses = [f"{address_id(cluster, index)} {STREET}" for index in range(size)]
+    return supervisor.ask(f"LOAD {cluster_id(cluster)} {size}", *addresses)
+
+
 def load(supervisor, cluster):
-    addresses = [f"{address_id(cluster, index)} {STREET}" for index in range(CLUSTER_SIZE)]
-    check(supervisor.ask(f"LOAD {cluster_id(cluster)} {CLUSTER_SIZE}", *addresses), "OK")
+    check(try_load(supervisor, cluster, CLUSTER_SIZE), "OK")
+
+
+# Loads the clusters on many connections, so that they share syncs, and returns those that fitted.
+def load_together(clusters, size):
+    def load_until_refused(share):
+        supervisor = Client("sue")
+        for count, cluster in enumerate(share):
+            reply = try_load(supervisor, cluster, size)
+            if reply != "OK":
+                check(reply, "ERR unavailable")
+                return share[:count]
+
+        return share
+
+    with ThreadPoolExecutor(20) as pool:
+        shares = pool.map(load_until_refused, [clusters[first::20] for first in range(20)])
+        return [cluster for share in shares for cluster in share]
 
 
 def work_first_cluster(handheld):
@@ -109,7 +139,13 @@ def check_recovered(supervisor):
         check((details, len(addresses)), (place, CLUSTER_SIZE))
 
 
-def main():
+def check_queued(supervisor, clusters, size):
+    for cluster in clusters:
+        details, addresses = supervisor.ask_listing(f"CLUSTER {cluster_id(cluster)}")
+        check((details, len(addresses)), (["queued"], size))
+
+
+def run_full_office():
     supervisor = start()
     handhelds = line_up(supervisor)
     for cluster, handheld in enumerate(handhelds):
@@ -127,14 +163,25 @@ def main():
     server.wait()
     check_recovered(start())
 
-    server.terminate()
-    check(server.wait(60), 0)
+    stop()
     check_recovered(start())
+    stop()
+
+
+# This has more memory for each address than README.md asks for.
+def run_small_clusters():
+    start("small", SMALL_MEMORY)
+    loaded = load_together(range(25_000), 1)
+    check(len(loaded), 25_000)
+    stop()
+    check_queued(start("small", SMALL_MEMORY), loaded, 1)
+    stop()
 
 
 server = None
 try:
-    main()
+    run_full_office()
+    run_small_clusters()
 finally:
     if server:
         server.kill()
