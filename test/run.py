@@ -2,6 +2,7 @@
 # Runs the built server with a full office and a long line, through a kill and a shutdown, and then
 # with little memory.
 # The test runner sets PROGRAM and PORT, and starts this in an empty folder.
+import itertools
 import os
 import socket
 import subprocess
@@ -70,6 +71,7 @@ def start(folder="data", settings={}):
             "ENUMERATORS": ",".join(f"{name}:{token(name)}" for name in HANDHELDS),
         },
         stdout=subprocess.PIPE,
+        stderr=open("log", "w"),
         text=True,
     )
     check(server.stdout.readline(), f"listening on 127.0.0.1:{PORT}\n")
@@ -79,6 +81,9 @@ def start(folder="data", settings={}):
 def stop():
     server.terminate()
     check(server.wait(60), 0)
+
+    # Without a last snapshot, no other build would start on this data.
+    check([line for line in open("log") if "couldn't save" in line], [])
 
 
 def line_up(supervisor):
@@ -178,10 +183,34 @@ def run_small_clusters():
     stop()
 
 
+# At every size, up to the one at which memory refuses a load, the office can be saved and read back.
+def run_until_memory_is_full(cluster_size):
+    folder = f"growing-{cluster_size}"
+    step = 10_000 // cluster_size
+    loaded = []
+    start(folder, SMALL_MEMORY)
+    for first in itertools.count(0, step):
+        added = load_together(range(first, first + step), cluster_size)
+        loaded += added
+        stop()
+        supervisor = start(folder, SMALL_MEMORY)
+        if len(added) < step:
+            break
+
+    check(len(loaded) * cluster_size >= 1_000_000 // 32, True)  # 96 MB is a 32nd of 3 GB.
+    check_queued(supervisor, loaded, cluster_size)
+    stop()
+
+
 server = None
 try:
     run_full_office()
     run_small_clusters()
+    for size in [1, 10, CLUSTER_SIZE]:
+        run_until_memory_is_full(size)
+except BaseException:
+    print(open("log").read()[-2000:])
+    raise
 finally:
     if server:
         server.kill()
