@@ -55,7 +55,7 @@ Requests and replies are lines of UTF-8. A connection begins with `HELLO token`.
 - A **status** is `unresolved`, `resolved` or `proxy`.
 - The **outcomes** `interviewed` and `vacant` resolve an address. `no_answer` and `refused` are failed attempts.
 - A **day** is written YYYY-MM-DD. IDs and names are 1 to 64 of `a-z`, `0-9`, `-`, `_` and `.`, and a street has up to 200 bytes.
-- A cluster has 1 to 1,000 addresses, and the office up to a million. With the longest IDs and streets, a full office takes about 3 GB of memory, and a snapshot holds up replies for some seconds.
+- A cluster has 1 to 1,000 addresses, and the office up to a million. With the longest IDs and streets, a full office needs 3 GB of memory, and a snapshot holds up replies for some seconds.
 
 A refused request gets `ERR` and a word from src/refusal.stet, and changes nothing. Three other errors close the connection: `bad_token`, `bad_request` and `unavailable`.
 
@@ -69,7 +69,7 @@ After `unavailable` or a lost connection, the last request may or may not have b
 - An address is marked for proxy follow-up exactly when an attempt has failed in each of the three day-parts.
 - An address is in one cluster, and two enumerators' open clusters never share an address.
 - A cluster with an unresolved address is either in the queue, once, or open to one enumerator.
-- No address is dropped or given another street, and no attempt is changed or removed. Only a load adds an address, and only a report adds an attempt.
+- No address is dropped or given another street, and no attempt is changed or removed. Apart from reading a snapshot at the start, only a load adds an address, and only a report adds an attempt.
 - A **load** is accepted exactly when the cluster and its addresses are new, none is listed twice, and the office stays within a million. Each address then has its street and no attempts, no other address changes, and the cluster joins the back of the queue.
 - A **handout** is the enumerator's open cluster, or else the one at the front of the queue. It has each of that cluster's unresolved addresses once, with its street and schedule, and no others.
 - A new **report** is accepted exactly when its enumerator has the address's cluster open, the address is unresolved, and the day-part is untried. It adds that one attempt to that address, and none to any other. A repeat is always accepted, and adds nothing. A new report on a loaded address from anyone but the holder gets `not_held`, whatever its history.
@@ -78,7 +78,7 @@ After `unavailable` or a lost connection, the last request may or may not have b
 
 **Of every command and query on those records,** in src/engine.stet: a refused command changes nothing, and none panics unless clusters have been queued 2^56 times.
 
-These stop at the records. That a request is read rightly and reaches the right command, and that the reply says what the office answered, is only tested. So is the word for each refusal, apart from the one above. A valid request can still get `unavailable` if the disk or memory is short.
+These stop at the records. That a request is read rightly and reaches the right command, and that the reply says what the office answered, is only tested. So is the word for each refusal, apart from the one above. A valid request can still get `unavailable` if the disk or memory is short, and a large one can lose its connection if memory is.
 
 **Of who may do what,** in src/staff.stet and src/talk.stet: a connection reaches the office only after its token has been accepted, and then as the token's owner, in that token's role. Only a supervisor's request loads addresses or shows a cluster, a history or the line. Only an enumerator's takes a cluster or reports, and they take, report and return only in their own name. That a good token is accepted, and that a permitted request is carried out, is only tested. Checking the token itself is left to Stet's library.
 
@@ -86,10 +86,10 @@ These stop at the records. That a request is read rightly and reaches the right 
 
 ## What's checked as it runs
 
-IDs, names and streets are checked whenever they're read, from a request or from the disk. A snapshot is also checked, as it's loaded, against the rules above that can be told from the records alone.
+IDs, names and streets are checked whenever they're read, from a request or from the disk. A snapshot is also checked, as it's loaded, against the rules above that can be told from the records alone, and the server won't start on one that breaks them.
 
 ## What's only tested
 
-Besides what's named above: retries and reconnecting, timeouts, the limit of 1,000 addresses in a cluster, and that confirmed changes survive a crash, a power loss or a bad disk. The tests compare the office, and the whole server's replies and line, with a slow model. They also race callers against each other, script handhelds that drop, and run the built server with a million addresses.
+Besides what's named above: retries and reconnecting, timeouts, the limit of 1,000 addresses in a cluster, and that confirmed changes survive a restart, a crash, a power loss or a bad disk. The tests compare the office, and the whole server's replies and line, with a slow model. They also race callers against each other, script handhelds that drop, and run the built server with a million addresses, and until its memory is full.
 
 No test reaches the `unavailable` that a client gets after too many wrong tokens, or when the server has no room for another connection.

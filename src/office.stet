@@ -1,12 +1,13 @@
 // All that the field office knows. The engine doesn't undo a refused command, so each method makes
 // all of its checks before its first edit.
 import bytes { Bytes }
+import server/state_machine
 import ./addresses { Address, Attempt }
 import ./clusters { Cluster, NewAddresses, Place, Visit }
 import ./names { AddressId, ClusterId, Enumerator }
 import ./refusal { Refusal }
 
-// A snapshot is written whole, so the office has to stay well within memory.
+// The whole office is kept in memory.
 const max_addresses = 1_000_000
 
 // The work that's left in an enumerator's open cluster.
@@ -50,9 +51,7 @@ pub type Office {
   }
 
   // Only a load adds an address, and only a report adds an attempt.
-  claim every method except [load, report] { @keeps_addresses(old self) }
-
-pub Office is Bytes
+  claim every method except [load, report, restore, restore_whole] { @keeps_addresses(old self) }
 
 pub fn Office.new() -> Office { Office {} }
 
@@ -257,5 +256,71 @@ pub proof fn handouts_never_overlap(office: Office, one: Enumerator, other: Enum
     every mine in first.visits {
       every theirs in second.visits { mine.id != theirs.id }
     }
+  }
+}
+
+// ## Snapshots
+
+// The office is saved a cluster at a time, so that a snapshot doesn't need room for a second copy.
+pub data SavedCluster { id: ClusterId, cluster: Cluster }
+
+pub SavedCluster is Bytes
+
+// Earlier builds saved the office like this.
+data WholeOffice { clusters: Map<ClusterId, Cluster> = Map(), queue: Deque<ClusterId> = Deque() }
+
+WholeOffice is Bytes { removed = ["cluster_of", "first_ticket", "held_by"] }
+
+// The queued clusters come last, in the queue's order.
+fn each_cluster(
+  all: Map<ClusterId, Cluster>,
+  queue: Deque<ClusterId>,
+  save: fn(take SavedCluster),
+) {
+  for id, cluster in all {
+    if cluster.place is not :queued(_) { save(SavedCluster { id, cluster }) }
+  }
+
+  for id in queue { save(SavedCluster { id, cluster: all[id] }) }
+}
+
+pub Office is state_machine.InRows {
+  fn each_row(self, save: fn(take SavedCluster)) { each_cluster(@clusters, @queue, save) }
+
+  fn restore(edit self, row: SavedCluster) {
+    if @clusters.has(row.id) or row.cluster.addresses.any((id, _) => @cluster_of.has(id)) {
+      panic("a snapshot has each cluster and each address once")
+    }
+
+    match row.cluster.place {
+      :queued(ticket) => {
+        if @queue.is_empty() { @first_ticket = ticket }
+        if ticket != @next_ticket() { panic("a snapshot has the queue in order") }
+        @queue.push_back(row.id)
+      }
+      :open(name) => {
+        if @held_by.has(name) { panic("an enumerator has one open cluster at most") }
+        @held_by[name] = row.id
+      }
+      :closed => {}
+    }
+
+    for id, _ in row.cluster.addresses {
+      invariant every done, _ in row.cluster.addresses {
+        _rest.has(done) or @cluster_of.get(done) == row.id
+      }
+
+      invariant every known, home in old @cluster_of { @cluster_of.get(known) == home }
+
+      @cluster_of[id] = row.id
+    }
+
+    @clusters[row.id] = row.cluster
+  }
+
+  fn restore_whole(edit self, saved: [u8]) -> Bool {
+    whole = bytes.try_decode<WholeOffice>(saved) else return false
+    each_cluster(whole.clusters, whole.queue, row => @restore(row))
+    @clusters.size == whole.clusters.size  // No queued cluster was missing from the queue.
   }
 }

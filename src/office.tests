@@ -1,8 +1,12 @@
 // Compares the office with the slow model.
+import codec
 import random
+import sim
+import tasks
 import ./addresses { DayPart }
 import ./clusters { NewAddress }
 import ./model { Model, any_attempt }
+import ./names { Id }
 
 fn refusal_of(change: fn() fails Refusal) -> Refusal? {
   change() catch reason { return reason }
@@ -41,6 +45,21 @@ fn take_step(edit office: Office, edit model: Model, edit rng: random.Rng) {
   }
 }
 
+fn rows_of(office: Office) -> List<SavedCluster> {
+  var rows = List<SavedCluster>()
+  office.each_row(row => rows.push(row))
+  rows
+}
+
+fn restored(rows: [SavedCluster]) -> Office {
+  var office = Office.new()
+  for row in rows {
+    office.restore(bytes.try_decode<SavedCluster>(bytes.encode(row)) else panic("unreadable row"))
+  }
+
+  office
+}
+
 test "the office agrees with the model, and reads back from a snapshot" (seed: u32) {
   var office = Office.new(), model = Model {}, rng = random.new(seed)
   for _ in 0..300 {
@@ -48,7 +67,60 @@ test "the office agrees with the model, and reads back from a snapshot" (seed: u
     expect office.queue.into_list() == model.queue
     for (id, _) in model.members { expect office.address(id)?.attempts == model.history(id) }
     if rng.below(50) == 0 {
-      expect bytes.try_decode<Office>(bytes.encode(office)) == office
+      read_back = restored(rows_of(office))
+
+      // Tickets start again from 0 if none is in use.
+      first_ticket = if office.queue.is_empty() { 0 } else { office.first_ticket }
+      expect read_back == Office { ..office, first_ticket }
+      office = read_back
     }
   }
+}
+
+// A row for a cluster of one address, which is queued unless it has a holder.
+fn row_for(id: Id, address: Id, ticket: Size, holder: Id? = none) -> SavedCluster {
+  var cluster = Cluster.new(new_addresses([AddressId(address)]), ticket)
+  if holder is some(name) { cluster.open(Enumerator(name)) }
+  SavedCluster { id: ClusterId(id), cluster }
+}
+
+fn is_restored(rows: [SavedCluster]) -> Bool {
+  _ = tasks.isolated(() => restored(rows)) catch _ { return false }
+  true
+}
+
+test "a snapshot isn't loaded if a cluster clashes with those before it" {
+  rows = [row_for("elm", "e1", 0, holder: "ann"), row_for("oak", "o1", 7)]
+  expect is_restored(rows + [row_for("ash", "a1", 8)])
+
+  clash = each(
+    row_for("elm", "a1", 8),
+    row_for("ash", "e1", 8),
+    row_for("ash", "a1", 7),
+    row_for("ash", "a1", 9),
+    row_for("ash", "a1", 8, holder: "ann"),
+  )
+  sim.allow_panics(1)
+  expect not is_restored(rows + [clash])
+}
+
+// An earlier build wrote this, after ann had failed at c0, finished c1 and taken c2.
+const whole_snapshot = """
+  hdk9Z0w13tLjGfRqQmMwgnjFKvpiQmEwgnMbW3KhBGxKCIG/mLLFwBD9wCkvQ2FubhkTVkgxIEVsbSBTdMFkWgVCYz
+  GCeMUq+mJCYTGCcxtbcqEEbEoIgb+YssXAl/fATcZDYW5uGRNWSDEgRWxtIFN0wCu7QmMygnjFKvpiQmEygnMbW3Jg
+  SDEgRWxtIFN0wZcXQ2FubkJjM4J4xSr6YkJhM4JzG1tyYEgxIEVsbSBTdMFkWgNCYzSCeMUq+mJCYTSCcxtbcmBIMS
+  BFbG0gU3TBZFoEY0JjM0JjNEJjMANqQmEwQmMwQmExQmMxQmEyQmMyQmEzQmMzQmE0QmM0YkNhbm5CYzI=
+  """
+
+test "an office that was saved whole is still read" {
+  saved = codec.from_base64(whole_snapshot.replace("\n", "")) else panic("not base64")
+  var office = Office.new()
+  expect office.restore_whole(saved)
+  expect office.queue.map(id => "{id}") == ["c3", "c4", "c0"]
+  expect office.cluster(ClusterId("c1"))?.place == :closed
+  expect office.open_handout(Enumerator("ann"))?.cluster == ClusterId("c2")
+  expect office.address(AddressId("a0"))?.schedule() == [:afternoon, :evening]
+
+  var other = Office.new()
+  expect not other.restore_whole(saved[..saved.size - 1])
 }

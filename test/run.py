@@ -114,7 +114,11 @@ def load_together(clusters, size):
     def load_until_refused(share):
         supervisor = Client("sue")
         for count, cluster in enumerate(share):
-            reply = try_load(supervisor, cluster, size)
+            try:
+                reply = try_load(supervisor, cluster, size)
+            except ConnectionError:  # Near the limit, a large request may be ended with no reply.
+                return share[:count]
+
             if reply != "OK":
                 check(reply, "ERR unavailable")
                 return share[:count]
