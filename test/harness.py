@@ -1,0 +1,103 @@
+# Starts the built server and talks to it, for the scripts in this folder. The test runner sets
+# PROGRAM and PORT, and starts each script in an empty folder.
+import os
+import socket
+import subprocess
+
+PORT = int(os.environ["PORT"])
+CLUSTER_SIZE = 1000
+HANDHELDS = [f"e{number}" for number in range(500)]
+STREET = "x" * 200
+
+server = None
+
+
+def token(name):
+    return f"{name}-0123456789abcdef"
+
+
+# IDs are padded to the longest that's allowed.
+def cluster_id(cluster):
+    return f"{cluster:064}"
+
+
+def address_id(cluster, index):
+    return f"{cluster * CLUSTER_SIZE + index:064}"
+
+
+def check(actual, expected):
+    if actual != expected:
+        raise SystemExit(f"expected {expected!r:.300}, but got {actual!r:.300}")
+
+
+class Client:
+    def __init__(self, name):
+        self.socket = socket.create_connection(("127.0.0.1", PORT), timeout=120)
+        self.replies = self.socket.makefile()
+        check(self.ask(f"HELLO {token(name)}").split()[::2], ["OK", name])
+
+    def send(self, *lines):
+        self.socket.sendall("".join(f"{line}\n" for line in lines).encode())
+
+    def line(self):
+        return self.replies.readline().rstrip("\n")
+
+    def ask(self, *lines):
+        self.send(*lines)
+        return self.line()
+
+    def listing(self):
+        _, count, *details = self.line().split()
+        return details, [self.line() for _ in range(int(count))]
+
+    def ask_listing(self, request):
+        self.send(request)
+        return self.listing()
+
+
+def start(folder="data", settings={}):
+    global server
+    server = subprocess.Popen(
+        [os.environ["PROGRAM"], "--listen", f"127.0.0.1:{PORT}", "--data", folder],
+        env={
+            **os.environ,
+            **settings,
+            "SUPERVISORS": f"sue:{token('sue')}",
+            "ENUMERATORS": ",".join(f"{name}:{token(name)}" for name in HANDHELDS),
+        },
+        stdout=subprocess.PIPE,
+        stderr=open("log", "w"),
+        text=True,
+    )
+    check(server.stdout.readline(), f"listening on 127.0.0.1:{PORT}\n")
+    return Client("sue")
+
+
+def stop():
+    server.terminate()
+    check(server.wait(60), 0)
+
+    # Without a last snapshot, no other build would start on this data.
+    check([line for line in open("log") if "couldn't save" in line], [])
+
+
+def kill():
+    if server:
+        server.kill()
+        server.wait()
+
+
+def try_load(supervisor, cluster, size):
+    addresses = [f"{address_id(cluster, index)} {STREET}" for index in range(size)]
+    return supervisor.ask(f"LOAD {cluster_id(cluster)} {size}", *addresses)
+
+
+# Runs a script's main, and shows the end of the server's log if it fails.
+def run(main):
+    try:
+        main()
+    except BaseException:
+        print(open("log").read()[-2000:])
+        raise
+    finally:
+        kill()
