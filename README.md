@@ -90,6 +90,4 @@ IDs, names and streets are checked whenever they're read, from a request or from
 
 ## What's only tested
 
-Besides what's named above: retries and reconnecting, timeouts, the limit of 1,000 addresses in a cluster, and that confirmed changes survive a restart, a crash, a power loss or a bad disk. The tests compare the office, and the whole server's replies and line, with a slow model. They also race callers against each other, script handhelds that drop, and run the built server with a million addresses, and until its memory is full.
-
-No test reaches the `unavailable` that a client gets after too many wrong tokens, or when the server has no room for another connection.
+Besides what's named above: retries and reconnecting, timeouts, holding off wrong tokens, a server with no room for another connection, the limit of 1,000 addresses in a cluster, and that confirmed changes survive a restart, a crash, a power loss or a bad disk. The tests compare the office, and the whole server's replies and line, with a slow model. They also race callers against each other, script handhelds that drop, and run the built server with a million addresses, and until its memory is full.

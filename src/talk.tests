@@ -15,14 +15,14 @@ with Env = FakeEnv {
   ]),
 }
 
-fn run_server() {
+fn run_server(max_connections: Int?) {
   roster = staff.from_env()
   with Engine = state_machine.new(), Line = line.new() {
     engine.run("data", () => {
       _ = listener.serve(
         "127.0.0.1",
         server_port,
-        options,
+        listener.Options { ..options, max_connections },
         _ => {},
         connection => handle_connection(edit connection, roster),
         send_goodbye,
@@ -40,7 +40,7 @@ fn connect(after_ms: Int, name: Str) -> List<Step> {
 }
 
 // Runs the scripts against a new server, and returns the lines that each peer received.
-fn play(peers: [Client]) -> Map<Text, List<Text>> {
+fn play(peers: [Client], max_connections: Int? = none) -> Map<Text, List<Text>> {
   var heard = Map<Text, List<Text>>()
   outcome = with_peers(
     60s,
@@ -53,7 +53,7 @@ fn play(peers: [Client]) -> Map<Text, List<Text>> {
 
       []
     },
-    () => run_server() catch e { panic("the server failed: {e}") },
+    () => run_server(max_connections) catch e { panic("the server failed: {e}") },
   )
   expect outcome.unfinished_steps.is_empty()
   heard
@@ -118,4 +118,41 @@ test "a handheld that drops while it waits goes to the back of the line" {
 
   expect heard["bob"][1..] == ["OK 1 elm", "e1 morning,afternoon,evening 1 Elm St"]
   expect heard["ann"][2..] == ["OK 1 oak", "o1 morning,afternoon,evening 1 Oak St"]
+}
+
+test "an address that keeps guessing is held off, but its long tokens still sign in" {
+  source = Step { after_ms: 100, action: :set_source("8.8.4.4") }
+  guess = [Step { after_ms: 20, action: :dial(server_port) }, test_peers.send(0, "HELLO guess\n")]
+  heard = play([
+    Client {
+      name: "guesser",
+      steps: [source] + List.filled_by(16, _ => guess).flat_map(steps => steps),
+    },
+    Client { name: "sue", steps: [source] + connect(1000, "sue") },
+    Client { name: "ann", steps: [source] + connect(1000, "ann") },
+  ])
+
+  // The library allows 30 wrong tries, and a guess is tried against both lists.
+  expect heard["guesser"] == List.filled(15, Text("ERR bad_token")) + ["ERR unavailable"]
+  expect heard["sue"] == ["OK supervisor sue"]
+  expect heard["ann"] == ["OK enumerator ann"]
+}
+
+test "a full server ends a silent connection to make room, but never one that has signed in" {
+  heard = play(
+    [
+      Client { name: "stranger", steps: [Step { after_ms: 100, action: :dial(server_port) }] },
+      Client { name: "ann", steps: connect(200, "ann") + [test_peers.send(0, "NEXT\n")] },
+      Client {
+        name: "sue",
+        steps: connect(10_000, "sue") + [test_peers.send(30_000, "LOAD elm 1\ne1 1 Elm St\n")],
+      },
+      Client { name: "bob", steps: connect(20_000, "bob") },
+    ],
+    max_connections: 2,
+  )
+
+  expect heard["sue"] == ["OK supervisor sue", "OK"]
+  expect heard["bob"] == ["ERR unavailable"]
+  expect heard["ann"][1..] == ["OK 1 elm", "e1 morning,afternoon,evening 1 Elm St"]
 }
