@@ -80,7 +80,7 @@ After `unavailable` or a lost connection, the last request may or may not have b
 
 These stop at the records. That a request is read rightly and reaches the right command, and that the reply says what the office answered, is only tested. So is the word for each refusal, apart from the one above. A valid request can still get `unavailable` if the disk or memory is short, and a large one can lose its connection if memory is.
 
-**Of who may do what,** in src/staff.stet and src/talk.stet: a connection reaches the office only after its token has been accepted, and then as the token's owner, in that token's role. Only a supervisor's request loads addresses or shows a cluster, a history or the line. Only an enumerator's takes a cluster or reports, and they take, report and return only in their own name. That a good token is accepted, and that a permitted request is carried out, is only tested. Checking the token itself is left to Stet's library.
+**Of who may do what,** in src/staff.stet and src/talk.stet: a connection reaches the office only after its token has been accepted, and then as the token's owner, in that token's role. Only a supervisor's request loads addresses or shows a cluster, a history or the line. Only an enumerator's takes a cluster or reports, and they take, report and return only in their own name. That each list of tokens is read for the right role, that a good token is accepted, and that a permitted request becomes the right command, is only tested. Checking the token itself is left to Stet's library.
 
 **Of the line,** in src/line.stet: a handheld joins at the back before the office is asked for its open cluster, one that leaves doesn't reorder the others, and the turn only goes to the one that joined first. That a handheld waits for its turn, is woken for it, and leaves when its connection ends is only tested.
 

@@ -25,8 +25,9 @@ pub const options: listener.Options = listener.Options {
 }
 
 pub fn handle_connection(edit connection: listener.Connection, roster: Staff) {
-  // A connection reaches the office only by requests, made as the person whose token it gave.
+  // A connection reaches the office and the line only by requests, made as its token's owner.
   claim never uses Engine except [respond]
+  claim never uses Line except [respond]
   claim before respond(_, caller, _) {
     last Staff.identify returned :valid(found) and found == caller
   }
