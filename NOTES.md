@@ -5,6 +5,8 @@
 - **Does a schedule name a day?** The spec only restricts day-parts, so a schedule is the untried day-parts in rotation order, on any day. A cluster that comes back can be handed out again at once, and two attempts may share a day.
 - **Is the scheduled day-part binding?** It's taken as the one to aim for. An attempt in another untried day-part is accepted, since the visit did happen and repeats nothing.
 - **Which outcomes resolve an address?** `interviewed` and `vacant` do. `no_answer` and `refused` are failed attempts.
+- **Should a visit that's reported after a recall be recorded?** It's refused, since the cluster may be someone else's by then. So a household that was visited by a handheld with no signal, even one that was interviewed, can be visited again in the same day-part. The alternative is to accept late reports from the last holder.
+- **May an enumerator learn about addresses that they don't hold?** A report's refusal shows whether an address ID exists, and repeating an old report shows that address's present status. The spec calls neither secret. The alternative is one refusal for both cases, and a bare `OK` for a repeat.
 
 ## Rules that must always hold
 1. A household is never sent a visit, or has one recorded, in a day-part that was already tried for it.
@@ -24,6 +26,8 @@
 - A first visit is scheduled for the morning.
 - An enumerator has one connection at most, and signing in ends the earlier one.
 - A handheld is in line from when the server reads its `NEXT` until it's answered. So one that asks for its open cluster again is briefly listed as waiting.
-- A handheld loses its place in line if it disconnects, closes its sending side or signs in again, or if the server restarts.
+- A handheld loses its place in line if it disconnects, closes its sending side, signs in again or gets `unavailable`, or if the server restarts. One that drops after its turn has come keeps the cluster.
 - A silent connection is closed after a minute, or after an hour once it has signed in. A wait for a cluster has no limit.
+- A token can be 506 bytes at most. One under 16 bytes is refused for a while once its public address has had about 30 wrong tries. A wrong token counts as two, and a supervisor's sign-in with a short token as one.
+- Once memory is full, reports and handouts get `unavailable` too, and not only loads, until the server is given more.
 - A load is all or nothing. Clusters and addresses can't be edited or removed.

@@ -54,12 +54,12 @@ Requests and replies are lines of UTF-8. A connection begins with `HELLO token`.
 - A **schedule** is the day-parts that are still to be tried, with the next one first.
 - A **status** is `unresolved`, `resolved` or `proxy`.
 - The **outcomes** `interviewed` and `vacant` resolve an address. `no_answer` and `refused` are failed attempts.
-- A **day** is written YYYY-MM-DD. IDs and names are 1 to 64 of `a-z`, `0-9`, `-`, `_` and `.`, and a street has up to 200 bytes.
+- A **day** is written YYYY-MM-DD. IDs and names are 1 to 64 of `a-z`, `0-9`, `-`, `_` and `.`, and a street has up to 200 bytes, with no tabs, other control characters or marks of text direction.
 - A cluster has 1 to 1,000 addresses, and the office up to a million. With the longest IDs and streets, a full office needs 3 GB of memory, and a snapshot holds up replies for some seconds.
 
 A refused request gets `ERR` and a word from src/refusal.stet, and changes nothing. Three other errors close the connection: `bad_token`, `bad_request` and `unavailable`.
 
-After `unavailable` or a lost connection, the last request may or may not have been saved, so reconnect and send it again. `NEXT` returns what's left of the cluster that the enumerator already has open, and the same `REPORT` counts once. If a `LOAD` or a `RETURN` had gone through, its repeat gets `cluster_exists` or `not_held`.
+After `unavailable` or a lost connection, the last request may or may not have been saved, so reconnect and send it again. `NEXT` returns what's left of the cluster that the enumerator already has open, and the same `REPORT` counts once. If a `LOAD` had gone through, its repeat gets `cluster_exists`. A repeated `RETURN` or `RECALL` gets `not_held`, unless the enumerator has taken that cluster again, in which case it's taken back again.
 
 ## What's proved
 
