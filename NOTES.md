@@ -28,6 +28,6 @@
 - A handheld is in line from when the server reads its `NEXT` until it's answered. So one that asks for its open cluster again is briefly listed as waiting.
 - A handheld loses its place in line if it disconnects, closes its sending side, signs in again or gets `unavailable`, or if the server restarts. One that drops after its turn has come keeps the cluster.
 - A silent connection is closed after a minute, or after an hour once it has signed in. A wait for a cluster has no limit.
-- A token can be 506 bytes at most. One under 16 bytes is refused for a while once its public address has had about 30 wrong tries. A wrong token counts as two, and a supervisor's sign-in with a short token as one.
+- A token can be 506 bytes at most. One under 16 bytes is refused for a while once its public address has had about 30 wrong tries. A wrong short token counts as two, and a supervisor's right one as one.
 - Once memory is full, reports and handouts get `unavailable` too, and not only loads, until the server is given more.
 - A load is all or nothing. Clusters and addresses can't be edited or removed.
