@@ -51,7 +51,9 @@ pub type Office {
   }
 
   // Only a load adds an address, and only a report adds an attempt.
-  claim every method except [load, report, restore, restore_whole] { @keeps_addresses(old self) }
+  claim every method except [load, report, put_back, restore, restore_whole] {
+    @keeps_addresses(old self)
+  }
 
 pub fn Office.new() -> Office { Office {} }
 
@@ -284,43 +286,49 @@ fn each_cluster(
   for id in queue { save(SavedCluster { id, cluster: all[id] }) }
 }
 
+// Returns false, and changes nothing, if the cluster clashes with those that were put back before.
+fn Office.put_back(edit self, row: SavedCluster) -> Bool {
+  if @clusters.has(row.id) { return false }
+  if row.cluster.addresses.any((id, _) => @cluster_of.has(id)) { return false }
+
+  match row.cluster.place {
+    :queued(ticket) => {
+      if @queue.is_empty() { @first_ticket = ticket }
+      if ticket - @first_ticket != @queue.size { return false }
+      @queue.push_back(row.id)
+    }
+    :open(name) => {
+      if @held_by.has(name) { return false }
+      @held_by[name] = row.id
+    }
+    :closed => {}
+  }
+
+  for id, _ in row.cluster.addresses {
+    invariant every done, _ in row.cluster.addresses {
+      _rest.has(done) or @cluster_of.get(done) == row.id
+    }
+
+    invariant every known, home in old @cluster_of { @cluster_of.get(known) == home }
+
+    @cluster_of[id] = row.id
+  }
+
+  @clusters[row.id] = row.cluster
+  true
+}
+
 pub Office is state_machine.InRows {
   fn each_row(self, save: fn(take SavedCluster)) { each_cluster(@clusters, @queue, save) }
 
   fn restore(edit self, row: SavedCluster) {
-    if @clusters.has(row.id) or row.cluster.addresses.any((id, _) => @cluster_of.has(id)) {
-      panic("a snapshot has each cluster and each address once")
-    }
-
-    match row.cluster.place {
-      :queued(ticket) => {
-        if @queue.is_empty() { @first_ticket = ticket }
-        if ticket != @next_ticket() { panic("a snapshot has the queue in order") }
-        @queue.push_back(row.id)
-      }
-      :open(name) => {
-        if @held_by.has(name) { panic("an enumerator has one open cluster at most") }
-        @held_by[name] = row.id
-      }
-      :closed => {}
-    }
-
-    for id, _ in row.cluster.addresses {
-      invariant every done, _ in row.cluster.addresses {
-        _rest.has(done) or @cluster_of.get(done) == row.id
-      }
-
-      invariant every known, home in old @cluster_of { @cluster_of.get(known) == home }
-
-      @cluster_of[id] = row.id
-    }
-
-    @clusters[row.id] = row.cluster
+    if not @put_back(row) { panic("a snapshot's clusters keep the office's rules") }
   }
 
   fn restore_whole(edit self, saved: [u8]) -> Bool {
     whole = bytes.try_decode<WholeOffice>(saved) else return false
-    each_cluster(whole.clusters, whole.queue, row => @restore(row))
-    @clusters.size == whole.clusters.size  // No queued cluster was missing from the queue.
+    if not whole.queue.all(id => whole.clusters.has(id)) { return false }
+    each_cluster(whole.clusters, whole.queue, row => { _ = @put_back(row) })
+    @clusters.size == whole.clusters.size  // None clashed, or was missing from the queue.
   }
 }

@@ -124,3 +124,15 @@ test "an office that was saved whole is still read" {
   var other = Office.new()
   expect not other.restore_whole(saved[..saved.size - 1])
 }
+
+test "a whole snapshot that breaks the office's rules is refused" {
+  saved = codec.from_base64(whole_snapshot.replace("\n", "")) else panic("not base64")
+  (from, to) = each(
+    ("Bc3Bc4Bc0", "Bc3Bc9Bc0"),  // The queue has a cluster that doesn't exist,
+    ("Bc3Bc4Bc0", "Bc3Bc3Bc0"),  // or one twice,
+    ("Bc3Bc4Bc0", "Bc4Bc3Bc0"),  // or is out of order.
+    ("Ba4", "Ba3"),              // An address is in two clusters.
+  )
+  var office = Office.new()
+  expect not office.restore_whole(saved.replace(from, to))
+}
