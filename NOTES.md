@@ -1,12 +1,7 @@
 # Notes
 
 ## Open questions about the spec
-- **Should a visit in a day-part that was already tried be recorded?** The spec says that attempts must not repeat a day-part, so its report is refused, even if the household answered. The address then stays due in its other day-parts.
-- **Does a schedule name a day?** The spec only restricts day-parts, so a schedule is the untried day-parts in rotation order, on any day. A cluster that comes back can be handed out again at once, and two attempts may share a day.
-- **Is the scheduled day-part binding?** It's taken as the one to aim for. An attempt in another untried day-part is accepted, since the visit did happen and repeats nothing.
-- **Which outcomes resolve an address?** `interviewed` and `vacant` do. `no_answer` and `refused` are failed attempts.
 - **Should a visit that's reported after a recall be recorded?** It's refused, since the cluster may be someone else's by then. So a household that was visited by a handheld with no signal, even one that was interviewed, can be visited again in the same day-part. The alternative is to accept late reports from the last holder.
-- **May an enumerator learn about addresses that they don't hold?** A report's refusal shows whether an address ID exists, and repeating an old report shows that address's present status. The spec calls neither secret. The alternative is one refusal for both cases, and a bare `OK` for a repeat.
 
 ## Rules that must always hold
 1. A household is never sent a visit, or has one recorded, in a day-part that was already tried for it.
@@ -21,6 +16,10 @@
 - A cluster that's loaded, returned or recalled joins the back of the queue, even if nothing was tried.
 - An enumerator has one open cluster at most. It stays theirs through disconnects and restarts until they return it or a supervisor recalls it, even once all of its addresses are settled.
 - Only the enumerator who has a cluster open can report on it, so new reports that arrive after a recall are refused. They may try an address in several day-parts before they return it.
+- A visit in a day-part that was already tried is refused, even an interview. The address stays due in its other day-parts.
+- A schedule names no day, and attempts may share a day, so a cluster that comes back can be handed out again at once. A visit in any untried day-part is accepted, and not only in the next one.
+- `interviewed` and `vacant` resolve an address. `no_answer` and `refused` are failed attempts.
+- Whether an address ID exists isn't secret from enumerators, and nor is the status of an address that they've reported on.
 - A repeat of a recorded report is answered with the address's present status and schedule, even after its cluster has gone to someone else.
 - An attempt's day is recorded as reported, and isn't compared with the clock or with other attempts. Histories and the rotation follow the order of the reports.
 - A first visit is scheduled for the morning.
