@@ -1,6 +1,7 @@
 // All that the field office knows. The engine doesn't undo a refused command, so each method makes
 // all of its checks before its first edit.
 import bytes { Bytes }
+import sorted { SortedMap }
 import server/state_machine
 import ./addresses { Address, Attempt }
 import ./clusters { Cluster, NewAddresses, Place, Visit }
@@ -16,10 +17,11 @@ pub data Handout { cluster: ClusterId, visits: List<Visit> }
 pub type Office {
   clusters: Map<ClusterId, Cluster> = Map(),
   cluster_of: Map<AddressId, ClusterId> = Map(),
-  queue: Deque<ClusterId> = Deque(),
-  first_ticket: Size = 0,  // The ticket of the cluster at the front of the queue.
+  queue: SortedMap<Size, ClusterId> = SortedMap.new(),  // By ticket.
   held_by: Map<Enumerator, ClusterId> = Map(),
 }
+  claim @queue.is_valid()
+
   // An address is in only one cluster.
   claim every id, cluster in @clusters {
     every address_id, _ in cluster.addresses { @cluster_of.get(address_id) == id }
@@ -33,17 +35,16 @@ pub type Office {
   // No cluster is mislaid: it's where its place says.
   claim every id, cluster in @clusters {
     match cluster.place {
-      :queued(ticket) => @queue.get(ticket - @first_ticket) == id
+      :queued(ticket) => @queue.get(ticket) == id
       :open(name) => @held_by.get(name) == id
       :closed => true
     }
   }
 
   // And it's nowhere else, so it's never queued twice, queued while open, or held by two people.
-  claim every at in 0..@queue.size {
-    @clusters.get(@queue[at])?.place is some(:queued(ticket)) and ticket - @first_ticket == at
-  }
+  claim every entry in @queue.entries() { @clusters.get(entry.value)?.place == :queued(entry.key) }
   claim every name, id in @held_by { @clusters.get(id)?.place == :open(name) }
+  claim @queue.size + @held_by.size <= @clusters.size
 
   // No address is dropped or given another street, and no attempt is changed or removed.
   claim every method {
@@ -58,12 +59,25 @@ pub type Office {
 pub fn Office.new() -> Office { Office {} }
 
 // This overflows only once 2^56 tickets have been taken.
-fn ticket_after(ticket: Size, count: Size) -> Size { ticket + count }
+fn ticket_after(ticket: Size) -> Size { ticket + 1 }
 
-fn Office.next_ticket(self) -> Size { ticket_after(@first_ticket, @queue.size) }
+fn Office.next_ticket(self) -> Size {
+  if @queue.last() is some(last) { ticket_after(last.key) } else { 0 }
+}
 
 // The clusters that are waiting to go out, with the next one first.
-pub spec fn Office.queue_order(self) -> [ClusterId] { @queue.into_list() }
+pub spec fn Office.queue_order(self) -> [ClusterId] { @queue.entries().map(entry => entry.value) }
+
+fn join_back(edit queue: SortedMap<Size, ClusterId>, ticket: Size, id: ClusterId) {
+  require queue.size < 1 << 48  // A SortedMap holds no more.
+  proved require queue.is_valid() and every entry in queue.entries() { entry.key < ticket }
+
+  claim never panics
+  claim queue.entries() == (old queue).entries() + [sorted.Entry { key: ticket, value: id }]
+
+  prove sorted.count_below(queue.entries(), ticket) == queue.entries().size
+  _ = queue.put(ticket, id)
+}
 
 pub spec fn Office.keeps_addresses(self, earlier: Office) -> Bool {
   every id: AddressId { @address(id) == earlier.address(id) }
@@ -99,7 +113,8 @@ pub fn Office.load(edit self, id: ClusterId, listed: NewAddresses) {
   claim if fails { identical(self, old self) }
 
   if @clusters.has(id) { fail Refusal.cluster_exists }
-  cluster = Cluster.new(listed, @next_ticket())
+  ticket = @next_ticket()
+  cluster = Cluster.new(listed, ticket)
   if listed.any(entry => @cluster_of.has(entry.id)) { fail Refusal.duplicate_address }
   if @cluster_of.size + listed.size > max_addresses { fail Refusal.office_full }
 
@@ -111,7 +126,7 @@ pub fn Office.load(edit self, id: ClusterId, listed: NewAddresses) {
   }
 
   @clusters[id] = cluster
-  @queue.push_back(id)
+  join_back(edit @queue, ticket, id)
 }
 
 pub fn Office.cluster(self, id: ClusterId) -> read Cluster? { @clusters.get(id) }
@@ -162,7 +177,7 @@ pub fn Office.open_handout(self, name: Enumerator) -> Handout? {
 pub fn Office.hand_out(edit self, name: Enumerator) -> Handout? {
   claim if result is some(handout) { @is_work_due(handout) and @is_work_complete(handout) }
   claim result?.cluster == @held_by.get(name)
-  claim result?.cluster == ((old @held_by).get(name) else (old @queue).first())
+  claim result?.cluster == ((old @held_by).get(name) else (old self).queue_order().first())
 
   // Only that cluster leaves the queue, and the rest keep their order.
   claim if result is some(handout) and not (old @held_by).has(name) {
@@ -174,15 +189,10 @@ pub fn Office.hand_out(edit self, name: Enumerator) -> Handout? {
   claim @keeps_other_holders(old self, name)
 
   if not @held_by.has(name) {
-    id = try @queue.pop_front()
-    prove id == (old @queue)[0] and @clusters.has(id)
-    @first_ticket = ticket_after(@first_ticket, 1)
+    id = (try @queue.pop_first()).value
     edit cluster = @clusters.get(id) else panic("a cluster is never removed")
     cluster.open(name)
     @held_by[name] = id
-    prove every at in 0..@queue.size {
-      @queue[at] == (old @queue)[at + 1] and @queue[at] != (old @queue)[0]
-    }
   }
 
   @open_handout(name)
@@ -246,7 +256,7 @@ pub fn Office.take_back(edit self, id: ClusterId, from: Enumerator) -> Place {
   cluster.take_back(from, ticket)
   place = cluster.place
   @held_by.swap_remove(from)
-  if place is :queued(_) { @queue.push_back(id) }
+  if place is :queued(_) { join_back(edit @queue, ticket, id) }
   place
 }
 
@@ -273,17 +283,10 @@ data WholeOffice { clusters: Map<ClusterId, Cluster> = Map(), queue: Deque<Clust
 
 WholeOffice is Bytes { removed = ["cluster_of", "first_ticket", "held_by"] }
 
-// The queued clusters come last, in the queue's order.
-fn each_cluster(
-  all: Map<ClusterId, Cluster>,
-  queue: Deque<ClusterId>,
-  save: fn(take SavedCluster),
-) {
+fn each_unqueued(all: Map<ClusterId, Cluster>, save: fn(take SavedCluster)) {
   for id, cluster in all {
     if cluster.place is not :queued(_) { save(SavedCluster { id, cluster }) }
   }
-
-  for id in queue { save(SavedCluster { id, cluster: all[id] }) }
 }
 
 // Returns false, and changes nothing, if the cluster clashes with those that were put back before.
@@ -293,9 +296,8 @@ fn Office.put_back(edit self, row: SavedCluster) -> Bool {
 
   match row.cluster.place {
     :queued(ticket) => {
-      if @queue.is_empty() { @first_ticket = ticket }
-      if ticket - @first_ticket != @queue.size { return false }
-      @queue.push_back(row.id)
+      if @queue.last() is some(last) and ticket <= last.key { return false }
+      join_back(edit @queue, ticket, row.id)
     }
     :open(name) => {
       if @held_by.has(name) { return false }
@@ -319,7 +321,11 @@ fn Office.put_back(edit self, row: SavedCluster) -> Bool {
 }
 
 pub Office is state_machine.InRows {
-  fn each_row(self, save: fn(take SavedCluster)) { each_cluster(@clusters, @queue, save) }
+  // The queued clusters come last, in the queue's order.
+  fn each_row(self, save: fn(take SavedCluster)) {
+    each_unqueued(@clusters, save)
+    for (_, id) in @queue.pairs() { save(SavedCluster { id, cluster: @clusters[id] }) }
+  }
 
   fn restore(edit self, row: SavedCluster) {
     if not @put_back(row) { panic("a snapshot's clusters keep the office's rules") }
@@ -328,7 +334,11 @@ pub Office is state_machine.InRows {
   fn restore_whole(edit self, saved: [u8]) -> Bool {
     whole = bytes.try_decode<WholeOffice>(saved) else return false
     if not whole.queue.all(id => whole.clusters.has(id)) { return false }
-    each_cluster(whole.clusters, whole.queue, row => { _ = @put_back(row) })
+    each_unqueued(whole.clusters, row => { _ = @put_back(row) })
+    for id in whole.queue {
+      _ = @put_back(SavedCluster { id, cluster: whole.clusters[id] })
+    }
+
     @clusters.size == whole.clusters.size  // None clashed, or was missing from the queue.
   }
 }

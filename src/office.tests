@@ -64,14 +64,11 @@ test "the office agrees with the model, and reads back from a snapshot" (seed: u
   var office = Office.new(), model = Model {}, rng = random.new(seed)
   for _ in 0..300 {
     take_step(edit office, edit model, edit rng)
-    expect office.queue.into_list() == model.queue
+    expect office.queue.values() == model.queue
     for (id, _) in model.members { expect office.address(id)?.attempts == model.history(id) }
     if rng.below(50) == 0 {
       read_back = restored(rows_of(office))
-
-      // Tickets start again from 0 if none is in use.
-      first_ticket = if office.queue.is_empty() { 0 } else { office.first_ticket }
-      expect read_back == Office { ..office, first_ticket }
+      expect read_back == office
       office = read_back
     }
   }
@@ -91,13 +88,13 @@ fn is_restored(rows: [SavedCluster]) -> Bool {
 
 test "a snapshot isn't loaded if a cluster clashes with those before it" {
   rows = [row_for("elm", "e1", 0, holder: "ann"), row_for("oak", "o1", 7)]
-  expect is_restored(rows + [row_for("ash", "a1", 8)])
+  for ticket in [8, 9] { expect is_restored(rows + [row_for("ash", "a1", ticket)]) }
 
   clash = each(
     row_for("elm", "a1", 8),
     row_for("ash", "e1", 8),
     row_for("ash", "a1", 7),
-    row_for("ash", "a1", 9),
+    row_for("ash", "a1", 6),
     row_for("ash", "a1", 8, holder: "ann"),
   )
   sim.allow_panics(1)
@@ -116,7 +113,7 @@ test "an office that was saved whole is still read" {
   saved = codec.from_base64(whole_snapshot.replace("\n", "")) else panic("not base64")
   var office = Office.new()
   expect office.restore_whole(saved)
-  expect office.queue.map(id => "{id}") == ["c3", "c4", "c0"]
+  expect office.queue.values().map(id => "{id}") == ["c3", "c4", "c0"]
   expect office.cluster(ClusterId("c1"))?.place == :closed
   expect office.open_handout(Enumerator("ann"))?.cluster == ClusterId("c2")
   expect office.address(AddressId("a0"))?.schedule() == [:afternoon, :evening]
