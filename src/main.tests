@@ -589,6 +589,29 @@ test "a street is passed on as it was written" {
   })
 }
 
+// ## Late reports
+
+// Sue has loaded elm, and Ann has taken it.
+fn with_elm_open_to_ann(scenario: fn()) {
+  with_server(() => {
+    sign_in(everyone)
+    expect send("sue", "LOAD elm 2\ne1 1 Elm St\ne2 2 Elm St") == "OK"
+    expect send("ann", "NEXT").starts_with("OK 2 elm\n")
+    scenario()
+  })
+}
+
+test "visits that are reported after a recall are kept, and left out of the next handout" {
+  with_elm_open_to_ann(() => {
+    expect send("sue", "RECALL elm ann") == "OK queued"
+    expect send("ann", "REPORT e1 interviewed 2030-05-01 morning") == "OK resolved"
+    expect send("ann", "REPORT e2 no_answer 2030-05-01 morning")
+      == "OK unresolved afternoon,evening"
+    expect send("bob", "NEXT") == "OK 1 elm\ne2 afternoon,evening 2 Elm St"
+    expect send("sue", "HISTORY e1") == "OK 1 resolved\ninterviewed 2030-05-01 morning ann"
+  })
+}
+
 // ## Races
 
 test "handhelds that ask at once are served in the order that the supervisor is shown" {
