@@ -779,10 +779,10 @@ const address_ids: List<AddressId> = List.filled_by(12, number => AddressId("a{n
 
 fn pick<T: Copy>(edit rng: random.Rng, choices: [T]) -> T { choices[rng.below(choices.size)] }
 
-// It's usually the one that the enumerator has open, so that most requests are accepted.
+// It's usually one that the enumerator hasn't returned, so that most requests are accepted.
 fn likely_cluster(model: ServerModel, edit rng: random.Rng, name: Enumerator) -> ClusterId {
-  held = model.office.open.first_where(entry => entry.0 == name)
-  if held is some((_, id)) and rng.below(5) > 0 { id } else { pick(edit rng, cluster_ids) }
+  theirs = model.office.unreturned(name)
+  pick(edit rng, if not theirs.is_empty() and rng.below(5) > 0 { theirs } else { cluster_ids })
 }
 
 fn load_any(edit model: ServerModel, edit rng: random.Rng) {
@@ -796,7 +796,7 @@ fn make_request(edit model: ServerModel, edit rng: random.Rng, name: Enumerator)
   cluster = likely_cluster(model, edit rng, name)
   match rng.below(8) {
     0 | 1 => expect send("{name}", "NEXT") == model.next(name)
-    2 => expect send("{name}", "RETURN {cluster}") == model.take_back(cluster, name)
+    2 => expect send("{name}", "RETURN {cluster}") == model.give_back(cluster, name)
     else => {
       members = model.office.members.filter(member => member.1 == cluster).map(member => member.0)
       id = pick(edit rng, members + [pick(edit rng, address_ids)])
@@ -820,11 +820,11 @@ fn take_step(edit model: ServerModel, edit rng: random.Rng) {
       reconnect(["{name}"])
       model.line.retain(waiter => waiter != name)
     }
-    3 | 4 => {
+    3..=7 => {
       cluster = likely_cluster(model, edit rng, name)
-      expect send("sue", "RECALL {cluster} {name}") == model.take_back(cluster, name)
+      expect send("sue", "RECALL {cluster} {name}") == model.recall(cluster, name)
     }
-    5..=7 => load_any(edit model, edit rng)
+    8..=10 => load_any(edit model, edit rng)
     else => if not model.line.has(name) { make_request(edit model, edit rng, name) }
   }
 }

@@ -10,6 +10,7 @@ pub data Model {
   attempts: List<(AddressId, Attempt)> = [],
   queue: List<ClusterId> = [],
   open: List<(Enumerator, ClusterId)> = [],
+  recalled: List<(Enumerator, ClusterId)> = [],  // These haven't been returned since.
 }
 
 pub fn Model.history(self, id: AddressId) -> List<Attempt> {
@@ -43,22 +44,41 @@ pub fn Model.hand_out(edit self, name: Enumerator) -> (ClusterId, List<AddressId
   (id, @work_in(id))
 }
 
+// The clusters that the enumerator may be out visiting.
+pub fn Model.unreturned(self, name: Enumerator) -> List<ClusterId> {
+  (@open + @recalled).filter(entry => entry.0 == name).map(entry => entry.1)
+}
+
 pub fn Model.report(edit self, id: AddressId, attempt: Attempt) -> Refusal? {
   (_, cluster) = @members.first_where(member => member.0 == id) else return :no_such_address
   if @attempts.has((id, attempt)) { return none }
-  if not @open.has((attempt.by, cluster)) { return :not_held }
+  if not @unreturned(attempt.by).has(cluster) { return :not_held }
   if not @needs_visit(id) { return :settled }
   if @history(id).any(earlier => earlier.part == attempt.part) { return :repeated_day_part }
   @attempts.push((id, attempt))
+  @queue = @queue.filter(queued => not @work_in(queued).is_empty())
   none
 }
 
-pub fn Model.take_back(edit self, id: ClusterId, from: Enumerator) -> Refusal? {
+fn Model.take_back(edit self, id: ClusterId, from: Enumerator) -> Refusal? {
   if not @members.any(member => member.1 == id) { return :no_such_cluster }
   if not @open.has((from, id)) { return :not_held }
   @open.retain(entry => entry.1 != id)
   if not @work_in(id).is_empty() { @queue.push(id) }
   none
+}
+
+pub fn Model.recall(edit self, id: ClusterId, from: Enumerator) -> Refusal? {
+  refusal = @take_back(id, from)
+  if refusal is none { @recalled.push((from, id)) }
+  refusal
+}
+
+pub fn Model.give_back(edit self, id: ClusterId, from: Enumerator) -> Refusal? {
+  was_recalled = @recalled.has((from, id))
+  @recalled.retain(entry => entry != (from, id))
+  refusal = @take_back(id, from)
+  if was_recalled { none } else { refusal }
 }
 
 // Most attempts fail, so that addresses often get as far as proxy follow-up.

@@ -37,7 +37,7 @@ fn take_step(edit office: Office, edit model: Model, edit rng: random.Rng) {
       }
     }
     3 | 4 => expect refusal_of(() => { _ = office.take_back(cluster, name) })
-      == model.take_back(cluster, name)
+      == model.give_back(cluster, name)
     else => {
       (id, attempt) = (any_address(edit rng), any_attempt(edit rng, name))
       expect refusal_of(() => { _ = office.report(id, attempt) }) == model.report(id, attempt)

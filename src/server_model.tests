@@ -65,9 +65,15 @@ pub fn ServerModel.report(edit self, id: AddressId, attempt: Attempt) -> Text {
   "OK {@status_and_schedule(id)}"
 }
 
-pub fn ServerModel.take_back(edit self, id: ClusterId, from: Enumerator) -> Text {
-  if @office.take_back(id, from) is some(refusal) { return "ERR {refusal.name}" }
+pub fn ServerModel.recall(edit self, id: ClusterId, from: Enumerator) -> Text {
+  if @office.recall(id, from) is some(refusal) { return "ERR {refusal.name}" }
   "OK {@place(id)}"
+}
+
+pub fn ServerModel.give_back(edit self, id: ClusterId, from: Enumerator) -> Text {
+  was_open = @office.open.has((from, id))
+  if @office.give_back(id, from) is some(refusal) { return "ERR {refusal.name}" }
+  if was_open { "OK {@place(id)}" } else { "OK recalled" }
 }
 
 pub fn ServerModel.cluster(self, id: ClusterId) -> Text {
