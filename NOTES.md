@@ -1,7 +1,7 @@
 # Notes
 
 ## Open questions about the spec
-- **Should a visit that's reported after a recall be recorded?** It's refused, since the cluster may be someone else's by then. So a household that was visited by a handheld with no signal, even one that was interviewed, can be visited again in the same day-part. The alternative is to accept late reports from the last holder.
+None.
 
 ## Rules that must always hold
 1. A household is never sent a visit, or has one recorded, in a day-part that was already tried for it.
@@ -11,11 +11,15 @@
 5. No household is forgotten: an unresolved address is always in the queue or in someone's open cluster.
 6. An attempt that the server has confirmed is never lost or counted twice, even after a crash or a retry.
 7. Handhelds get clusters in the order in which they began to wait.
+8. A recall never costs a visit: until its enumerator returns the cluster, their report is recorded whenever the address is unresolved and the day-part untried.
+9. A late report never takes a cluster from its holder, or gives one to its sender.
+10. Nobody is handed a cluster from the queue with no address left to visit.
 
 ## Other rules
-- A cluster that's loaded, returned or recalled joins the back of the queue, even if nothing was tried.
+- A cluster that's loaded, returned by its holder or recalled joins the back of the queue, even if nothing was tried.
 - An enumerator has one open cluster at most. It stays theirs through disconnects and restarts until they return it or a supervisor recalls it, even once all of its addresses are settled.
-- Only the enumerator who has a cluster open can report on it, so new reports that arrive after a recall are refused. They may try an address in several day-parts before they return it.
+- An enumerator may try an address in several day-parts before they return its cluster.
+- However often a cluster was recalled from an enumerator, one `RETURN` ends their late reports on it. Nothing else ends them, so a supervisor can't, short of taking their token away.
 - A visit in a day-part that was already tried is refused, even an interview. The address stays due in its other day-parts.
 - A schedule names no day, and attempts may share a day, so a cluster that comes back can be handed out again at once. A visit in any untried day-part is accepted, and not only in the next one.
 - `interviewed` and `vacant` resolve an address. `no_answer` and `refused` are failed attempts.

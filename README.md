@@ -9,7 +9,7 @@ A TCP server for a census field office. Supervisors load nonresponding addresses
     export ENUMERATORS=ann:ann-0123456789abcdef,bob:bob-0123456789abcdef
     tmp/main --listen 127.0.0.1:9000 --data data
 
-Outside a demo, make each token from 16 random bytes. The server has no TLS, so put it behind a VPN or a TLS proxy. It stops on SIGTERM. After a crash, start the same build once before you upgrade.
+Outside a demo, make each token from 16 random bytes. The server has no TLS, so put it behind a VPN or a TLS proxy. It stops on SIGTERM. After a crash, start the same build once before you upgrade. Copy the data too, since an earlier build may refuse what a later one has saved.
 
 Here are two connections, with `>` before what the client sends:
 
@@ -46,10 +46,10 @@ Requests and replies are lines of UTF-8. A connection begins with `HELLO token`.
 | Supervisor | `CLUSTER cluster` | `OK n queued`, `OK n open name` or `OK n closed` | `address status street` |
 | Supervisor | `HISTORY address` | `OK n status`, and a schedule if unresolved | `outcome day day-part name` |
 | Supervisor | `WAITING` | `OK n` | `name since`, first in line first |
-| Supervisor | `RECALL cluster name`, for a lost handheld | as `RETURN` | |
+| Supervisor | `RECALL cluster name`, for a lost handheld | `OK queued`, or `OK closed` if no address is left to visit | |
 | Enumerator | `NEXT`, which waits until a cluster is free | `OK n cluster` | `address schedule street` |
 | Enumerator | `REPORT address outcome day day-part` | `OK status`, and a schedule if unresolved | |
-| Enumerator | `RETURN cluster` | `OK queued`, or `OK closed` if no address is left to visit | |
+| Enumerator | `RETURN cluster` | `OK queued`, `OK closed` if no address is left to visit, or `OK recalled` if it had been recalled | |
 
 - A **schedule** is the day-parts that are still to be tried, with the next one first.
 - A **status** is `unresolved`, `resolved` or `proxy`.
@@ -60,6 +60,17 @@ Requests and replies are lines of UTF-8. A connection begins with `HELLO token`.
 A refused request gets `ERR` and a word from src/refusal.stet, and changes nothing. Three other errors close the connection: `bad_token`, `bad_request` and `unavailable`.
 
 After `unavailable` or a lost connection, the last request may or may not have been saved, so reconnect and send it again. `NEXT` returns what's left of the cluster that the enumerator already has open, and the same `REPORT` counts once. If a `LOAD` had gone through, its repeat gets `cluster_exists`. A repeated `RETURN` or `RECALL` gets `not_held`, unless the enumerator has taken that cluster again, in which case it's taken back again.
+
+### Late reports
+
+A handheld that looks lost may only have lost its signal. So an enumerator from whom a cluster was recalled may still report on its addresses until they send `RETURN` for it, through reconnects and restarts, and whatever other clusters they take. Several may be in that position for one cluster. A new report from anyone else but the holder gets `not_held`.
+
+- A late report is judged and answered as the holder's would be, wherever the cluster now is. Where two reports clash, the first to arrive stands.
+- If it settles the last unresolved address of a queued cluster, that closes and leaves the queue. No other late report moves a cluster, and one that's open stays with its holder, even with nothing left in it.
+- **The holder's handheld isn't told of a late report.** It only sees what's left when it sends `NEXT` again. Until then it may visit a household that's settled, or in a day-part that was tried, and that report is refused.
+- `RETURN` of a recalled cluster gets `OK recalled`, and moves nothing. If the enumerator has that cluster open again, it's an ordinary return. Either way, it ends their late reports on it.
+- A connection's requests run in order, so a handheld that reconnects should send its reports before `NEXT`, which may wait.
+- A recall that was made by a build without late reports allows none.
 
 ## What's proved
 

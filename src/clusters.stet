@@ -14,7 +14,13 @@ pub data Visit { id: AddressId, street: Street, schedule: List<DayPart> }
 // A cluster takes the next ticket each time that it joins the queue.
 pub type Place = queued(ticket: Size) | open(by: Enumerator) | closed
 
-pub type Cluster { pub readonly addresses: Map<AddressId, Address>, pub readonly place: Place }
+pub type Cluster {
+  pub readonly addresses: Map<AddressId, Address>,
+  pub readonly place: Place,
+
+  // They may still be out knocking, so they can report on it until they return it.
+  pub readonly recalled_from: Set<Enumerator> = Set(),
+}
   // Nobody is handed a cluster with nothing to do, and none closes with a household left to visit.
   claim if @place is :queued(_) {
     any _, address in @addresses { address.status() is :unresolved }
@@ -112,8 +118,8 @@ pub fn Cluster.visits(self) -> List<Visit> {
 
 pub fn Cluster.open(edit self, by: Enumerator) { @place = :open(by) }
 
-fn Cluster.has_work(self) -> Bool {
-  @addresses.any((_, address) => address.status() is :unresolved)
+fn has_work(addresses: Map<AddressId, Address>) -> Bool {
+  addresses.any((_, address) => address.status() is :unresolved)
 }
 
 // Ends an enumerator's turn. The cluster takes `ticket` only if it still has work.
@@ -124,15 +130,23 @@ pub fn Cluster.take_back(edit self, from: Enumerator, ticket: Size) {
   claim if fails { identical(self, old self) }
 
   if @place != :open(from) { fail Refusal.not_held }
-  @place = if @has_work() { :queued(ticket) } else { :closed }
+  @place = if has_work(@addresses) { :queued(ticket) } else { :closed }
+}
+
+pub fn Cluster.allow_late_reports(edit self, from: Enumerator) { @recalled_from.add(from) }
+
+pub fn Cluster.end_late_reports(edit self, from: Enumerator) { @recalled_from.swap_remove(from) }
+
+spec fn Cluster.takes_reports_from(self, name: Enumerator) -> Bool {
+  @place == :open(name) or @recalled_from.has(name)
 }
 
 pub fn Cluster.record(edit self, id: AddressId, attempt: Attempt) {
-  // A new attempt is accepted exactly if it's the holder's and is due. A repeat always is.
+  // A new attempt is accepted exactly if it's due and its sender may report. A repeat always is.
   claim succeeds
     == ((old @addresses).get(id) is some(was)
       and (was.attempts.has(attempt)
-        or (old @place == :open(attempt.by) and was.is_due_in(attempt.part))))
+        or ((old self).takes_reports_from(attempt.by) and was.is_due_in(attempt.part))))
 
   claim if succeeds {
     (old @addresses).get(id) is some(was)
@@ -144,13 +158,15 @@ pub fn Cluster.record(edit self, id: AddressId, attempt: Attempt) {
     other == id or @addresses.get(other) == (old @addresses).get(other)
   }
 
-  claim @place == old @place
+  claim @place
+    == if old @place is :queued(_) and not has_work(@addresses) { :closed } else { old @place }
   claim if fails { identical(self, old self) }
 
   edit address = @addresses.get(id) else fail Refusal.no_such_address
 
-  // A handheld that never got its reply sends the report again, perhaps after a recall.
+  // A handheld that never got its reply sends the report again, perhaps after a return.
   if address.attempts.has(attempt) { return }
-  if @place != :open(attempt.by) { fail Refusal.not_held }
+  if @place != :open(attempt.by) and not @recalled_from.has(attempt.by) { fail Refusal.not_held }
   address.record(attempt)
+  if @place is :queued(_) and not has_work(@addresses) { @place = :closed }
 }

@@ -5,18 +5,26 @@ import server/state_machine
 import ./addresses { Address, Attempt }
 import ./clusters { Cluster, NewAddresses, Place }
 import ./names { AddressId, ClusterId, Enumerator }
-import ./office { Handout, Office }
+import ./office { Handout, Office, Returned }
 import ./refusal { Refusal }
 
 type Command =
   | load(cluster: ClusterId, listed: NewAddresses)
   | hand_out(to: Enumerator)
   | report(address: AddressId, attempt: Attempt)
-  | take_back(cluster: ClusterId, from: Enumerator)
+  | give_back(cluster: ClusterId, from: Enumerator)
+  | recall(cluster: ClusterId, from: Enumerator)
 
-Command is Bytes
+// Earlier builds logged recalls as take_back too, and took no reports after them.
+Command is Bytes { give_back as "take_back" }
 
-type Answer = loaded | handed_out(Handout?) | reported(Address) | taken_back(Place)
+type Answer =
+  | loaded
+  | handed_out(Handout?)
+  | reported(Address)
+  | returned(Returned)
+  | recalled(Place)
+
 type Query = cluster(ClusterId) | address(AddressId) | has_free_cluster | open_handout(Enumerator)
 type Found = cluster(Cluster?) | address(Address?) | has_free_cluster(Bool) | open_handout(Handout?)
 
@@ -36,7 +44,8 @@ fn apply(edit office: Office, command: Command) -> Answer {
     }
     :hand_out(name) => :handed_out(office.hand_out(name))
     :report(id, attempt) => :reported(office.report(id, attempt))
-    :take_back(id, from) => :taken_back(office.take_back(id, from))
+    :give_back(id, from) => :returned(office.give_back(id, from))
+    :recall(id, from) => :recalled(office.recall(id, from))
   }
 }
 
@@ -73,8 +82,13 @@ pub fn report(id: AddressId, attempt: Attempt) -> Address {
   updated
 }
 
-pub fn take_back(id: ClusterId, from: Enumerator) -> Place {
-  :taken_back(place) = state_machine.execute(Engine, :take_back(id, from)) else mismatched()
+pub fn give_back(id: ClusterId, from: Enumerator) -> Returned {
+  :returned(returned) = state_machine.execute(Engine, :give_back(id, from)) else mismatched()
+  returned
+}
+
+pub fn recall(id: ClusterId, from: Enumerator) -> Place {
+  :recalled(place) = state_machine.execute(Engine, :recall(id, from)) else mismatched()
   place
 }
 

@@ -259,7 +259,7 @@ test "an address leaves the queue after three failed rounds, and its cluster clo
   })
 }
 
-test "a supervisor recalls a cluster from a lost handheld, which can't change it afterward" {
+test "a supervisor recalls a cluster from a lost handheld, which can't take it from its next holder" {
   with_server(() => {
     sign_in(["sue", "ann", "bob"])
     load_cluster("elm", 1)
@@ -271,9 +271,9 @@ test "a supervisor recalls a cluster from a lost handheld, which can't change it
     expect send("sue", "RECALL elm ann") == "ERR not_held"
     expect send("ann", "REPORT elm1 refused 2030-05-01 morning")
       == "OK unresolved afternoon,evening"
-    expect send("ann", "REPORT elm1 vacant 2030-05-01 evening") == "ERR not_held"
-    expect send("ann", "RETURN elm") == "ERR not_held"
-    expect send("sue", "CLUSTER elm") == "OK 1 open bob\nelm1 unresolved 1 elm St"
+    expect send("ann", "REPORT elm1 vacant 2030-05-01 evening") == "OK resolved"
+    expect send("ann", "RETURN elm") == "OK recalled"
+    expect send("sue", "CLUSTER elm") == "OK 1 open bob\nelm1 resolved 1 elm St"
   })
 }
 
@@ -715,7 +715,7 @@ test "each handheld in line is served as soon as there's a cluster for it" {
   })
 }
 
-test "a report that races a recall is either refused, or left out of the next schedule" {
+test "a report that races a recall is kept, whichever comes first" {
   with_server(() => {
     sign_in(["sue", "ann", "bob"])
     load_cluster("elm", 1)
@@ -729,10 +729,12 @@ test "a report that races a recall is either refused, or left out of the next sc
       ),
     )
     expect recalled == "OK queued"
-    is_accepted = reported == "OK unresolved afternoon,evening"
-    expect is_accepted or reported == "ERR not_held"
-    schedule = if is_accepted { "afternoon,evening" } else { "morning,afternoon,evening" }
-    expect receive("bob") == "OK 1 elm\nelm1 {schedule} 1 elm St"
+    expect reported == "OK unresolved afternoon,evening"
+
+    // Bob's handout may have gone out before the report arrived.
+    handout = "OK 1 elm\nelm1 afternoon,evening 1 elm St"
+    expect [handout, "OK 1 elm\nelm1 morning,afternoon,evening 1 elm St"].has(receive("bob"))
+    expect send("bob", "NEXT") == handout
   })
 }
 
@@ -746,7 +748,7 @@ test "a cluster that's returned and recalled at once goes out again only once" {
       only: [],
       () => tasks.all(() => send("ann", "RETURN elm"), () => send("sue", "RECALL elm ann")),
     )
-    expect [returned, recalled].sorted() == ["ERR not_held", "OK queued"]
+    expect (returned, recalled) is ("OK queued", "ERR not_held") | ("OK recalled", "OK queued")
     expect receive("bob") == handout
     expect waiting_names() == ["cy"]
   })

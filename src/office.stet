@@ -14,6 +14,9 @@ const max_addresses = 1_000_000
 // The work that's left in an enumerator's open cluster.
 pub data Handout { cluster: ClusterId, visits: List<Visit> }
 
+// Where a returned cluster went, unless it had been recalled already.
+pub type Returned = moved(Place) | recalled
+
 pub type Office {
   clusters: Map<ClusterId, Cluster> = Map(),
   cluster_of: Map<AddressId, ClusterId> = Map(),
@@ -68,7 +71,7 @@ fn Office.next_ticket(self) -> Size {
 // The clusters that are waiting to go out, with the next one first.
 pub spec fn Office.queue_order(self) -> [ClusterId] { @queue.entries().map(entry => entry.value) }
 
-fn join_back(edit queue: SortedMap<Size, ClusterId>, ticket: Size, id: ClusterId) {
+fn join_queue(edit queue: SortedMap<Size, ClusterId>, ticket: Size, id: ClusterId) {
   require queue.size < 1 << 48  // A SortedMap holds no more.
   proved require queue.is_valid() and every entry in queue.entries() { entry.key < ticket }
 
@@ -77,6 +80,14 @@ fn join_back(edit queue: SortedMap<Size, ClusterId>, ticket: Size, id: ClusterId
 
   prove sorted.count_below(queue.entries(), ticket) == queue.entries().size
   _ = queue.put(ticket, id)
+}
+
+fn leave_queue(edit queue: SortedMap<Size, ClusterId>, ticket: Size) {
+  proved require queue.is_valid()
+
+  claim queue.entries() == (old queue).entries().filter(entry => entry.key != ticket)
+
+  _ = queue.remove(ticket)
 }
 
 pub spec fn Office.keeps_addresses(self, earlier: Office) -> Bool {
@@ -126,7 +137,7 @@ pub fn Office.load(edit self, id: ClusterId, listed: NewAddresses) {
   }
 
   @clusters[id] = cluster
-  join_back(edit @queue, ticket, id)
+  join_queue(edit @queue, ticket, id)
 }
 
 pub fn Office.cluster(self, id: ClusterId) -> read Cluster? { @clusters.get(id) }
@@ -198,12 +209,28 @@ pub fn Office.hand_out(edit self, name: Enumerator) -> Handout? {
   @open_handout(name)
 }
 
-// A new attempt has to be due, and made by whoever has the address's cluster open. One that's
-// already recorded may be sent again.
+pub spec fn Office.is_recalled(self, id: ClusterId, from: Enumerator) -> Bool {
+  @clusters.get(id) is some(cluster) and cluster.recalled_from.has(from)
+}
+
+// Whether the enumerator has the cluster open, or has had it recalled and not returned it since.
+pub spec fn Office.is_unreturned(self, id: ClusterId, name: Enumerator) -> Bool {
+  @held_by.get(name) == id or @is_recalled(id, name)
+}
+
+// A new attempt has to be due, and made by someone who has yet to return the address's cluster. One
+// that's already recorded may be sent again.
 pub spec fn Office.allows_report(self, id: AddressId, attempt: Attempt) -> Bool {
   @address(id) is some(address)
     and (address.attempts.has(attempt)
-      or (@held_by.get(attempt.by) == @cluster_of.get(id) and address.is_due_in(attempt.part)))
+      or (@cluster_of.get(id) is some(home)
+        and @is_unreturned(home, attempt.by)
+        and address.is_due_in(attempt.part)))
+}
+
+spec fn Office.has_work_in(self, id: ClusterId) -> Bool {
+  @clusters.get(id) is some(cluster)
+    and any _, address in cluster.addresses { address.status() is :unresolved }
 }
 
 // Records an attempt, and returns the address as it now stands.
@@ -214,40 +241,53 @@ pub fn Office.report(edit self, id: AddressId, attempt: Attempt) -> Address {
     (old self).address(id) is some(was) and result.is_after_report(was, attempt)
   }
 
-  // The refusal tells anyone but the holder nothing about the address's history.
+  // The refusal tells someone who may not report nothing about the address's history.
   claim if not succeeds
       and (old @cluster_of).get(id) is some(home)
-      and (old @held_by).get(attempt.by) != home {
+      and not (old self).is_unreturned(home, attempt.by) {
     fails :not_held
   }
 
-  // No other address changes, and no cluster moves.
+  // Its cluster leaves the queue if that has nothing left to visit, and no other cluster moves.
+  claim if @cluster_of.get(id) is some(home) and not @has_work_in(home) {
+    @queue_order() == (old self).queue_order().filter(queued => queued != home)
+  } else {
+    identical(@queue, old @queue)
+  }
+
+  // No other address changes, and nobody gains or loses a cluster.
   claim every other: AddressId { other == id or @address(other) == (old self).address(other) }
-  claim identical(@queue, old @queue) and identical(@held_by, old @held_by)
+  claim identical(@held_by, old @held_by)
   claim if fails { identical(self, old self) }
 
   cluster_id = @cluster_of.get(id) else fail Refusal.no_such_address
   edit cluster = @clusters.get(cluster_id) else panic("a cluster is never removed")
+  place_before = cluster.place
   cluster.record(id, attempt)
+  if place_before is :queued(ticket) and cluster.place is :closed {
+    leave_queue(edit @queue, ticket)
+  }
+
   cluster.addresses.get(id) else panic("the attempt was just recorded there")
 }
 
-// Takes a cluster back from the enumerator who has it open, and returns where it went.
-pub fn Office.take_back(edit self, id: ClusterId, from: Enumerator) -> Place {
-  claim succeeds == ((old @held_by).get(from) == id)
+// It goes to the back of the queue if it has an address left to visit, and otherwise closes.
+spec fn Office.has_taken_back(self, earlier: Office, id: ClusterId, place: Place) -> Bool {
+  @clusters.get(id)?.place == place
+    and if @has_work_in(id) {
+      place is :queued(_) and @queue_order() == earlier.queue_order() + [id]
+    } else {
+      place is :closed and @queue_order() == earlier.queue_order()
+    }
+}
 
-  // It goes to the back of the queue if it has an address left to visit, and otherwise closes.
+// Takes a cluster back from the enumerator who has it open, and returns where it went.
+fn Office.take_back(edit self, id: ClusterId, from: Enumerator) -> Place {
+  claim succeeds == ((old @held_by).get(from) == id)
   claim if succeeds {
-    @clusters.get(id) is some(cluster)
-      and result == cluster.place
-      and if any _, address in cluster.addresses { address.status() is :unresolved } {
-        result is :queued(_) and @queue_order() == (old self).queue_order() + [id]
-      } else {
-        result is :closed and @queue_order() == (old self).queue_order()
-      }
+    @has_taken_back(old self, id, result) and not @held_by.has(from)
   }
 
-  claim if succeeds { not @held_by.has(from) }
   claim @keeps_other_holders(old self, from)
   claim if fails { identical(self, old self) }
 
@@ -256,8 +296,47 @@ pub fn Office.take_back(edit self, id: ClusterId, from: Enumerator) -> Place {
   cluster.take_back(from, ticket)
   place = cluster.place
   @held_by.swap_remove(from)
-  if place is :queued(_) { join_back(edit @queue, ticket, id) }
+  if place is :queued(_) { join_queue(edit @queue, ticket, id) }
   place
+}
+
+// Takes a cluster back from an enumerator who may still have visits to report.
+pub fn Office.recall(edit self, id: ClusterId, from: Enumerator) -> Place {
+  claim succeeds == ((old @held_by).get(from) == id)
+  claim if succeeds {
+    @has_taken_back(old self, id, result) and not @held_by.has(from)
+  }
+
+  claim @keeps_other_holders(old self, from)
+  claim if fails { identical(self, old self) }
+
+  place = @take_back(id, from)
+  edit cluster = @clusters.get(id) else panic("a cluster is never removed")
+  cluster.allow_late_reports(from)
+  place
+}
+
+// Ends the enumerator's reports on a cluster, and takes it back if they have it open.
+pub fn Office.give_back(edit self, id: ClusterId, from: Enumerator) -> Returned {
+  claim succeeds == (old self).is_unreturned(id, from)
+  claim if succeeds {
+    if (old @held_by).get(from) == id {
+      result is :moved(place) and @has_taken_back(old self, id, place) and not @held_by.has(from)
+    } else {
+      result is :recalled and identical(@queue, old @queue) and identical(@held_by, old @held_by)
+    }
+  }
+
+  claim @keeps_other_holders(old self, from)
+  claim if fails { identical(self, old self) }
+
+  edit cluster = @clusters.get(id) else fail Refusal.no_such_cluster
+  if cluster.recalled_from.has(from) {
+    cluster.end_late_reports(from)
+    if cluster.place != :open(from) { return :recalled }
+  }
+
+  :moved(@take_back(id, from))
 }
 
 // Two enumerators are never sent to the same address.
@@ -297,7 +376,7 @@ fn Office.put_back(edit self, row: SavedCluster) -> Bool {
   match row.cluster.place {
     :queued(ticket) => {
       if @queue.last() is some(last) and ticket <= last.key { return false }
-      join_back(edit @queue, ticket, row.id)
+      join_queue(edit @queue, ticket, row.id)
     }
     :open(name) => {
       if @held_by.has(name) { return false }

@@ -36,8 +36,10 @@ fn take_step(edit office: Office, edit model: Model, edit rng: random.Rng) {
         expect (tried + visit.schedule).sorted_by(part => Int(part)) == DayPart.all
       }
     }
-    3 | 4 => expect refusal_of(() => { _ = office.take_back(cluster, name) })
+    3 => expect refusal_of(() => { _ = office.give_back(cluster, name) })
       == model.give_back(cluster, name)
+    4 => expect refusal_of(() => { _ = office.recall(cluster, name) })
+      == model.recall(cluster, name)
     else => {
       (id, attempt) = (any_address(edit rng), any_attempt(edit rng, name))
       expect refusal_of(() => { _ = office.report(id, attempt) }) == model.report(id, attempt)

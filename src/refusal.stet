@@ -8,4 +8,4 @@ pub type Refusal =
   | repeated_day_part  // The address has already been tried in that day-part.
   | no_such_cluster    // No cluster has that ID.
   | no_such_address    // No address has that ID.
-  | not_held           // The enumerator doesn't have that cluster open.
+  | not_held           // The cluster isn't open to the enumerator, or theirs to report on late.

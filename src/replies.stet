@@ -3,7 +3,7 @@
 import ./addresses { Address, DayPart }
 import ./clusters { Cluster, Place }
 import ./line { Waiter }
-import ./office { Handout }
+import ./office { Handout, Returned }
 
 // The first line says how many follow it.
 fn listing(details: [Text], lines: [Text]) -> Text {
@@ -55,6 +55,13 @@ pub fn history(address: Address) -> Text {
 }
 
 pub fn taken_back(place: Place) -> Text { "OK {place_words(place)}\n" }
+
+pub fn returned(outcome: Returned) -> Text {
+  match outcome {
+    :moved(place) => taken_back(place)
+    :recalled => "OK recalled\n"
+  }
+}
 
 pub fn waiting(waiters: [Waiter]) -> Text {
   listing([], waiters.map(waiter => "{waiter.name} {waiter.since}"))

@@ -88,9 +88,10 @@ fn serve_requests(edit connection: listener.Connection, caller: Caller) {
 }
 
 fn respond(edit connection: listener.Connection, caller: Caller, request: Request) -> Text {
-  // Only a supervisor loads addresses, or looks at clusters, histories or the line.
+  // Only a supervisor loads addresses, recalls, or looks at clusters, histories or the line.
   claim if caller is not :supervisor(_) {
     engine.load never called
+      and engine.recall never called
       and engine.cluster never called
       and engine.address never called
       and Line.waiting never called
@@ -100,7 +101,7 @@ fn respond(edit connection: listener.Connection, caller: Caller, request: Reques
   claim before engine.open_handout(name) { caller == :enumerator(name) }
   claim before engine.hand_out(name) { caller == :enumerator(name) }
   claim before engine.report(_, attempt) { caller == :enumerator(attempt.by) }
-  claim before engine.take_back(_, from) { caller is :supervisor(_) or caller == :enumerator(from) }
+  claim before engine.give_back(_, from) { caller == :enumerator(from) }
 
   match (caller, request) {
     (:supervisor(_), :load(cluster, listed)) => {
@@ -112,8 +113,8 @@ fn respond(edit connection: listener.Connection, caller: Caller, request: Reques
     (:supervisor(_), :history(id)) =>
       replies.history(engine.address(id) else fail Refusal.no_such_address)
     (:supervisor(_), :waiting) => replies.waiting(Line.waiting())
-    (:supervisor(_), :recall(id, name)) | (:enumerator(name), :give_back(id)) =>
-      replies.taken_back(engine.take_back(id, name))
+    (:supervisor(_), :recall(id, name)) => replies.taken_back(engine.recall(id, name))
+    (:enumerator(name), :give_back(id)) => replies.returned(engine.give_back(id, name))
     (:enumerator(name), :report(id, outcome, day, part)) =>
       replies.report(engine.report(id, Attempt { by: name, outcome, day, part }))
     (:enumerator(name), :next) => replies.handout(line.wait_for_cluster(edit connection, name))
