@@ -612,6 +612,112 @@ test "visits that are reported after a recall are kept, and left out of the next
   })
 }
 
+test "a queued cluster that late reports finish leaves the queue, and the rest keep their order" {
+  with_elm_open_to_ann(() => {
+    expect send("sue", "LOAD oak 1\no1 1 Oak St\nRECALL elm ann\nLOAD ash 1\na1 1 Ash St")
+      == "OK\nOK queued\nOK"
+    expect send("ann", "REPORT e1 interviewed 2030-05-01 morning") == "OK resolved"
+    expect send("ann", "REPORT e2 vacant 2030-05-01 morning") == "OK resolved"
+    expect send("sue", "CLUSTER elm").starts_with("OK 2 closed\n")
+
+    restart(each(Ending.all))
+    reconnect(everyone)
+    expect send("bob", "NEXT").starts_with("OK 1 oak\n")
+    expect send("cy", "NEXT").starts_with("OK 1 ash\n")
+    expect send("ann", "NEXT") == ""
+    expect waiting_names() == ["ann"]
+  })
+}
+
+test "where a late report and the holder's clash, the first to arrive stands" {
+  with_elm_open_to_ann(() => {
+    expect send("sue", "RECALL elm ann") == "OK queued"
+    expect send("bob", "NEXT").starts_with("OK 2 elm\n")
+    expect send("bob", "REPORT e1 no_answer 2030-05-01 morning")
+      == "OK unresolved afternoon,evening"
+    expect send("ann", "REPORT e1 interviewed 2030-05-01 morning") == "ERR repeated_day_part"
+    expect send("ann", "REPORT e2 interviewed 2030-05-01 morning") == "OK resolved"
+    expect send("bob", "REPORT e2 no_answer 2030-05-01 afternoon") == "ERR settled"
+    expect send("sue", "CLUSTER elm").starts_with("OK 2 open bob\n")
+    expect send("bob", "NEXT") == "OK 1 elm\ne1 afternoon,evening 1 Elm St"
+  })
+}
+
+test "only the enumerator it was recalled from reports late, and only until they return it" {
+  with_elm_open_to_ann(() => {
+    report = "REPORT e1 vacant 2030-05-01 morning"
+    expect send("sue", "RECALL elm ann") == "OK queued"
+    expect send("bob", "NEXT").starts_with("OK 2 elm\n")
+    expect send("cy", report) == "ERR not_held"
+    expect send("ann", "RETURN elm") == "OK recalled"
+    expect send("sue", "CLUSTER elm").starts_with("OK 2 open bob\n")
+    expect send("ann", "RETURN elm") == "ERR not_held"
+    expect send("ann", report) == "ERR not_held"
+  })
+}
+
+test "late reports last through other recalls and a restart, for several enumerators" {
+  with_elm_open_to_ann(() => {
+    expect send("sue", "LOAD oak 1\no1 1 Oak St\nRECALL elm ann") == "OK\nOK queued"
+    for (name, cluster) in [("ann", "oak"), ("bob", "elm")] {
+      expect send(name, "NEXT").lines()[0].ends_with(" {cluster}")
+      expect send("sue", "RECALL {cluster} {name}") == "OK queued"
+    }
+
+    restart(each(Ending.all))
+    reconnect(everyone)
+    expect send("ann", "REPORT e1 no_answer 2030-05-01 evening")
+      == "OK unresolved morning,afternoon"
+    expect send("bob", "REPORT e1 refused 2030-05-01 morning") == "OK unresolved afternoon"
+    expect send("ann", "REPORT o1 vacant 2030-05-01 evening") == "OK resolved"
+    expect send("cy", "NEXT")
+      == "OK 2 elm\ne1 afternoon 1 Elm St\ne2 morning,afternoon,evening 2 Elm St"
+  })
+}
+
+test "returning a cluster that was recalled and taken again also ends late reports on it" {
+  with_elm_open_to_ann(() => {
+    for _ in 0..each(1, 2) {
+      expect send("sue", "RECALL elm ann") == "OK queued"
+      expect send("ann", "NEXT").starts_with("OK 2 elm\n")
+    }
+
+    expect send("ann", "RETURN elm") == "OK queued"
+    expect send("ann", "REPORT e1 vacant 2030-05-01 morning") == "ERR not_held"
+  })
+}
+
+test "a cluster that late reports finish stays open to its holder" {
+  with_elm_open_to_ann(() => {
+    expect send("sue", "RECALL elm ann") == "OK queued"
+    expect send("bob", "NEXT").starts_with("OK 2 elm\n")
+    expect send("ann", "REPORT e1 vacant 2030-05-01 morning") == "OK resolved"
+    for (part, reply) in [
+      ("morning", "OK unresolved afternoon,evening"),
+      ("afternoon", "OK unresolved evening"),
+      ("evening", "OK proxy"),
+      ("evening", "OK proxy"),
+    ] {
+      expect send("ann", "REPORT e2 no_answer 2030-05-01 {part}") == reply
+    }
+
+    expect send("sue", "HISTORY e2").starts_with("OK 3 proxy\n")
+    expect send("bob", "NEXT") == "OK 0 elm"
+    expect send("bob", "RETURN elm") == "OK closed"
+    expect send("ann", "RETURN elm") == "OK recalled"
+  })
+}
+
+test "returning a recalled cluster leaves the enumerator's new one open" {
+  with_elm_open_to_ann(() => {
+    expect send("sue", "LOAD oak 1\no1 1 Oak St\nRECALL elm ann") == "OK\nOK queued"
+    oak = send("ann", "NEXT")
+    expect oak.starts_with("OK 1 oak\n")
+    expect send("ann", "RETURN elm") == "OK recalled"
+    expect send("ann", "NEXT") == oak
+  })
+}
+
 // ## Races
 
 test "handhelds that ask at once are served in the order that the supervisor is shown" {
