@@ -718,6 +718,27 @@ test "returning a recalled cluster leaves the enumerator's new one open" {
   })
 }
 
+test "whatever fails, a confirmed recall allows late reports, and a confirmed one is kept" {
+  with_elm_open_to_ann(() => {
+    expect send("ann", "REPORT e2 vacant 2030-05-01 morning") == "OK resolved"
+    report = "REPORT e1 interviewed 2030-05-01 morning"
+    history = "OK 1 resolved\ninterviewed 2030-05-01 morning ann"
+    (recalled, reported) = simulate(() => (send("sue", "RECALL elm ann"), send("ann", report)))
+
+    reconnect(["sue", "ann"])
+    if reported.starts_with("OK") { expect send("sue", "HISTORY e1") == history }
+    expect send("ann", report) == "OK resolved"
+    returned = send("ann", "RETURN elm")
+    expect returned == "OK recalled" or (returned == "OK closed" and not recalled.starts_with("OK"))
+
+    power_loss()
+    start([])
+    reconnect(["sue", "bob"])
+    expect send("sue", "HISTORY e1") == history
+    expect send("bob", "NEXT") == ""
+  })
+}
+
 // ## Races
 
 test "handhelds that ask at once are served in the order that the supervisor is shown" {
@@ -841,6 +862,68 @@ test "a report that races a recall is kept, whichever comes first" {
     handout = "OK 1 elm\nelm1 afternoon,evening 1 elm St"
     expect [handout, "OK 1 elm\nelm1 morning,afternoon,evening 1 elm St"].has(receive("bob"))
     expect send("bob", "NEXT") == handout
+  })
+}
+
+test "of late reports that race the holder's for a day-part, exactly one is recorded" {
+  with_elm_open_to_ann(() => {
+    for (from, to) in [("ann", "bob"), ("bob", "cy")] {
+      expect send("sue", "RECALL elm {from}") == "OK queued"
+      expect send(to, "NEXT").starts_with("OK 2 elm\n")
+    }
+
+    senders = ["ann", "bob", "cy"]
+    replies = simulate(
+      only: [],
+      () => tasks.map(senders, name => send(name, "REPORT e1 refused 2030-05-01 morning")),
+    )
+    accepted = "OK unresolved afternoon,evening"
+    expect replies.sorted() == ["ERR repeated_day_part", "ERR repeated_day_part", accepted]
+    winner = senders[replies.find(accepted) else panic("one was accepted")]
+    expect send("sue", "HISTORY e1")
+      == "OK 1 unresolved afternoon,evening\nrefused 2030-05-01 morning {winner}"
+    expect send("sue", "CLUSTER elm").starts_with("OK 2 open cy\n")
+  })
+}
+
+test "a handheld whose cluster is finished just as its turn comes keeps its place in line" {
+  with_elm_open_to_ann(() => {
+    expect send("ann", "REPORT e2 vacant 2030-05-01 morning") == "OK resolved"
+    for name in ["bob", "cy"] { expect send(name, "NEXT") == "" }
+
+    // The line hears of the recall only once it's saved, and by then the cluster has closed.
+    set_disk_fault(:slow(5s))
+    simulate(only: [], () => {
+      expect send("sue", "RECALL elm ann") == ""
+      expect send("ann", "REPORT e1 vacant 2030-05-01 morning") == ""
+      wait(20s)
+    })
+
+    set_disk_fault(:ok)
+    expect (receive("sue"), receive("ann"), receive("bob")) == ("OK queued", "OK resolved", "")
+    expect waiting_names() == ["bob", "cy"]
+    load_cluster("oak", 1)
+    expect receive("bob").starts_with("OK 1 oak\n")
+  })
+}
+
+test "a NEXT that races a cluster's last late report is never given an empty cluster" {
+  with_elm_open_to_ann(() => {
+    expect send("ann", "REPORT e2 vacant 2030-05-01 morning") == "OK resolved"
+    expect send("sue", "RECALL elm ann\nLOAD oak 1\no1 1 Oak St") == "OK queued\nOK"
+    (reported, handout) = simulate(
+      only: [],
+      () => tasks.all(
+        () => send("ann", "REPORT e1 vacant 2030-05-01 morning"),
+        () => send("bob", "NEXT"),
+      ),
+    )
+    expect reported == "OK resolved"
+    outcomes: List<(Text, Text)> = [
+      ("OK 1 elm\ne1 morning,afternoon,evening 1 Elm St", "OK 2 open bob"),
+      ("OK 1 oak\no1 morning,afternoon,evening 1 Oak St", "OK 2 closed"),
+    ]
+    expect outcomes.has((handout, send("sue", "CLUSTER elm").lines()[0]))
   })
 }
 

@@ -103,6 +103,25 @@ test "a snapshot isn't loaded if a cluster clashes with those before it" {
   expect not is_restored(rows + [clash])
 }
 
+// A build without late reports wrote these, after bob had taken oak and elm was recalled from ann.
+const earlier_rows: List<Text> = [
+  "gthdjPhDb2FrgnjFKvpiRG9hazGCcxtbcmBIMSBFbG0gU3TBlxdDYm9i",
+  "gthdjPhDYXNognjFKvpiRGFzaDGCcxtbcmBIMSBFbG0gU3TBZFoC",
+  "gthdjPhDZWxtgnjFKvpiRGVsbTGCcxtbcmBIMSBFbG0gU3TBZFoD",
+]
+
+test "rows that were saved before there were late reports are still read" {
+  var office = Office.new()
+  for row in earlier_rows {
+    saved = codec.from_base64(row) else panic("not base64")
+    office.restore(bytes.try_decode<SavedCluster>(saved) else panic("unreadable row"))
+  }
+
+  expect office.queue.values().map(id => "{id}") == ["ash", "elm"]
+  expect office.open_handout(Enumerator("bob"))?.cluster == ClusterId("oak")
+  expect office.give_back(ClusterId("elm"), Enumerator("ann")) fails :not_held
+}
+
 // An earlier build wrote this, after ann had failed at c0, finished c1 and taken c2.
 const whole_snapshot = """
   hdk9Z0w13tLjGfRqQmMwgnjFKvpiQmEwgnMbW3KhBGxKCIG/mLLFwBD9wCkvQ2FubhkTVkgxIEVsbSBTdMFkWgVCYz
