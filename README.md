@@ -82,16 +82,18 @@ A handheld that looks lost may only have lost its signal. So an enumerator from 
 - A cluster with an unresolved address is either in the queue, once, or open to one enumerator.
 - No address is dropped or given another street, and no attempt is changed or removed. Apart from reading a snapshot at the start, only a load adds an address, and only a report adds an attempt.
 - A **load** is accepted exactly when the cluster and its addresses are new, none is listed twice, and the office stays within a million. Each address then has its street and no attempts, no other address changes, and the cluster joins the back of the queue.
-- A **handout** is the enumerator's open cluster, or else the one at the front of the queue. It has each of that cluster's unresolved addresses once, with its street and schedule, and no others.
-- A new **report** is accepted exactly when its enumerator has the address's cluster open, the address is unresolved, and the day-part is untried. It adds that one attempt to that address, and none to any other. A repeat is always accepted, and adds nothing. A new report on a loaded address from anyone but the holder gets `not_held`, whatever its history.
-- A **return or recall** is accepted exactly when that enumerator has that cluster open. It joins the back of the queue if it has an unresolved address, and otherwise closes.
-- None of those four reorders the rest of the queue, or changes another enumerator's open cluster.
+- A **handout** is the enumerator's open cluster, or else the one at the front of the queue. It has each of that cluster's unresolved addresses once, with its street and schedule, and no others. One from the queue has at least one address.
+- An enumerator **may report** on a cluster from when it's handed to them until they return it. Apart from reading a snapshot, nothing else changes who may, and a recall never changes which reports are accepted.
+- A new **report** is accepted exactly when its enumerator may report on the address's cluster, the address is unresolved, and the day-part is untried. It adds that one attempt to that address, and none to any other. A repeat is always accepted, and adds nothing. A new report on a loaded address from anyone who may not report gets `not_held`, whatever its history.
+- No report changes who has which cluster open. One that leaves a queued cluster with no unresolved address closes it and takes it out of the queue, and no other changes the queue.
+- A **recall** is accepted exactly when that enumerator has that cluster open, and a **return** exactly when they may report on it. If it was open to them, it joins the back of the queue if it has an unresolved address, and otherwise closes. Any other return moves nothing.
+- None of those five reorders the rest of the queue, or changes another enumerator's open cluster.
 
 **Of every command and query on those records,** in src/engine.stet: a refused command changes nothing, and none panics unless clusters have been queued 2^56 times.
 
 These stop at the records. That a request is read rightly and reaches the right command, and that the reply says what the office answered, is only tested. So is the word for each refusal, apart from the one above. A valid request can still get `unavailable` if the disk or memory is short, and a large one can lose its connection if memory is.
 
-**Of who may do what,** in src/staff.stet and src/talk.stet: a connection reaches the office only after its token has been accepted, and then as the token's owner, in that token's role. Only a supervisor's request loads addresses or shows a cluster, a history or the line. Only an enumerator's takes a cluster or reports, and they take, report and return only in their own name. That each list of tokens is read for the right role, that a good token is accepted, and that a permitted request becomes the right command, is only tested. Checking the token itself is left to Stet's library.
+**Of who may do what,** in src/staff.stet and src/talk.stet: a connection reaches the office only after its token has been accepted, and then as the token's owner, in that token's role. Only a supervisor's request loads addresses, recalls, or shows a cluster, a history or the line. Only an enumerator's takes a cluster or reports, and they take, report and return only in their own name. That each list of tokens is read for the right role, that a good token is accepted, and that a permitted request becomes the right command, is only tested. Checking the token itself is left to Stet's library.
 
 **Of the line,** in src/line.stet: a handheld joins at the back before the office is asked for its open cluster, one that leaves doesn't reorder the others, and the turn only goes to the one that joined first. That a handheld waits for its turn, is woken for it, and leaves when its connection ends is only tested.
 
@@ -101,4 +103,4 @@ IDs, names and streets are checked whenever they're read, from a request or from
 
 ## What's only tested
 
-Besides what's named above: retries and reconnecting, timeouts, holding off wrong tokens, a server with no room for another connection, the limit of 1,000 addresses in a cluster, and that confirmed changes survive a restart, a crash, a power loss or a bad disk. The tests compare the office, and the whole server's replies and line, with a slow model. They also race callers against each other, script handhelds that drop, and run the built server with a million addresses, and until its memory is full.
+Besides what's named above: retries and reconnecting, timeouts, holding off wrong tokens, a server with no room for another connection, the limit of 1,000 addresses in a cluster, that earlier builds' data is still read, and that confirmed changes, including who may report late, survive a restart, a crash, a power loss or a bad disk. The tests compare the office, and the whole server's replies and line, with a slow model. They also race callers against each other, script handhelds that drop, and run the built server with a million addresses, and until its memory is full.

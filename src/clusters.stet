@@ -45,6 +45,7 @@ pub fn Cluster.new(listed: NewAddresses, ticket: Size) -> Cluster {
   claim succeeds == has_no_repeats(listed)
   claim if succeeds {
     result.place == :queued(ticket)
+      and every name: Enumerator { not result.recalled_from.has(name) }
       and every entry in listed {
         result.addresses.get(entry.id) is some(address) and is_as_loaded(address, entry)
       }

@@ -59,6 +59,15 @@ pub type Office {
     @keeps_addresses(old self)
   }
 
+  // Only a handout or a return changes who may report. take_back is private, and its callers count.
+  claim every method except [hand_out, give_back, take_back, put_back, restore, restore_whole] {
+    every id: ClusterId {
+      every name: Enumerator {
+        @is_unreturned(id, name) == (old self).is_unreturned(id, name)
+      }
+    }
+  }
+
 pub fn Office.new() -> Office { Office {} }
 
 // This overflows only once 2^56 tickets have been taken.
@@ -100,6 +109,26 @@ pub spec fn Office.keeps_other_holders(self, earlier: Office, name: Enumerator) 
   }
 }
 
+// Whether the enumerator has the cluster open, or has had it recalled and not returned it since.
+pub spec fn Office.is_unreturned(self, id: ClusterId, name: Enumerator) -> Bool {
+  @held_by.get(name) == id
+    or (@clusters.get(id) is some(cluster) and cluster.recalled_from.has(name))
+}
+
+spec fn Office.keeps_other_reporters(
+  self,
+  earlier: Office,
+  id: ClusterId,
+  name: Enumerator,
+) -> Bool {
+  every cluster: ClusterId {
+    every reporter: Enumerator {
+      (cluster == id and reporter == name)
+        or @is_unreturned(cluster, reporter) == earlier.is_unreturned(cluster, reporter)
+    }
+  }
+}
+
 pub fn Office.load(edit self, id: ClusterId, listed: NewAddresses) {
   claim succeeds
     == (not (old @clusters).has(id)
@@ -132,11 +161,18 @@ pub fn Office.load(edit self, id: ClusterId, listed: NewAddresses) {
   for at, entry in listed {
     invariant every done in listed[..at] { @cluster_of.get(done.id) == id }
     invariant every known, home in old @cluster_of { @cluster_of.get(known) == home }
+    invariant every known, home in @cluster_of {
+      (old @cluster_of).get(known) == home or (home == id and cluster.addresses.has(known))
+    }
 
     @cluster_of[entry.id] = id
   }
 
   @clusters[id] = cluster
+  prove every other: ClusterId {
+    other == id or identical(@clusters.get(other), (old @clusters).get(other))
+  }
+
   join_queue(edit @queue, ticket, id)
 }
 
@@ -197,6 +233,12 @@ pub fn Office.hand_out(edit self, name: Enumerator) -> Handout? {
     identical(self, old self)
   }
 
+  // Nobody is handed a cluster from the queue with no address left to visit.
+  claim if result is some(handout) and not (old @held_by).has(name) {
+    not handout.visits.is_empty()
+  }
+
+  claim if result is some(handout) { @keeps_other_reporters(old self, handout.cluster, name) }
   claim @keeps_other_holders(old self, name)
 
   if not @held_by.has(name) {
@@ -207,15 +249,6 @@ pub fn Office.hand_out(edit self, name: Enumerator) -> Handout? {
   }
 
   @open_handout(name)
-}
-
-pub spec fn Office.is_recalled(self, id: ClusterId, from: Enumerator) -> Bool {
-  @clusters.get(id) is some(cluster) and cluster.recalled_from.has(from)
-}
-
-// Whether the enumerator has the cluster open, or has had it recalled and not returned it since.
-pub spec fn Office.is_unreturned(self, id: ClusterId, name: Enumerator) -> Bool {
-  @held_by.get(name) == id or @is_recalled(id, name)
 }
 
 // A new attempt has to be due, and made by someone who has yet to return the address's cluster. One
@@ -265,6 +298,7 @@ pub fn Office.report(edit self, id: AddressId, attempt: Attempt) -> Address {
   place_before = cluster.place
   cluster.record(id, attempt)
   if place_before is :queued(ticket) and cluster.place is :closed {
+    prove every entry in @queue.entries() { (entry.key == ticket) == (entry.value == cluster_id) }
     leave_queue(edit @queue, ticket)
   }
 
@@ -310,6 +344,13 @@ pub fn Office.recall(edit self, id: ClusterId, from: Enumerator) -> Place {
   claim @keeps_other_holders(old self, from)
   claim if fails { identical(self, old self) }
 
+  // A recall never costs a visit.
+  claim every address: AddressId {
+    every attempt: Attempt {
+      @allows_report(address, attempt) == (old self).allows_report(address, attempt)
+    }
+  }
+
   place = @take_back(id, from)
   edit cluster = @clusters.get(id) else panic("a cluster is never removed")
   cluster.allow_late_reports(from)
@@ -327,6 +368,7 @@ pub fn Office.give_back(edit self, id: ClusterId, from: Enumerator) -> Returned 
     }
   }
 
+  claim not @is_unreturned(id, from) and @keeps_other_reporters(old self, id, from)
   claim @keeps_other_holders(old self, from)
   claim if fails { identical(self, old self) }
 
