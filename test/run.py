@@ -35,12 +35,24 @@ def work_first_cluster(handheld):
     check(handheld.ask(f"RETURN {cluster_id(0)}"), "OK queued")
 
 
+# Recalls a cluster from each of three handhelds, and has the middle one finish its own late.
+def finish_recalled_cluster(supervisor, handhelds):
+    for cluster in [2, 3, 4]:
+        check(supervisor.ask(f"RECALL {cluster_id(cluster)} e{cluster}"), "OK queued")
+
+    for index in range(CLUSTER_SIZE):
+        report = f"REPORT {address_id(3, index)} interviewed 2030-05-01 morning"
+        check(handhelds[3].ask(report), "OK resolved")
+
+
 def check_recovered(supervisor):
     check(
         supervisor.ask_listing(f"HISTORY {address_id(0, CLUSTER_SIZE - 1)}"),
         (["unresolved", "morning,afternoon"], ["no_answer 2030-05-01 evening e0"]),
     )
-    for cluster, place in [(0, ["queued"]), (1, ["open", "e1"]), (CLUSTERS - 1, ["queued"])]:
+    for cluster, place in [
+        (0, ["queued"]), (1, ["open", "e1"]), (3, ["closed"]), (CLUSTERS - 1, ["queued"]),
+    ]:
         details, addresses = supervisor.ask_listing(f"CLUSTER {cluster_id(cluster)}")
         check((details, len(addresses)), (place, CLUSTER_SIZE))
 
@@ -58,12 +70,16 @@ def main():
 
     check(supervisor.ask("LOAD extra 1", "extra 1 Elm St"), "ERR office_full")
     work_first_cluster(handhelds[0])
+    finish_recalled_cluster(supervisor, handhelds)
 
     kill()
     check_recovered(start())
+    check(Client("e2").ask(f"RETURN {cluster_id(2)}"), "OK recalled")
 
     stop()
     check_recovered(start())
+    check(Client("e2").ask(f"RETURN {cluster_id(2)}"), "ERR not_held")
+    check(Client("e4").ask(f"REPORT {address_id(4, 0)} vacant 2030-05-01 morning"), "OK resolved")
     stop()
 
 
