@@ -10,10 +10,11 @@ None.
 4. A cluster that's handed out contains only unresolved addresses.
 5. No household is forgotten: an unresolved address is always in the queue or in someone's open cluster.
 6. An attempt that the server has confirmed is never lost or counted twice, even after a crash or a retry.
-7. Handhelds get clusters in the order in which they began to wait.
+7. No handheld is left waiting while a queued cluster fits its shift, and no cluster goes to a handheld ahead of an earlier one that it fits and that's still waiting.
 8. A recall never costs a visit: until its enumerator returns the cluster, their report is recorded whenever the address is unresolved and the day-part untried.
 9. A late report never takes a cluster from its holder, or gives one to its sender.
-10. Nobody is handed a cluster from the queue with no address left to visit.
+10. Every address in a handout can be visited in the shift that was named, none that can is left off, and a cluster from the queue has at least one.
+11. A handheld that's told `no_work` has been given no cluster.
 
 ## Other rules
 - A cluster that's loaded, returned by its holder or recalled joins the back of the queue, even if nothing was tried.
@@ -28,9 +29,11 @@ None.
 - An attempt's day is recorded as reported, and isn't compared with the clock or with other attempts. Histories and the rotation follow the order of the reports.
 - A first visit is scheduled for the morning.
 - An enumerator has one connection at most, and signing in ends the earlier one.
-- A handheld is in line from when the server reads its `NEXT` until it's answered. So one that asks for its open cluster again is briefly listed as waiting.
+- A handheld is in line from when the server reads its `NEXT` until it's answered. So one that asks for its open cluster again, or with a limit of 0 seconds, is briefly listed as waiting.
+- A handheld that names all three day-parts has named a shift, so `WAITING` shows it.
+- A limit counts from when the server reads the `NEXT`, and is on the wait for work, not for the disk. If a queued cluster fits when the time is up, the handheld stays until it has one, or until earlier handhelds have taken all that fit.
 - A handheld loses its place in line if it disconnects, closes its sending side, signs in again or gets `unavailable`, or if the server restarts. One that drops after its turn has come keeps the cluster.
-- A silent connection is closed after a minute, or after an hour once it has signed in. A wait for a cluster has no limit.
+- A silent connection is closed after a minute, or after an hour once it has signed in. A wait for a cluster doesn't count as silence.
 - A token can be 506 bytes at most. One under 16 bytes is refused for a while once its public address has had about 30 wrong tries. A wrong short token counts as two, and a supervisor's right one as one.
 - Once memory is full, reports and handouts get `unavailable` too, and not only loads, until the server is given more.
 - A load is all or nothing. Clusters and addresses can't be edited or removed.
