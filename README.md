@@ -46,6 +46,7 @@ Requests and replies are lines of UTF-8. A connection begins with `HELLO token`.
 | Supervisor | `CLUSTER cluster` | `OK n queued`, `OK n open name` or `OK n closed` | `address status street` |
 | Supervisor | `HISTORY address` | `OK n status`, and a schedule if unresolved | `outcome day day-part name` |
 | Supervisor | `WAITING` | `OK n` | `name since`, first in line first |
+| Supervisor | `DUE`, for the work in the queue | `OK 3` | `day-part clusters addresses`, from morning to evening |
 | Supervisor | `RECALL cluster name`, for a lost handheld | `OK queued`, or `OK closed` if no address is left to visit | |
 | Enumerator | `NEXT`, which waits until a cluster is free | `OK n cluster` | `address schedule street` |
 | Enumerator | `REPORT address outcome day day-part` | `OK status`, and a schedule if unresolved | |

@@ -58,6 +58,12 @@ pub spec fn Address.is_due_in(self, part: DayPart) -> Bool {
   @status() is :unresolved and every attempt in @attempts { attempt.part != part }
 }
 
+pub fn Address.can_visit(self, part: DayPart) -> Bool {
+  claim result == @is_due_in(part)
+
+  not @has_tried(part) and @status() is :unresolved
+}
+
 // How many day-parts lie between the last attempt's, or else the start of the day, and `part`.
 spec fn Address.parts_before(self, part: DayPart) -> Int {
   last = @attempts.last() else return Int(part)

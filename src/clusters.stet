@@ -117,6 +117,11 @@ pub fn Cluster.visits(self) -> List<Visit> {
   visits
 }
 
+// How many addresses it has waiting in the queue for a visit in that day-part.
+pub fn Cluster.queued_work(self, part: DayPart) -> Size {
+  if @place is :queued(_) { @addresses.count((_, address) => address.can_visit(part)) } else { 0 }
+}
+
 pub fn Cluster.open(edit self, by: Enumerator) { @place = :open(by) }
 
 fn has_work(addresses: Map<AddressId, Address>) -> Bool {

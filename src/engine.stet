@@ -2,7 +2,8 @@
 import bytes { Bytes }
 import error
 import server/state_machine
-import ./addresses { Address, Attempt }
+import ./addresses { Address, Attempt, DayPart }
+import ./backlogs { Tally }
 import ./clusters { Cluster, NewAddresses, Place }
 import ./names { AddressId, ClusterId, Enumerator }
 import ./office { Handout, Office, Returned }
@@ -25,8 +26,19 @@ type Answer =
   | returned(Returned)
   | recalled(Place)
 
-type Query = cluster(ClusterId) | address(AddressId) | has_free_cluster | open_handout(Enumerator)
-type Found = cluster(Cluster?) | address(Address?) | has_free_cluster(Bool) | open_handout(Handout?)
+type Query =
+  | cluster(ClusterId)
+  | address(AddressId)
+  | due
+  | has_free_cluster
+  | open_handout(Enumerator)
+
+type Found =
+  | cluster(Cluster?)
+  | address(Address?)
+  | due(List<(DayPart, Tally)>)
+  | has_free_cluster(Bool)
+  | open_handout(Handout?)
 
 pub shared port Engine = state_machine.Machine<Office, Command, Query, Answer, Refusal, Found>
 
@@ -55,6 +67,7 @@ fn find(office: Office, query: Query) -> Found {
   match query {
     :cluster(id) => :cluster(office.cluster(id))
     :address(id) => :address(office.address(id))
+    :due => :due(office.due())
     :has_free_cluster => :has_free_cluster(office.has_free_cluster())
     :open_handout(name) => :open_handout(office.open_handout(name))
   }
@@ -99,6 +112,11 @@ pub fn cluster(id: ClusterId) -> Cluster? {
 
 pub fn address(id: AddressId) -> Address? {
   :address(found) = state_machine.look_up(Engine, :address(id)) else mismatched()
+  found
+}
+
+pub fn due() -> List<(DayPart, Tally)> {
+  :due(found) = state_machine.look_up(Engine, :due) else mismatched()
   found
 }
 

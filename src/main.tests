@@ -375,7 +375,7 @@ test "each role is refused the other's requests" {
     sign_in(["sue", "ann"])
     load_cluster("elm", 1)
     _ = send("ann", "NEXT")
-    for request in ["CLUSTER elm", "HISTORY elm1", "WAITING", "RECALL elm ann"] {
+    for request in ["CLUSTER elm", "HISTORY elm1", "WAITING", "DUE", "RECALL elm ann"] {
       expect send("ann", request) == "ERR forbidden"
     }
 
@@ -739,6 +739,32 @@ test "whatever fails, a confirmed recall allows late reports, and a confirmed on
   })
 }
 
+// ## Shifts
+
+// Elm is queued. Its e1 is due in the afternoon and the evening, and its e2 only in the evening.
+fn with_elm_tried(scenario: fn()) {
+  with_elm_open_to_ann(() => {
+    for (address, part) in [("e1", "morning"), ("e2", "morning"), ("e2", "afternoon")] {
+      expect send("ann", "REPORT {address} no_answer 2030-05-01 {part}").starts_with("OK ")
+    }
+
+    expect send("ann", "RETURN elm") == "OK queued"
+    scenario()
+  })
+}
+
+fn load_oak() { expect send("sue", "LOAD oak 1\no1 1 Oak St") == "OK" }
+
+test "a supervisor sees how much queued work fits each day-part" {
+  with_elm_tried(() => {
+    load_oak()
+    expect send("sue", "DUE") == "OK 3\nmorning 1 1\nafternoon 2 2\nevening 2 3"
+    expect send("bob", "NEXT").starts_with("OK 2 elm\n")
+    expect send("sue", "DUE") == "OK 3\nmorning 1 1\nafternoon 1 1\nevening 1 1"
+    expect send("bob", "DUE") == "ERR forbidden"
+  })
+}
+
 // ## Races
 
 test "handhelds that ask at once are served in the order that the supervisor is shown" {
@@ -1034,6 +1060,7 @@ test "every reply and the line agree with the model, through drops and restarts"
       take_step(edit model, edit rng)
       if model.serve_line() is some((name, handout)) { expect receive("{name}") == handout }
       expect waiting_names() == model.line.map(name => "{name}")
+      expect send("sue", "DUE") == model.due()
     }
 
     expect_same_records(model)

@@ -26,6 +26,19 @@ pub fn Model.work_in(self, id: ClusterId) -> List<AddressId> {
   @members.filter(member => member.1 == id and @needs_visit(member.0)).map(member => member.0)
 }
 
+pub fn Model.due_in(self, id: ClusterId, shift: [DayPart]) -> List<AddressId> {
+  @work_in(id).filter(address => {
+    tried = @history(address).map(attempt => attempt.part)
+    shift.any(part => not tried.has(part))
+  })
+}
+
+// The queued clusters that fit the day-part, and their addresses that are due in it.
+pub fn Model.tally(self, part: DayPart) -> (Int, Int) {
+  counts = @queue.map(id => @due_in(id, [part]).size)
+  (counts.count(count => count > 0), counts.sum())
+}
+
 pub fn Model.load(edit self, id: ClusterId, listed: [AddressId]) -> Refusal? {
   if @members.any(member => member.1 == id) { return :cluster_exists }
   all = @members.map(member => member.0) + listed

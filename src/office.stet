@@ -3,7 +3,8 @@
 import bytes { Bytes }
 import sorted { SortedMap }
 import server/state_machine
-import ./addresses { Address, Attempt }
+import ./addresses { Address, Attempt, DayPart }
+import ./backlogs { Backlogs, Tally }
 import ./clusters { Cluster, NewAddresses, Place, Visit }
 import ./names { AddressId, ClusterId, Enumerator }
 import ./refusal { Refusal }
@@ -21,6 +22,7 @@ pub type Office {
   clusters: Map<ClusterId, Cluster> = Map(),
   cluster_of: Map<AddressId, ClusterId> = Map(),
   queue: SortedMap<Size, ClusterId> = SortedMap.new(),  // By ticket.
+  backlogs: Backlogs = Backlogs.new(),
   held_by: Map<Enumerator, ClusterId> = Map(),
 }
   claim @queue.is_valid()
@@ -168,6 +170,7 @@ pub fn Office.load(edit self, id: ClusterId, listed: NewAddresses) {
     @cluster_of[entry.id] = id
   }
 
+  @backlogs.update(ticket, cluster)
   @clusters[id] = cluster
   prove every other: ClusterId {
     other == id or identical(@clusters.get(other), (old @clusters).get(other))
@@ -192,6 +195,11 @@ pub fn Office.has_free_cluster(self) -> Bool {
   claim result == any _, cluster in @clusters { cluster.place is :queued(_) }
 
   not @queue.is_empty()
+}
+
+// Counts the work in the queue, for each day-part in the order of the day.
+pub fn Office.due(self) -> List<(DayPart, Tally)> {
+  DayPart.all.map(part => (part, @backlogs.tally(part)))
 }
 
 spec fn Office.is_work_due(self, handout: Handout) -> Bool {
@@ -242,9 +250,11 @@ pub fn Office.hand_out(edit self, name: Enumerator) -> Handout? {
   claim @keeps_other_holders(old self, name)
 
   if not @held_by.has(name) {
-    id = (try @queue.pop_first()).value
+    first = try @queue.pop_first()
+    id = first.value
     edit cluster = @clusters.get(id) else panic("a cluster is never removed")
     cluster.open(name)
+    @backlogs.update(first.key, cluster)
     @held_by[name] = id
   }
 
@@ -297,9 +307,12 @@ pub fn Office.report(edit self, id: AddressId, attempt: Attempt) -> Address {
   edit cluster = @clusters.get(cluster_id) else panic("a cluster is never removed")
   place_before = cluster.place
   cluster.record(id, attempt)
-  if place_before is :queued(ticket) and cluster.place is :closed {
-    prove every entry in @queue.entries() { (entry.key == ticket) == (entry.value == cluster_id) }
-    leave_queue(edit @queue, ticket)
+  if place_before is :queued(ticket) {
+    @backlogs.update(ticket, cluster)
+    if cluster.place is :closed {
+      prove every entry in @queue.entries() { (entry.key == ticket) == (entry.value == cluster_id) }
+      leave_queue(edit @queue, ticket)
+    }
   }
 
   cluster.addresses.get(id) else panic("the attempt was just recorded there")
@@ -330,7 +343,11 @@ fn Office.take_back(edit self, id: ClusterId, from: Enumerator) -> Place {
   cluster.take_back(from, ticket)
   place = cluster.place
   @held_by.swap_remove(from)
-  if place is :queued(_) { join_queue(edit @queue, ticket, id) }
+  if place is :queued(_) {
+    join_queue(edit @queue, ticket, id)
+    @backlogs.update(ticket, cluster)
+  }
+
   place
 }
 
@@ -419,6 +436,7 @@ fn Office.put_back(edit self, row: SavedCluster) -> Bool {
     :queued(ticket) => {
       if @queue.last() is some(last) and ticket <= last.key { return false }
       join_queue(edit @queue, ticket, row.id)
+      @backlogs.update(ticket, row.cluster)
     }
     :open(name) => {
       if @held_by.has(name) { return false }

@@ -68,6 +68,10 @@ test "the office agrees with the model, and reads back from a snapshot" (seed: u
     take_step(edit office, edit model, edit rng)
     expect office.queue.values() == model.queue
     for (id, _) in model.members { expect office.address(id)?.attempts == model.history(id) }
+    for (part, tally) in office.due() {
+      expect (tally.clusters, Int(tally.addresses)) == model.tally(part)
+    }
+
     if rng.below(50) == 0 {
       read_back = restored(rows_of(office))
       expect read_back == office

@@ -1,6 +1,7 @@
-// Writes the replies that describe addresses, clusters and the line. README.md describes the
-// protocol.
+// Writes the replies that describe addresses, clusters, the queue and the line. README.md describes
+// the protocol.
 import ./addresses { Address, DayPart }
+import ./backlogs { Tally }
 import ./clusters { Cluster, Place }
 import ./line { Waiter }
 import ./office { Handout, Returned }
@@ -65,4 +66,8 @@ pub fn returned(outcome: Returned) -> Text {
 
 pub fn waiting(waiters: [Waiter]) -> Text {
   listing([], waiters.map(waiter => "{waiter.name} {waiter.since}"))
+}
+
+pub fn due(tallies: [(DayPart, Tally)]) -> Text {
+  listing([], tallies.map(((part, tally)) => "{part.name} {tally.clusters} {tally.addresses}"))
 }

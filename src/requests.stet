@@ -14,6 +14,7 @@ pub type Request =
   | history(AddressId)
   | recall(cluster: ClusterId, from: Enumerator)
   | waiting
+  | due
   | next
   | report(address: AddressId, outcome: Outcome, day: time.Date, part: DayPart)
   | give_back(ClusterId)
@@ -36,6 +37,7 @@ pub fn read(edit connection: listener.Connection) -> Request {
     ["HISTORY", address] => :history(AddressId(parse_id(address)))
     ["RECALL", cluster, from] => :recall(ClusterId(parse_id(cluster)), Enumerator(parse_id(from)))
     ["WAITING"] => :waiting
+    ["DUE"] => :due
     ["NEXT"] => :next
     ["REPORT", address, outcome, day, part] => :report(
       AddressId(parse_id(address)),

@@ -1,6 +1,6 @@
 // What README.md says that the server replies, worked out from the slow model and a plain list of
 // who is waiting.
-import ./addresses { Attempt }
+import ./addresses { Attempt, DayPart }
 import ./model { Model }
 import ./names { AddressId, ClusterId, Enumerator }
 
@@ -92,4 +92,11 @@ pub fn ServerModel.history(self, id: AddressId) -> Text {
     "OK {history.size} {@status_and_schedule(id)}",
     history.map(each => "{each.outcome.name} {each.day} {each.part.name} {each.by}"),
   )
+}
+
+pub fn ServerModel.due(self) -> Text {
+  with_lines("OK 3", DayPart.all.map(part => {
+    (clusters, addresses) = @office.tally(part)
+    "{part.name} {clusters} {addresses}"
+  }))
 }

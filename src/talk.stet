@@ -88,12 +88,14 @@ fn serve_requests(edit connection: listener.Connection, caller: Caller) {
 }
 
 fn respond(edit connection: listener.Connection, caller: Caller, request: Request) -> Text {
-  // Only a supervisor loads addresses, recalls, or looks at clusters, histories or the line.
+  // Only a supervisor loads addresses, recalls, or looks at clusters, histories, the queue or the
+  // line.
   claim if caller is not :supervisor(_) {
     engine.load never called
       and engine.recall never called
       and engine.cluster never called
       and engine.address never called
+      and engine.due never called
       and Line.waiting never called
   }
 
@@ -113,6 +115,7 @@ fn respond(edit connection: listener.Connection, caller: Caller, request: Reques
     (:supervisor(_), :history(id)) =>
       replies.history(engine.address(id) else fail Refusal.no_such_address)
     (:supervisor(_), :waiting) => replies.waiting(Line.waiting())
+    (:supervisor(_), :due) => replies.due(engine.due())
     (:supervisor(_), :recall(id, name)) => replies.taken_back(engine.recall(id, name))
     (:enumerator(name), :give_back(id)) => replies.returned(engine.give_back(id, name))
     (:enumerator(name), :report(id, outcome, day, part)) =>
