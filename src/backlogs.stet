@@ -2,6 +2,7 @@
 import sorted { SortedMap }
 import ./addresses { DayPart }
 import ./clusters { Cluster }
+import ./shifts { DayParts }
 
 // The queued clusters that fit a day-part, and their addresses that are due in it.
 pub data Tally { clusters: Size, addresses: i128 }
@@ -23,6 +24,14 @@ pub fn Backlogs.new() -> Backlogs { Backlogs { by_part: [Backlog {}, Backlog {},
 // Call this whenever the cluster takes `ticket`, gives it up, or gets a report while it has it.
 pub fn Backlogs.update(edit self, ticket: Size, cluster: Cluster) {
   for part in DayPart.all { @by_part[Int(part)].set(ticket, cluster.queued_work(part)) }
+}
+
+// Returns the lowest ticket of a cluster that fits the shift.
+pub fn Backlogs.first(self, shift: DayParts) -> Size? {
+  DayPart.all
+    .filter(part => shift.has(part))
+    .filter_map(part => @by_part[Int(part)].due.first()?.key)
+    .min()
 }
 
 pub fn Backlogs.tally(self, part: DayPart) -> Tally {

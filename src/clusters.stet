@@ -3,6 +3,7 @@ import bytes { Bytes }
 import ./addresses { Address, Attempt, DayPart }
 import ./names { AddressId, Enumerator, Street }
 import ./refusal { Refusal }
+import ./shifts { DayParts }
 
 // An address as a supervisor loads it.
 pub data NewAddress { id: AddressId, street: Street }
@@ -91,14 +92,35 @@ pub spec fn lists_each_once(visits: [Visit]) -> Bool {
   }
 }
 
-pub fn Cluster.visits(self) -> List<Visit> {
-  // A handheld gets all of the unresolved addresses, no others, and no day-part that was tried.
+pub spec fn is_due_during(address: Address, shift: DayParts) -> Bool {
+  (shift.morning and address.is_due_in(:morning))
+    or (shift.afternoon and address.is_due_in(:afternoon))
+    or (shift.evening and address.is_due_in(:evening))
+}
+
+fn can_visit_during(address: Address, shift: DayParts) -> Bool {
+  claim result == is_due_during(address, shift)
+
+  shift.any(part => address.can_visit(part))
+}
+
+pub fn Cluster.fits(self, shift: DayParts) -> Bool {
+  claim result == any _, address in @addresses { is_due_during(address, shift) }
+
+  @addresses.any((_, address) => can_visit_during(address, shift))
+}
+
+pub fn Cluster.visits(self, shift: DayParts) -> List<Visit> {
+  // A handheld gets all of the addresses that are due in its shift, no others, and no day-part that
+  // was tried.
   claim every visit in result {
-    @addresses.get(visit.id) is some(address) and is_due(visit, address)
+    @addresses.get(visit.id) is some(address)
+      and is_due(visit, address)
+      and is_due_during(address, shift)
   }
 
   claim every id, address in @addresses {
-    if address.status() is :unresolved {
+    if is_due_during(address, shift) {
       any visit in result { visit.id == id }
     }
   }
@@ -109,7 +131,7 @@ pub fn Cluster.visits(self) -> List<Visit> {
   for id, address in @addresses {
     invariant lists_each_once(visits) and every visit in visits { not _rest.has(visit.id) }
 
-    if address.status() is :unresolved {
+    if can_visit_during(address, shift) {
       visits.push(Visit { id, street: address.street, schedule: address.schedule() })
     }
   }

@@ -8,13 +8,15 @@ import ./clusters { Cluster, NewAddresses, Place }
 import ./names { AddressId, ClusterId, Enumerator }
 import ./office { Handout, Office, Returned }
 import ./refusal { Refusal }
+import ./shifts { DayParts, no_parts, whole_day }
 
 type Command =
   | load(cluster: ClusterId, listed: NewAddresses)
-  | hand_out(to: Enumerator)
+  | hand_out(to: Enumerator)  // Only builds without shifts logged this.
   | report(address: AddressId, attempt: Attempt)
   | give_back(cluster: ClusterId, from: Enumerator)
   | recall(cluster: ClusterId, from: Enumerator)
+  | hand_out_for_shift(to: Enumerator, shift: DayParts, ahead: DayParts)
 
 // Earlier builds logged recalls as take_back too, and took no reports after them.
 Command is Bytes { give_back as "take_back" }
@@ -31,7 +33,7 @@ type Query =
   | address(AddressId)
   | due
   | has_free_cluster
-  | open_handout(Enumerator)
+  | open_handout(Enumerator, DayParts)
 
 type Found =
   | cluster(Cluster?)
@@ -54,7 +56,8 @@ fn apply(edit office: Office, command: Command) -> Answer {
       office.load(cluster, listed)
       :loaded
     }
-    :hand_out(name) => :handed_out(office.hand_out(name))
+    :hand_out(name) => :handed_out(office.hand_out(name, whole_day, no_parts))
+    :hand_out_for_shift(name, shift, ahead) => :handed_out(office.hand_out(name, shift, ahead))
     :report(id, attempt) => :reported(office.report(id, attempt))
     :give_back(id, from) => :returned(office.give_back(id, from))
     :recall(id, from) => :recalled(office.recall(id, from))
@@ -69,7 +72,7 @@ fn find(office: Office, query: Query) -> Found {
     :address(id) => :address(office.address(id))
     :due => :due(office.due())
     :has_free_cluster => :has_free_cluster(office.has_free_cluster())
-    :open_handout(name) => :open_handout(office.open_handout(name))
+    :open_handout(name, shift) => :open_handout(office.open_handout(name, shift))
   }
 }
 
@@ -84,8 +87,11 @@ pub fn load(cluster: ClusterId, listed: NewAddresses) {
   :loaded = state_machine.execute(Engine, :load(cluster, listed)) else mismatched()
 }
 
-pub fn hand_out(name: Enumerator) -> Handout? {
-  answer = state_machine.execute(Engine, :hand_out(name)) catch Refusal(_) { mismatched() }
+pub fn hand_out(name: Enumerator, shift: DayParts, ahead: DayParts) -> Handout? {
+  answer = state_machine.execute(Engine, :hand_out_for_shift(name, shift, ahead)) catch Refusal(_) {
+    mismatched()
+  }
+
   :handed_out(handout) = answer else mismatched()
   handout
 }
@@ -125,8 +131,8 @@ pub fn has_free_cluster() -> Bool {
   found
 }
 
-pub fn open_handout(name: Enumerator) -> Handout? {
-  :open_handout(found) = state_machine.look_up(Engine, :open_handout(name)) else mismatched()
+pub fn open_handout(name: Enumerator, shift: DayParts) -> Handout? {
+  :open_handout(found) = state_machine.look_up(Engine, :open_handout(name, shift)) else mismatched()
   found
 }
 

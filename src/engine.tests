@@ -1,7 +1,27 @@
 import codec
+import time
+import ./clusters { NewAddress }
 
 // If it were read as a recall, reports that the log has as refused would be accepted on replay.
 test "a return or a recall that an earlier build logged is read as a return" {
   logged = codec.from_base64("ws2gQ2VsbUNhbm4=") else panic("not base64")
   expect bytes.try_decode<Command>(logged) == :give_back(ClusterId("elm"), Enumerator("ann"))
+}
+
+test "a handout that an earlier build logged is replayed for the whole day" {
+  part = each(DayPart.all)
+  (ann, elm, e1) = (Enumerator("ann"), ClusterId("elm"), AddressId("e1"))
+  var office = Office.new()
+  office.load(elm, [NewAddress { id: e1, street: "1 Elm St" }])
+  _ = office.hand_out(ann, whole_day, no_parts)
+  day = time.Date { year: 2030, month: 5, day: 1 }
+  for tried in DayPart.all.filter(other => other != part) {
+    _ = office.report(e1, Attempt { by: ann, outcome: :no_answer, day, part: tried })
+  }
+
+  _ = office.give_back(elm, ann)
+
+  logged = codec.from_base64("wYMdQ2Fubg==") else panic("not base64")
+  _ = apply(edit office, bytes.try_decode<Command>(logged) else panic("unreadable command"))
+  expect office.cluster(elm)?.place == :open(ann)
 }

@@ -8,6 +8,7 @@ import server/waiters
 import ./engine
 import ./names { Enumerator }
 import ./office { Handout }
+import ./shifts { no_parts, whole_day }
 
 pub data Waiter { name: Enumerator, since: Moment }
 
@@ -104,13 +105,13 @@ type Turn = served(Handout) | failed(error.Error)
 // Returns the enumerator's open cluster, and first waits in line for one if they have none.
 pub fn wait_for_cluster(edit connection: listener.Connection, name: Enumerator) -> Handout {
   // It has its place in line before it waits for the office at all.
-  claim before engine.open_handout(_) { Line.join called }
+  claim before engine.open_handout(_, _) { Line.join called }
 
   connection.flush()  // This comes first, or a handheld that isn't reading would hold up the line.
 
   // The look-up may wait for the disk, and a handheld that asks meanwhile mustn't pass this one.
   membership = Line.join(Waiter { name, since: Clock.now() })
-  if engine.open_handout(name) is some(handout) { return handout }
+  if engine.open_handout(name, whole_day) is some(handout) { return handout }
 
   // It may have hung up by now, which wait_in_queue won't notice if it's already this one's turn.
   if has_hung_up(edit connection) { fail listener.EndReason.closed }
@@ -136,6 +137,6 @@ fn has_hung_up(edit connection: listener.Connection) -> Bool {
 
 // Returns none if the queue turns out to be empty, and the waiter then keeps its place.
 fn take_turn(name: Enumerator) -> Turn? {
-  handout = engine.hand_out(name) catch failure { return :failed(failure) }
+  handout = engine.hand_out(name, whole_day, no_parts) catch failure { return :failed(failure) }
   :served(try handout)
 }

@@ -48,13 +48,21 @@ pub fn Model.load(edit self, id: ClusterId, listed: [AddressId]) -> Refusal? {
   none
 }
 
-pub fn Model.hand_out(edit self, name: Enumerator) -> (ClusterId, List<AddressId>)? {
-  if not @open.any(entry => entry.0 == name) and not @queue.is_empty() {
-    @open.push((name, @queue.remove(0)))
+// The first cluster that fits the shift isn't theirs if an earlier handheld is waiting for it.
+pub fn Model.hand_out(
+  edit self,
+  name: Enumerator,
+  shift: [DayPart],
+  ahead: [DayPart] = [],
+) -> (ClusterId, List<AddressId>)? {
+  if not @open.any(entry => entry.0 == name) {
+    at = try @queue.find_where(id => not @due_in(id, shift).is_empty())
+    if not @due_in(@queue[at], ahead).is_empty() { return none }
+    @open.push((name, @queue.remove(at)))
   }
 
   (_, id) = try @open.first_where(entry => entry.0 == name)
-  (id, @work_in(id))
+  (id, @due_in(id, shift))
 }
 
 // The clusters that the enumerator may be out visiting.
@@ -99,4 +107,11 @@ pub fn any_attempt(edit rng: random.Rng, by: Enumerator) -> Attempt {
   outcome: Outcome = if rng.below(2) == 0 { Outcome.all[rng.below(4)] } else { :no_answer }
   day = time.Date { year: 2030, month: 5, day: 1 + rng.below(2) }
   Attempt { by, outcome, day, part: DayPart.all[rng.below(3)] }
+}
+
+// One to three different day-parts, in any order. It's most often one, which fewer clusters fit.
+pub fn any_shift(edit rng: random.Rng) -> List<DayPart> {
+  var parts: List<DayPart> = [:morning, :afternoon, :evening]
+  rng.shuffle(edit parts)
+  parts.first_items([1, 1, 2, 3][rng.below(4)])
 }

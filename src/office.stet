@@ -8,11 +8,12 @@ import ./backlogs { Backlogs, Tally }
 import ./clusters { Cluster, NewAddresses, Place, Visit }
 import ./names { AddressId, ClusterId, Enumerator }
 import ./refusal { Refusal }
+import ./shifts { DayParts }
 
 // The whole office is kept in memory.
 const max_addresses = 1_000_000
 
-// The work that's left in an enumerator's open cluster.
+// The work in an enumerator's open cluster that's due in their shift.
 pub data Handout { cluster: ClusterId, visits: List<Visit> }
 
 // Where a returned cluster went, unless it had been recalled already.
@@ -202,46 +203,63 @@ pub fn Office.due(self) -> List<(DayPart, Tally)> {
   DayPart.all.map(part => (part, @backlogs.tally(part)))
 }
 
-spec fn Office.is_work_due(self, handout: Handout) -> Bool {
+spec fn Office.is_work_due(self, handout: Handout, shift: DayParts) -> Bool {
   clusters.lists_each_once(handout.visits) and every visit in handout.visits {
     @cluster_of.get(visit.id) == handout.cluster
       and @address(visit.id) is some(address)
       and clusters.is_due(visit, address)
+      and clusters.is_due_during(address, shift)
   }
 }
 
-spec fn Office.is_work_complete(self, handout: Handout) -> Bool {
+spec fn Office.is_work_complete(self, handout: Handout, shift: DayParts) -> Bool {
   @clusters.get(handout.cluster) is some(cluster) and every id, address in cluster.addresses {
-    if address.status() is :unresolved {
+    if clusters.is_due_during(address, shift) {
       any visit in handout.visits { visit.id == id }
     }
   }
 }
 
-pub fn Office.open_handout(self, name: Enumerator) -> Handout? {
+pub fn Office.open_handout(self, name: Enumerator, shift: DayParts) -> Handout? {
   claim result?.cluster == @held_by.get(name)
-  claim if result is some(handout) { @is_work_due(handout) and @is_work_complete(handout) }
+  claim if result is some(handout) {
+    @is_work_due(handout, shift) and @is_work_complete(handout, shift)
+  }
 
   id = try @held_by.get(name)
   cluster = @clusters.get(id) else panic("a cluster is never removed")
-  Handout { cluster: id, visits: cluster.visits() }
+  Handout { cluster: id, visits: cluster.visits(shift) }
 }
 
-// Opens the cluster at the front of the queue. An enumerator who already has one gets that again,
-// so it's safe to ask twice. Returns none if there's no cluster to give.
-pub fn Office.hand_out(edit self, name: Enumerator) -> Handout? {
-  claim if result is some(handout) { @is_work_due(handout) and @is_work_complete(handout) }
+spec fn Office.fits(self, id: ClusterId, shift: DayParts) -> Bool {
+  @clusters.get(id) is some(cluster) and cluster.fits(shift)
+}
+
+// The first cluster in the queue that fits the shift, unless that one is for an earlier handheld.
+spec fn Office.next_for(self, shift: DayParts, ahead: DayParts) -> ClusterId? {
+  id = try @queue_order().first_where(queued => @fits(queued, shift))
+  if @fits(id, ahead) { none } else { id }
+}
+
+// Opens the first cluster in the queue that fits the shift. An enumerator who already has one gets
+// that again, so it's safe to ask twice. Returns none if there's no cluster to give, or if that one
+// also fits `ahead`, the day-parts that earlier handhelds are waiting for.
+pub fn Office.hand_out(edit self, name: Enumerator, shift: DayParts, ahead: DayParts) -> Handout? {
+  claim if result is some(handout) {
+    @is_work_due(handout, shift) and @is_work_complete(handout, shift)
+  }
+
   claim result?.cluster == @held_by.get(name)
-  claim result?.cluster == ((old @held_by).get(name) else (old self).queue_order().first())
+  claim result?.cluster == ((old @held_by).get(name) else (old self).next_for(shift, ahead))
 
   // Only that cluster leaves the queue, and the rest keep their order.
   claim if result is some(handout) and not (old @held_by).has(name) {
-    (old self).queue_order() == [handout.cluster] + @queue_order()
+    @queue_order() == (old self).queue_order().filter(queued => queued != handout.cluster)
   } else {
     identical(self, old self)
   }
 
-  // Nobody is handed a cluster from the queue with no address left to visit.
+  // Nobody is handed a cluster from the queue with no address to visit in their shift.
   claim if result is some(handout) and not (old @held_by).has(name) {
     not handout.visits.is_empty()
   }
@@ -250,15 +268,17 @@ pub fn Office.hand_out(edit self, name: Enumerator) -> Handout? {
   claim @keeps_other_holders(old self, name)
 
   if not @held_by.has(name) {
-    first = try @queue.pop_first()
-    id = first.value
+    ticket = try @backlogs.first(shift)
+    id = @queue.get(ticket) else panic("the backlogs have only queued clusters")
     edit cluster = @clusters.get(id) else panic("a cluster is never removed")
+    if cluster.fits(ahead) { return none }
     cluster.open(name)
-    @backlogs.update(first.key, cluster)
+    @backlogs.update(ticket, cluster)
+    leave_queue(edit @queue, ticket)
     @held_by[name] = id
   }
 
-  @open_handout(name)
+  @open_handout(name, shift)
 }
 
 // A new attempt has to be due, and made by someone who has yet to return the address's cluster. One
@@ -399,10 +419,17 @@ pub fn Office.give_back(edit self, id: ClusterId, from: Enumerator) -> Returned 
 }
 
 // Two enumerators are never sent to the same address.
-pub proof fn handouts_never_overlap(office: Office, one: Enumerator, other: Enumerator) {
+pub proof fn handouts_never_overlap(
+  office: Office,
+  one: Enumerator,
+  one_shift: DayParts,
+  other: Enumerator,
+  other_shift: DayParts,
+) {
   require one != other
 
-  claim if office.open_handout(one) is some(first) and office.open_handout(other) is some(second) {
+  claim if office.open_handout(one, one_shift) is some(first)
+      and office.open_handout(other, other_shift) is some(second) {
     every mine in first.visits {
       every theirs in second.visits { mine.id != theirs.id }
     }

@@ -3,10 +3,10 @@ import codec
 import random
 import sim
 import tasks
-import ./addresses { DayPart }
 import ./clusters { NewAddress }
-import ./model { Model, any_attempt }
+import ./model { Model, any_attempt, any_shift }
 import ./names { Id }
+import ./shifts { parts_where, whole_day }
 
 fn refusal_of(change: fn() fails Refusal) -> Refusal? {
   change() catch reason { return reason }
@@ -28,9 +28,15 @@ fn take_step(edit office: Office, edit model: Model, edit rng: random.Rng) {
       expect refusal_of(() => office.load(cluster, new_addresses(ids))) == model.load(cluster, ids)
     }
     1 | 2 => {
-      handout = office.hand_out(name)
+      shift = any_shift(edit rng)
+      ahead = if rng.below(4) == 0 { any_shift(edit rng) } else { [] }
+      handout = office.hand_out(
+        name,
+        parts_where(part => shift.has(part)),
+        parts_where(part => ahead.has(part)),
+      )
       expect handout.map(work => (work.cluster, work.visits.map(visit => visit.id)))
-        == model.hand_out(name)
+        == model.hand_out(name, shift, ahead)
       for visit in handout?.visits else [] {
         tried = model.history(visit.id).map(attempt => attempt.part)
         expect (tried + visit.schedule).sorted_by(part => Int(part)) == DayPart.all
@@ -122,7 +128,7 @@ test "rows that were saved before there were late reports are still read" {
   }
 
   expect office.queue.values().map(id => "{id}") == ["ash", "elm"]
-  expect office.open_handout(Enumerator("bob"))?.cluster == ClusterId("oak")
+  expect office.open_handout(Enumerator("bob"), whole_day)?.cluster == ClusterId("oak")
   expect office.give_back(ClusterId("elm"), Enumerator("ann")) fails :not_held
 }
 
@@ -140,7 +146,7 @@ test "an office that was saved whole is still read" {
   expect office.restore_whole(saved)
   expect office.queue.values().map(id => "{id}") == ["c3", "c4", "c0"]
   expect office.cluster(ClusterId("c1"))?.place == :closed
-  expect office.open_handout(Enumerator("ann"))?.cluster == ClusterId("c2")
+  expect office.open_handout(Enumerator("ann"), whole_day)?.cluster == ClusterId("c2")
   expect office.address(AddressId("a0"))?.schedule() == [:afternoon, :evening]
 
   var other = Office.new()

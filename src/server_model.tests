@@ -34,7 +34,7 @@ fn ServerModel.place(self, id: ClusterId) -> Text {
 }
 
 fn ServerModel.hand_out(edit self, name: Enumerator) -> Text? {
-  (cluster, work) = try @office.hand_out(name)
+  (cluster, work) = try @office.hand_out(name, DayPart.all)
   with_lines(
     "OK {work.size} {cluster}",
     work.map(id => "{id} {@schedule(id)} {street_of(id, cluster)}"),

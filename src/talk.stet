@@ -100,8 +100,8 @@ fn respond(edit connection: listener.Connection, caller: Caller, request: Reques
   }
 
   // An enumerator acts only in their own name, and nobody else takes a cluster or reports for them.
-  claim before engine.open_handout(name) { caller == :enumerator(name) }
-  claim before engine.hand_out(name) { caller == :enumerator(name) }
+  claim before engine.open_handout(name, _) { caller == :enumerator(name) }
+  claim before engine.hand_out(name, _, _) { caller == :enumerator(name) }
   claim before engine.report(_, attempt) { caller == :enumerator(attempt.by) }
   claim before engine.give_back(_, from) { caller == :enumerator(from) }
 
