@@ -45,10 +45,10 @@ Requests and replies are lines of UTF-8. A connection begins with `HELLO token`.
 | Supervisor | `LOAD cluster n`, then n lines of `address street` | `OK` | |
 | Supervisor | `CLUSTER cluster` | `OK n queued`, `OK n open name` or `OK n closed` | `address status street` |
 | Supervisor | `HISTORY address` | `OK n status`, and a schedule if unresolved | `outcome day day-part name` |
-| Supervisor | `WAITING` | `OK n` | `name since`, first in line first |
+| Supervisor | `WAITING` | `OK n` | `name since`, and the shift if one was named, first in line first |
 | Supervisor | `DUE`, for the work in the queue | `OK 3` | `day-part clusters addresses`, from morning to evening |
 | Supervisor | `RECALL cluster name`, for a lost handheld | `OK queued`, or `OK closed` if no address is left to visit | |
-| Enumerator | `NEXT`, which waits until a cluster is free | `OK n cluster` | `address schedule street` |
+| Enumerator | `NEXT` or `NEXT shift`, which waits until a cluster fits | `OK n cluster` | `address schedule street` |
 | Enumerator | `REPORT address outcome day day-part` | `OK status`, and a schedule if unresolved | |
 | Enumerator | `RETURN cluster` | `OK queued`, `OK closed` if no address is left to visit, or `OK recalled` if it had been recalled | |
 
@@ -61,6 +61,15 @@ Requests and replies are lines of UTF-8. A connection begins with `HELLO token`.
 A refused request gets `ERR` and a word from src/refusal.stet, and changes nothing. Three other errors close the connection: `bad_token`, `bad_request` and `unavailable`.
 
 After `unavailable` or a lost connection, the last request may or may not have been saved, so reconnect and send it again. `NEXT` returns what's left of the cluster that the enumerator already has open, and the same `REPORT` counts once. If a `LOAD` had gone through, its repeat gets `cluster_exists`. A repeated `RETURN` or `RECALL` gets `not_held`, unless the enumerator has taken that cluster again, in which case it's taken back again.
+
+### Shifts
+
+A **shift** is one to three different day-parts, joined by commas in any order, as in `NEXT evening,afternoon`. Plain `NEXT` means all three. An address is **due** in a shift if it's unresolved and one of the shift's day-parts is untried, and a cluster **fits** a shift if it has such an address.
+
+- A handheld gets the first queued cluster that fits, and the reply lists only the addresses that are due, each with its whole schedule. An enumerator who has a cluster open gets that one, listed for the shift that they now name, even as `OK 0 cluster`.
+- The whole cluster is theirs. A shift puts no limit on `REPORT`, and is neither remembered nor compared with the clock.
+- If nothing fits, the handheld waits in the one line. A cluster goes to the handheld that has waited longest among those it fits. Clusters and handhelds that are passed over keep their places.
+- `DUE` counts the queued clusters that fit each day-part, and their addresses that are due in it.
 
 ### Late reports
 

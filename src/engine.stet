@@ -32,14 +32,14 @@ type Query =
   | cluster(ClusterId)
   | address(AddressId)
   | due
-  | has_free_cluster
+  | parts_with_work
   | open_handout(Enumerator, DayParts)
 
 type Found =
   | cluster(Cluster?)
   | address(Address?)
   | due(List<(DayPart, Tally)>)
-  | has_free_cluster(Bool)
+  | parts_with_work(DayParts)
   | open_handout(Handout?)
 
 pub shared port Engine = state_machine.Machine<Office, Command, Query, Answer, Refusal, Found>
@@ -71,7 +71,7 @@ fn find(office: Office, query: Query) -> Found {
     :cluster(id) => :cluster(office.cluster(id))
     :address(id) => :address(office.address(id))
     :due => :due(office.due())
-    :has_free_cluster => :has_free_cluster(office.has_free_cluster())
+    :parts_with_work => :parts_with_work(office.parts_with_work())
     :open_handout(name, shift) => :open_handout(office.open_handout(name, shift))
   }
 }
@@ -126,8 +126,8 @@ pub fn due() -> List<(DayPart, Tally)> {
   found
 }
 
-pub fn has_free_cluster() -> Bool {
-  :has_free_cluster(found) = state_machine.look_up(Engine, :has_free_cluster) else mismatched()
+pub fn parts_with_work() -> DayParts {
+  :parts_with_work(found) = state_machine.look_up(Engine, :parts_with_work) else mismatched()
   found
 }
 

@@ -5,17 +5,27 @@ import tasks
 import server/listener
 import server/state_machine
 import server/waiters
+import ./addresses { DayPart }
 import ./engine
 import ./names { Enumerator }
 import ./office { Handout }
-import ./shifts { no_parts, whole_day }
+import ./shifts { DayParts, no_parts, parts_where, whole_day }
 
-pub data Waiter { name: Enumerator, since: Moment }
+pub data Waiter { name: Enumerator, since: Moment, named_shift: DayParts? }
+
+fn Waiter.shift(self) -> DayParts { @named_shift else whole_day }
 
 // A handheld takes the next number each time that it joins the line.
 data Member { number: u64, waiter: Waiter }
 
-pub shared port Line = WaitingLine { join, leave, waiting, set_has_free_cluster, answer_waiter }
+pub shared port Line = WaitingLine {
+  join,
+  leave,
+  waiting,
+  parts_ahead_of,
+  set_parts_with_work,
+  answer_waiter,
+}
 
 pub type WaitingLine {
   members: List<Member> = [],
@@ -25,7 +35,7 @@ pub type WaitingLine {
   turns: waiters.Waiters = waiters.Waiters.new(),
 
   // This trails the office's queue. It only says when to try, and the office decides who gets what.
-  has_free_cluster: Bool = false,
+  parts_with_work: DayParts = no_parts,
 }
   // The members are in the order in which they joined, and no two share a number.
   claim every later in 0..@members.size {
@@ -58,23 +68,40 @@ fn WaitingLine.leave(edit self, number: u64) {
 
 fn WaitingLine.waiting(self) -> List<Waiter> { @members.map(member => member.waiter) }
 
-// Only one waiter is let through at a time, so that the first in line gets the first cluster.
+fn WaitingLine.has_work_for(self, member: Member) -> Bool {
+  member.waiter.shift().overlaps(@parts_with_work)
+}
+
+// Only one waiter is let through at a time: the first in line whom a queued cluster fits.
 fn WaitingLine.whose_turn(self) -> u64? {
-  claim (result is not none) == (@has_free_cluster and not @members.is_empty())
+  claim (result is not none) == any member in @members { @has_work_for(member) }
   claim if result is some(turn) {
-    any member in @members { member.number == turn }
-      and every member in @members { turn <= member.number }
+    any member in @members { member.number == turn and @has_work_for(member) }
+      and every member in @members { turn <= member.number or not @has_work_for(member) }
   }
 
-  if @has_free_cluster { @members.first()?.number } else { none }
+  if @parts_with_work == no_parts { return none }
+  @members.first_where(member => @has_work_for(member))?.number
+}
+
+// The day-parts that earlier members are waiting for. Nobody joins ahead of a member, so the answer
+// still covers them all by the time that the office gets it.
+fn WaitingLine.parts_ahead_of(self, number: u64) -> DayParts {
+  claim every part in DayPart.all {
+    result.has(part)
+      == any member in @members { member.number < number and member.waiter.shift().has(part) }
+  }
+
+  ahead = @members[..@members.partition_point(member => member.number < number)]
+  parts_where(part => ahead.any(member => member.waiter.shift().has(part)))
 }
 
 fn WaitingLine.wake_next(edit self) {
   if @whose_turn() is some(number) { @turns.wake(key_of(number), 1) }
 }
 
-fn WaitingLine.set_has_free_cluster(edit self, has_free_cluster: Bool) {
-  @has_free_cluster = has_free_cluster
+fn WaitingLine.set_parts_with_work(edit self, parts: DayParts) {
+  @parts_with_work = parts
   @wake_next()
 }
 
@@ -83,16 +110,16 @@ fn WaitingLine.answer_waiter(edit self, query: waiters.Query) -> waiters.Reply {
   @turns.answer(query, key => if turn is some(number) and key == key_of(number) { 1 } else { 0 })
 }
 
-// Tells the line whether a cluster is free, at the start and after each command, until it's
+// Tells the line which day-parts have work, at the start and after each command, until it's
 // canceled. Connections don't do that themselves, since one may end just after its command has run.
 pub fn follow_queue() {
   loop {
     end = state_machine.on_change().watch(change => {
-      has_free_cluster = engine.has_free_cluster() catch _ {
+      parts = engine.parts_with_work() catch _ {
         return tasks.sleep(1s)  // The disk is failing, which the engine logs.
       }
 
-      Line.set_has_free_cluster(has_free_cluster)
+      Line.set_parts_with_work(parts)
       change.wait()
     })
 
@@ -103,15 +130,20 @@ pub fn follow_queue() {
 type Turn = served(Handout) | failed(error.Error)
 
 // Returns the enumerator's open cluster, and first waits in line for one if they have none.
-pub fn wait_for_cluster(edit connection: listener.Connection, name: Enumerator) -> Handout {
+pub fn wait_for_cluster(
+  edit connection: listener.Connection,
+  name: Enumerator,
+  named_shift: DayParts?,
+) -> Handout {
   // It has its place in line before it waits for the office at all.
   claim before engine.open_handout(_, _) { Line.join called }
 
   connection.flush()  // This comes first, or a handheld that isn't reading would hold up the line.
 
   // The look-up may wait for the disk, and a handheld that asks meanwhile mustn't pass this one.
-  membership = Line.join(Waiter { name, since: Clock.now() })
-  if engine.open_handout(name, whole_day) is some(handout) { return handout }
+  waiter = Waiter { name, since: Clock.now(), named_shift }
+  membership = Line.join(waiter)
+  if engine.open_handout(name, waiter.shift()) is some(handout) { return handout }
 
   // It may have hung up by now, which wait_in_queue won't notice if it's already this one's turn.
   if has_hung_up(edit connection) { fail listener.EndReason.closed }
@@ -122,7 +154,7 @@ pub fn wait_for_cluster(edit connection: listener.Connection, name: Enumerator) 
     forever,
     waiters.WaitOptions {},
     query => Line.answer_waiter(query),
-    _ => take_turn(name),
+    _ => take_turn(membership.number, waiter),
   ) else fail listener.EndReason.draining
 
   match turn {
@@ -135,8 +167,12 @@ fn has_hung_up(edit connection: listener.Connection) -> Bool {
   connection.wait_for(tasks.Notify.new(), 0s, () => false) is :peer_closed
 }
 
-// Returns none if the queue turns out to be empty, and the waiter then keeps its place.
-fn take_turn(name: Enumerator) -> Turn? {
-  handout = engine.hand_out(name, whole_day, no_parts) catch failure { return :failed(failure) }
+// Returns none if the queue turns out to have nothing for the waiter, which then keeps its place.
+fn take_turn(number: u64, waiter: Waiter) -> Turn? {
+  ahead = Line.parts_ahead_of(number)
+  handout = engine.hand_out(waiter.name, waiter.shift(), ahead) catch failure {
+    return :failed(failure)
+  }
+
   :served(try handout)
 }

@@ -1,12 +1,13 @@
 // These tests run the real main on a simulated network, disk and clock.
 import random
 import tasks
+import time
 import server/scenarios {
   checkpoint, close, kill, power_loss, send_sigterm, set_disk_fault, start, wait, write_bytes,
 }
-import ./model { any_attempt }
+import ./model { any_attempt, any_shift }
 import ./names { AddressId, ClusterId, Enumerator, Id }
-import ./server_model { ServerModel, street_of }
+import ./server_model { Asker, ServerModel, joined, street_of }
 
 with scenarios
 
@@ -57,6 +58,16 @@ fn load_cluster(cluster: Str, size: Int) {
 // The names that the supervisor sees in the line.
 fn waiting_names() -> List<Text> {
   send("sue", "WAITING").lines()[1..].map(waiter => Text(waiter.cut(' ').0))
+}
+
+// The reply to WAITING, with "since" in place of each time.
+fn waiting_reply() -> Text {
+  send("sue", "WAITING")
+    .lines()
+    .map(line => {
+      line.split(' ').map(word => if time.parse(word) is none { word } else { "since" }).join(" ")
+    })
+    .join("\n")
 }
 
 test "a cluster is loaded once, and an address is in only one" {
@@ -379,7 +390,7 @@ test "each role is refused the other's requests" {
       expect send("ann", request) == "ERR forbidden"
     }
 
-    for request in ["NEXT", "REPORT elm1 vacant 2030-05-01 morning", "RETURN elm"] {
+    for request in ["NEXT", "NEXT evening", "REPORT elm1 vacant 2030-05-01 morning", "RETURN elm"] {
       expect send("sue", request) == "ERR forbidden"
     }
   })
@@ -755,11 +766,90 @@ fn with_elm_tried(scenario: fn()) {
 
 fn load_oak() { expect send("sue", "LOAD oak 1\no1 1 Oak St") == "OK" }
 
+fn load_ash() { expect send("sue", "LOAD ash 1\na1 1 Ash St") == "OK" }
+
+const all_of_elm = "OK 2 elm\ne1 afternoon,evening 1 Elm St\ne2 evening 2 Elm St"
+const all_of_oak = "OK 1 oak\no1 morning,afternoon,evening 1 Oak St"
+const all_of_ash = "OK 1 ash\na1 morning,afternoon,evening 1 Ash St"
+
+test "a cluster from the middle of the queue stays its holder's, and the rest keep their places" {
+  with_elm_tried(() => {
+    load_oak()
+    load_ash()
+    expect send("bob", "NEXT morning") == all_of_oak
+
+    restart(each(Ending.all))
+    reconnect(everyone)
+    expect send("sue", "CLUSTER oak").starts_with("OK 1 open bob\n")
+    expect send("cy", "NEXT") == all_of_elm
+    expect send("ann", "NEXT evening") == all_of_ash
+  })
+}
+
+test "an open cluster is listed for the shift that's named, which puts no limit on reports" {
+  with_elm_tried(() => {
+    only_e1 = "OK 1 elm\ne1 afternoon,evening 1 Elm St"
+    expect send("bob", "NEXT afternoon") == only_e1
+    expect send("bob", "NEXT morning") == "OK 0 elm"
+    expect send("bob", "REPORT e2 interviewed 2030-05-01 evening") == "OK resolved"
+    expect send("bob", "NEXT evening,morning") == only_e1
+  })
+}
+
+test "a cluster goes to the longest waiter that it fits, and those passed over keep their places" {
+  with_elm_tried(() => {
+    expect send("ann", "NEXT morning") == ""
+    expect send("bob", "NEXT evening") == all_of_elm
+    expect send("cy", "NEXT evening,morning") == ""
+    expect send("dee", "NEXT") == ""
+    expect waiting_reply() == "OK 3\nann since morning\ncy since morning,evening\ndee since"
+
+    expect send("bob", "RETURN elm") == "OK queued"
+    expect receive("cy") == all_of_elm
+    load_oak()
+    expect receive("ann") == all_of_oak
+    expect waiting_reply() == "OK 1\ndee since"
+  })
+}
+
+test "a late report can end a cluster's fit, and it keeps its place for other shifts" {
+  with_elm_tried(() => {
+    expect send("bob", "NEXT afternoon").starts_with("OK 1 elm\n")
+    expect send("sue", "RECALL elm bob") == "OK queued"
+    load_oak()
+    load_ash()
+    expect send("bob", "REPORT e1 refused 2030-05-01 afternoon") == "OK unresolved evening"
+    due = "OK 3\nmorning 2 2\nafternoon 2 2\nevening 3 4"
+    expect send("sue", "DUE") == due
+
+    restart(each(Ending.all))
+    reconnect(everyone)
+    expect send("sue", "DUE") == due
+    expect send("cy", "NEXT afternoon") == all_of_oak
+    expect send("ann", "NEXT evening") == "OK 2 elm\ne1 evening 1 Elm St\ne2 evening 2 Elm St"
+  })
+}
+
+test "a malformed NEXT closes the connection, and takes nothing" {
+  with_elm_tried(() => {
+    for words in [
+      "night", "evening,", ",evening", "evening,evening", "morning evening", "60", "Evening",
+    ] {
+      reply = write_bytes("bob", "NEXT {words}\n", 1s)
+      expect reply.bytes() == "ERR bad_request\n" and reply.is_closed()
+      reconnect(["bob"])
+    }
+
+    expect send("sue", "CLUSTER elm").starts_with("OK 2 queued\n")
+    expect send("bob", "NEXT evening") == all_of_elm
+  })
+}
+
 test "a supervisor sees how much queued work fits each day-part" {
   with_elm_tried(() => {
     load_oak()
     expect send("sue", "DUE") == "OK 3\nmorning 1 1\nafternoon 2 2\nevening 2 3"
-    expect send("bob", "NEXT").starts_with("OK 2 elm\n")
+    expect send("bob", "NEXT evening") == all_of_elm
     expect send("sue", "DUE") == "OK 3\nmorning 1 1\nafternoon 1 1\nevening 1 1"
     expect send("bob", "DUE") == "ERR forbidden"
   })
@@ -1012,7 +1102,10 @@ fn load_any(edit model: ServerModel, edit rng: random.Rng) {
 fn make_request(edit model: ServerModel, edit rng: random.Rng, name: Enumerator) {
   cluster = likely_cluster(model, edit rng, name)
   match rng.below(8) {
-    0 | 1 => expect send("{name}", "NEXT") == model.next(name)
+    0 | 1 => {
+      shift = if rng.below(4) == 0 { [] } else { any_shift(edit rng) }
+      expect send("{name}", "NEXT {joined(shift)}".trim_end()) == model.next(Asker { name, shift })
+    }
     2 => expect send("{name}", "RETURN {cluster}") == model.give_back(cluster, name)
     else => {
       members = model.office.members.filter(member => member.1 == cluster).map(member => member.0)
@@ -1035,14 +1128,16 @@ fn take_step(edit model: ServerModel, edit rng: random.Rng) {
     }
     1 | 2 => {
       reconnect(["{name}"])
-      model.line.retain(waiter => waiter != name)
+      model.line.retain(asker => asker.name != name)
     }
     3..=7 => {
       cluster = likely_cluster(model, edit rng, name)
       expect send("sue", "RECALL {cluster} {name}") == model.recall(cluster, name)
     }
     8..=10 => load_any(edit model, edit rng)
-    else => if not model.line.has(name) { make_request(edit model, edit rng, name) }
+    else => if not model.line.any(asker => asker.name == name) {
+      make_request(edit model, edit rng, name)
+    }
   }
 }
 
@@ -1059,7 +1154,7 @@ test "every reply and the line agree with the model, through drops and restarts"
     for _ in 0..150 {
       take_step(edit model, edit rng)
       if model.serve_line() is some((name, handout)) { expect receive("{name}") == handout }
-      expect waiting_names() == model.line.map(name => "{name}")
+      expect waiting_reply() == model.waiting()
       expect send("sue", "DUE") == model.due()
     }
 

@@ -8,7 +8,7 @@ import ./backlogs { Backlogs, Tally }
 import ./clusters { Cluster, NewAddresses, Place, Visit }
 import ./names { AddressId, ClusterId, Enumerator }
 import ./refusal { Refusal }
-import ./shifts { DayParts }
+import ./shifts { DayParts, parts_where }
 
 // The whole office is kept in memory.
 const max_addresses = 1_000_000
@@ -192,10 +192,14 @@ pub fn Office.address(self, id: AddressId) -> read Address? {
   cluster.addresses.get(id)
 }
 
-pub fn Office.has_free_cluster(self) -> Bool {
-  claim result == any _, cluster in @clusters { cluster.place is :queued(_) }
+// The day-parts that some queued cluster fits.
+pub fn Office.parts_with_work(self) -> DayParts {
+  claim every shift: DayParts {
+    result.overlaps(shift)
+      == any _, cluster in @clusters { cluster.place is :queued(_) and cluster.fits(shift) }
+  }
 
-  not @queue.is_empty()
+  parts_where(part => @backlogs.tally(part).clusters > 0)
 }
 
 // Counts the work in the queue, for each day-part in the order of the day.

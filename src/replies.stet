@@ -14,11 +14,11 @@ fn listing(details: [Text], lines: [Text]) -> Text {
   reply
 }
 
-fn schedule_word(schedule: [DayPart]) -> Text { schedule.map(part => part.name).join(",") }
+fn parts_word(parts: [DayPart]) -> Text { parts.map(part => part.name).join(",") }
 
 fn status_words(address: Address) -> Text {
   match address.status() {
-    :unresolved => "unresolved {schedule_word(address.schedule())}"
+    :unresolved => "unresolved {parts_word(address.schedule())}"
     :resolved => "resolved"
     :proxy => "proxy"
   }
@@ -35,7 +35,7 @@ fn place_words(place: Place) -> Text {
 pub fn handout(work: Handout) -> Text {
   listing(
     ["{work.cluster}"],
-    work.visits.map(visit => "{visit.id} {schedule_word(visit.schedule)} {visit.street}"),
+    work.visits.map(visit => "{visit.id} {parts_word(visit.schedule)} {visit.street}"),
   )
 }
 
@@ -64,9 +64,12 @@ pub fn returned(outcome: Returned) -> Text {
   }
 }
 
-pub fn waiting(waiters: [Waiter]) -> Text {
-  listing([], waiters.map(waiter => "{waiter.name} {waiter.since}"))
+fn waiter_line(waiter: Waiter) -> Text {
+  shift = waiter.named_shift else return "{waiter.name} {waiter.since}"
+  "{waiter.name} {waiter.since} {parts_word(DayPart.all.filter(part => shift.has(part)))}"
 }
+
+pub fn waiting(waiters: [Waiter]) -> Text { listing([], waiters.map(waiter_line)) }
 
 pub fn due(tallies: [(DayPart, Tally)]) -> Text {
   listing([], tallies.map(((part, tally)) => "{part.name} {tally.clusters} {tally.addresses}"))

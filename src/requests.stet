@@ -4,6 +4,7 @@ import server/listener
 import ./addresses { DayPart, Outcome }
 import ./clusters { NewAddress, NewAddresses }
 import ./names { AddressId, ClusterId, Enumerator, Id, Street }
+import ./shifts { DayParts, parts_where }
 
 const max_line_size = 512
 const max_cluster_size = 1_000
@@ -15,7 +16,7 @@ pub type Request =
   | recall(cluster: ClusterId, from: Enumerator)
   | waiting
   | due
-  | next
+  | next(shift: DayParts?)
   | report(address: AddressId, outcome: Outcome, day: time.Date, part: DayPart)
   | give_back(ClusterId)
 
@@ -38,7 +39,8 @@ pub fn read(edit connection: listener.Connection) -> Request {
     ["RECALL", cluster, from] => :recall(ClusterId(parse_id(cluster)), Enumerator(parse_id(from)))
     ["WAITING"] => :waiting
     ["DUE"] => :due
-    ["NEXT"] => :next
+    ["NEXT"] => :next(none)
+    ["NEXT", shift] => :next(parse_shift(shift))
     ["REPORT", address, outcome, day, part] => :report(
       AddressId(parse_id(address)),
       Outcome.from_name(outcome) else fail BadRequest {},
@@ -67,6 +69,17 @@ fn parse_address(line: Str) -> NewAddress {
   (id, some(rest)) = line.cut(' ') else fail BadRequest {}
   street = Street.of(rest.trim()) else fail BadRequest {}
   NewAddress { id: AddressId(parse_id(id)), street }
+}
+
+fn parse_shift(word: Str) -> DayParts {
+  var named = List<DayPart>()
+  for name in word.split(',') {
+    part = DayPart.from_name(name) else fail BadRequest {}
+    if named.has(part) { fail BadRequest {} }
+    named.push(part)
+  }
+
+  parts_where(part => named.has(part))
 }
 
 fn parse_id(word: Str) -> Id { Id.of(word) else fail BadRequest {} }

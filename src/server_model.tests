@@ -4,7 +4,12 @@ import ./addresses { Attempt, DayPart }
 import ./model { Model }
 import ./names { AddressId, ClusterId, Enumerator }
 
-pub data ServerModel { office: Model = Model {}, line: List<Enumerator> = [] }
+// The shift is as it was named, and is empty for a plain NEXT.
+pub data Asker { name: Enumerator, shift: List<DayPart> }
+
+pub data ServerModel { office: Model = Model {}, line: List<Asker> = [] }
+
+pub fn joined(parts: [DayPart]) -> Text { parts.map(part => part.name).join(",") }
 
 // No two entries have the same street, so a reply can't get one from another by luck.
 pub fn street_of(address: AddressId, cluster: ClusterId) -> Text { "{address} {cluster} St" }
@@ -33,8 +38,9 @@ fn ServerModel.place(self, id: ClusterId) -> Text {
   if @office.queue.has(id) { "queued" } else { "closed" }
 }
 
-fn ServerModel.hand_out(edit self, name: Enumerator) -> Text? {
-  (cluster, work) = try @office.hand_out(name, DayPart.all)
+fn ServerModel.hand_out(edit self, asker: Asker) -> Text? {
+  shift: [DayPart] = if asker.shift.is_empty() { DayPart.all } else { asker.shift }
+  (cluster, work) = try @office.hand_out(asker.name, shift)
   with_lines(
     "OK {work.size} {cluster}",
     work.map(id => "{id} {@schedule(id)} {street_of(id, cluster)}"),
@@ -42,18 +48,26 @@ fn ServerModel.hand_out(edit self, name: Enumerator) -> Text? {
 }
 
 // Returns nothing if the enumerator has to wait.
-pub fn ServerModel.next(edit self, name: Enumerator) -> Text {
-  if @hand_out(name) is some(reply) { return reply }
-  @line.push(name)
+pub fn ServerModel.next(edit self, asker: Asker) -> Text {
+  if @hand_out(asker) is some(reply) { return reply }
+  @line.push(asker)
   ""
 }
 
 // Returns who is served now, and what they're sent, if anyone is.
 pub fn ServerModel.serve_line(edit self) -> (Enumerator, Text)? {
-  name = copy try @line.first()
-  reply = try @hand_out(name)
-  @line.remove(0)
-  (name, reply)
+  for at, asker in copy @line {
+    if @hand_out(asker) is some(reply) { return (@line.remove(at).name, reply) }
+  }
+
+  none
+}
+
+// Each time is written as "since".
+pub fn ServerModel.waiting(self) -> Text {
+  with_lines("OK {@line.size}", @line.map(asker => {
+    Text("{asker.name} since {joined(asker.shift.sorted_by(part => Int(part)))}".trim_end())
+  }))
 }
 
 pub fn ServerModel.load(edit self, id: ClusterId, listed: [AddressId]) -> Text {

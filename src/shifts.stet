@@ -24,3 +24,5 @@ pub fn DayParts.has(self, part: DayPart) -> Bool {
 pub fn DayParts.any(self, test: fn(DayPart) -> Bool) -> Bool {
   DayPart.all.any(part => @has(part) and test(part))
 }
+
+pub fn DayParts.overlaps(self, other: DayParts) -> Bool { @any(part => other.has(part)) }
