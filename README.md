@@ -48,7 +48,7 @@ Requests and replies are lines of UTF-8. A connection begins with `HELLO token`.
 | Supervisor | `WAITING` | `OK n` | `name since`, and the shift if one was named, first in line first |
 | Supervisor | `DUE`, for the work in the queue | `OK 3` | `day-part clusters addresses`, from morning to evening |
 | Supervisor | `RECALL cluster name`, for a lost handheld | `OK queued`, or `OK closed` if no address is left to visit | |
-| Enumerator | `NEXT` or `NEXT shift`, which waits until a cluster fits | `OK n cluster` | `address schedule street` |
+| Enumerator | `NEXT`, `NEXT shift` or `NEXT shift seconds`, which waits until a cluster fits | `OK n cluster`, or `ERR no_work` once the seconds are up | `address schedule street` |
 | Enumerator | `REPORT address outcome day day-part` | `OK status`, and a schedule if unresolved | |
 | Enumerator | `RETURN cluster` | `OK queued`, `OK closed` if no address is left to visit, or `OK recalled` if it had been recalled | |
 
@@ -69,6 +69,7 @@ A **shift** is one to three different day-parts, joined by commas in any order, 
 - A handheld gets the first queued cluster that fits, and the reply lists only the addresses that are due, each with its whole schedule. An enumerator who has a cluster open gets that one, listed for the shift that they now name, even as `OK 0 cluster`.
 - The whole cluster is theirs. A shift puts no limit on `REPORT`, and is neither remembered nor compared with the clock.
 - If nothing fits, the handheld waits in the one line. A cluster goes to the handheld that has waited longest among those it fits. Clusters and handhelds that are passed over keep their places.
+- `seconds`, from 0 to 86400, limits the wait. The handheld then gets `ERR no_work` and leaves the line, and its connection stays open. With 0, it still gets its open cluster, or a queued one that fits and that no earlier handheld gets. Without `seconds`, there's no limit.
 - `DUE` counts the queued clusters that fit each day-part, and their addresses that are due in it.
 
 ### Late reports

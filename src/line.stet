@@ -9,6 +9,7 @@ import ./addresses { DayPart }
 import ./engine
 import ./names { Enumerator }
 import ./office { Handout }
+import ./refusal { Refusal }
 import ./shifts { DayParts, no_parts, parts_where, whole_day }
 
 pub data Waiter { name: Enumerator, since: Moment, named_shift: DayParts? }
@@ -22,7 +23,10 @@ pub shared port Line = WaitingLine {
   join,
   leave,
   waiting,
+  numbers_taken,
   parts_ahead_of,
+  run_out_of_time,
+  should_give_up,
   set_parts_with_work,
   answer_waiter,
 }
@@ -30,12 +34,16 @@ pub shared port Line = WaitingLine {
 pub type WaitingLine {
   members: List<Member> = [],
   next_number: u64 = 0,
+  out_of_time: Map<u64, Member> = Map(),  // By number.
 
   // Each member waits here at a key of its own, so that `members` alone decides whose turn it is.
   turns: waiters.Waiters = waiters.Waiters.new(),
 
   // This trails the office's queue. It only says when to try, and the office decides who gets what.
   parts_with_work: DayParts = no_parts,
+
+  // Members with lower numbers joined before that was looked up, so it's no older than they are.
+  fresh_below: u64 = 0,
 }
   // The members are in the order in which they joined, and no two share a number.
   claim every later in 0..@members.size {
@@ -63,10 +71,13 @@ fn WaitingLine.leave(edit self, number: u64) {
   claim @members == (old @members).filter(member => member.number != number)
 
   @members.retain(member => member.number != number)
+  @out_of_time.swap_remove(number)
   @wake_next()
 }
 
 fn WaitingLine.waiting(self) -> List<Waiter> { @members.map(member => member.waiter) }
+
+fn WaitingLine.numbers_taken(self) -> u64 { @next_number }
 
 fn WaitingLine.has_work_for(self, member: Member) -> Bool {
   member.waiter.shift().overlaps(@parts_with_work)
@@ -96,18 +107,30 @@ fn WaitingLine.parts_ahead_of(self, number: u64) -> DayParts {
   parts_where(part => ahead.any(member => member.waiter.shift().has(part)))
 }
 
+fn WaitingLine.run_out_of_time(edit self, member: Member) { @out_of_time[member.number] = member }
+
+fn WaitingLine.should_give_up(self, number: u64) -> Bool {
+  member = @out_of_time.get(number) else return false
+  number < @fresh_below and not @has_work_for(member)
+}
+
 fn WaitingLine.wake_next(edit self) {
   if @whose_turn() is some(number) { @turns.wake(key_of(number), 1) }
 }
 
-fn WaitingLine.set_parts_with_work(edit self, parts: DayParts) {
+fn WaitingLine.set_parts_with_work(edit self, parts: DayParts, fresh_below: u64) {
   @parts_with_work = parts
+  @fresh_below = fresh_below
   @wake_next()
+  for number, _ in @out_of_time {
+    if @should_give_up(number) { @turns.wake(key_of(number), 1) }
+  }
 }
 
 fn WaitingLine.answer_waiter(edit self, query: waiters.Query) -> waiters.Reply {
-  turn = @whose_turn()
-  @turns.answer(query, key => if turn is some(number) and key == key_of(number) { 1 } else { 0 })
+  var ready = @out_of_time.keys().filter(number => @should_give_up(number))
+  if @whose_turn() is some(number) { ready.push(number) }
+  @turns.answer(query, key => if ready.any(number => key == key_of(number)) { 1 } else { 0 })
 }
 
 // Tells the line which day-parts have work, at the start and after each command, until it's
@@ -115,11 +138,12 @@ fn WaitingLine.answer_waiter(edit self, query: waiters.Query) -> waiters.Reply {
 pub fn follow_queue() {
   loop {
     end = state_machine.on_change().watch(change => {
+      fresh_below = Line.numbers_taken()
       parts = engine.parts_with_work() catch _ {
         return tasks.sleep(1s)  // The disk is failing, which the engine logs.
       }
 
-      Line.set_parts_with_work(parts)
+      Line.set_parts_with_work(parts, fresh_below)
       change.wait()
     })
 
@@ -127,39 +151,62 @@ pub fn follow_queue() {
   }
 }
 
-type Turn = served(Handout) | failed(error.Error)
+type Turn = served(Handout) | no_work | failed(error.Error)
 
 // Returns the enumerator's open cluster, and first waits in line for one if they have none.
 pub fn wait_for_cluster(
   edit connection: listener.Connection,
   name: Enumerator,
   named_shift: DayParts?,
+  limit: Duration?,
 ) -> Handout {
   // It has its place in line before it waits for the office at all.
   claim before engine.open_handout(_, _) { Line.join called }
 
+  deadline = limit.map(duration => Clock.monotonic() + duration)
   connection.flush()  // This comes first, or a handheld that isn't reading would hold up the line.
 
   // The look-up may wait for the disk, and a handheld that asks meanwhile mustn't pass this one.
   waiter = Waiter { name, since: Clock.now(), named_shift }
   membership = Line.join(waiter)
+  member = Member { number: membership.number, waiter }
+  if deadline is not none { state_machine.on_change().wake_all() }  // so follow_queue looks again
   if engine.open_handout(name, waiter.shift()) is some(handout) { return handout }
 
+  if deadline is some(end) {
+    timeout = max(end - Clock.monotonic(), 0s)
+    if wait_for_turn(edit connection, member, timeout) is some(handout) { return handout }
+
+    // It stays while there's work that fits, which may turn out not to be for those ahead of it.
+    Line.run_out_of_time(member)
+  }
+
+  wait_for_turn(edit connection, member, forever) else fail listener.EndReason.draining
+}
+
+// Returns none if `timeout` passes first.
+fn wait_for_turn(
+  edit connection: listener.Connection,
+  member: Member,
+  timeout: Duration,
+) -> Handout? {
   // It may have hung up by now, which wait_in_queue won't notice if it's already this one's turn.
   if has_hung_up(edit connection) { fail listener.EndReason.closed }
 
   turn = waiters.wait_in_queue(
     edit connection,
-    [key_of(membership.number)],
-    forever,
+    [key_of(member.number)],
+    timeout,
     waiters.WaitOptions {},
     query => Line.answer_waiter(query),
-    _ => take_turn(membership.number, waiter),
-  ) else fail listener.EndReason.draining
+    _ => take_turn(member),
+  )
 
   match turn {
-    :served(handout) => handout
-    :failed(failure) => fail failure
+    some(:served(handout)) => handout
+    some(:no_work) => fail Refusal.no_work
+    some(:failed(failure)) => fail failure
+    none => if listener.is_draining() { fail listener.EndReason.draining } else { none }
   }
 }
 
@@ -167,10 +214,12 @@ fn has_hung_up(edit connection: listener.Connection) -> Bool {
   connection.wait_for(tasks.Notify.new(), 0s, () => false) is :peer_closed
 }
 
-// Returns none if the queue turns out to have nothing for the waiter, which then keeps its place.
-fn take_turn(number: u64, waiter: Waiter) -> Turn? {
-  ahead = Line.parts_ahead_of(number)
-  handout = engine.hand_out(waiter.name, waiter.shift(), ahead) catch failure {
+// Returns none if the queue turns out to have nothing for the member, which then keeps its place.
+fn take_turn(member: Member) -> Turn? {
+  if Line.should_give_up(member.number) { return :no_work }
+
+  ahead = Line.parts_ahead_of(member.number)
+  handout = engine.hand_out(member.waiter.name, member.waiter.shift(), ahead) catch failure {
     return :failed(failure)
   }
 

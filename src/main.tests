@@ -792,7 +792,7 @@ test "an open cluster is listed for the shift that's named, which puts no limit 
     expect send("bob", "NEXT afternoon") == only_e1
     expect send("bob", "NEXT morning") == "OK 0 elm"
     expect send("bob", "REPORT e2 interviewed 2030-05-01 evening") == "OK resolved"
-    expect send("bob", "NEXT evening,morning") == only_e1
+    expect send("bob", "NEXT evening,morning 0") == only_e1
   })
 }
 
@@ -809,6 +809,57 @@ test "a cluster goes to the longest waiter that it fits, and those passed over k
     load_oak()
     expect receive("ann") == all_of_oak
     expect waiting_reply() == "OK 1\ndee since"
+  })
+}
+
+// Returns the reply, and how many milliseconds it took to get.
+fn timed(connection: Str, request: Str, patience: Duration) -> (Text, Int) {
+  since = checkpoint()
+  reply = write_bytes(connection, "{request}\n", patience).bytes().utf8_lossy().trim_end()
+  (reply, checkpoint().at - since.at)
+}
+
+test "a wait ends with no_work at its limit, and the connection can ask again" {
+  with_elm_tried(() => {
+    // The harness takes some time over any request, give or take a millisecond.
+    (_, at_once) = timed("bob", "DUE", 10s)
+    for seconds in [0, 2] {
+      (reply, ms) = timed("bob", "NEXT morning {seconds}", 10s)
+      expect reply == "ERR no_work" and (ms - at_once - seconds * 1000).abs() <= 2
+    }
+
+    expect send("sue", "WAITING") == "OK 0"
+    load_oak()
+    expect send("sue", "CLUSTER oak").starts_with("OK 1 queued\n")
+    expect send("bob", "NEXT morning 0") == all_of_oak
+
+    expect send("cy", "NEXT morning 60") == ""
+    load_ash()
+    expect send("sue", "WAITING") == "OK 0"
+    expect receive("cy") == all_of_ash
+  })
+}
+
+test "a wait can last a day, and what was sent behind it runs afterward" {
+  with_elm_tried(() => {
+    expect send("bob", "NEXT morning 86400\nRETURN elm") == ""
+    wait(86_390s, jumps: 10)
+    expect receive("bob") == ""
+    wait(10s)
+    expect receive("bob") == "ERR no_work\nERR not_held"
+    wait(55m, jumps: 10)
+    expect send("bob", "NEXT evening 0") == all_of_elm
+  })
+}
+
+test "a shutdown doesn't tell a handheld that its time is up" {
+  with_elm_tried(() => {
+    expect send("bob", "NEXT morning 60") == ""
+    since = checkpoint()
+    send_sigterm()
+    expect since.exit_codes() == [0] and checkpoint().at - since.at < 1100
+    reply = write_bytes("bob", "", 1s)
+    expect reply.bytes().is_empty() and reply.is_closed()
   })
 }
 
@@ -833,7 +884,19 @@ test "a late report can end a cluster's fit, and it keeps its place for other sh
 test "a malformed NEXT closes the connection, and takes nothing" {
   with_elm_tried(() => {
     for words in [
-      "night", "evening,", ",evening", "evening,evening", "morning evening", "60", "Evening",
+      "night",
+      "evening,",
+      ",evening",
+      "evening,evening",
+      "morning evening",
+      "60",
+      "Evening",
+      "evening -1",
+      "evening +1",
+      "evening 1.5",
+      "evening 86401",
+      "evening 99999999999999999999",
+      "evening 60 60",
     ] {
       reply = write_bytes("bob", "NEXT {words}\n", 1s)
       expect reply.bytes() == "ERR bad_request\n" and reply.is_closed()
@@ -841,7 +904,7 @@ test "a malformed NEXT closes the connection, and takes nothing" {
     }
 
     expect send("sue", "CLUSTER elm").starts_with("OK 2 queued\n")
-    expect send("bob", "NEXT evening") == all_of_elm
+    expect send("bob", "NEXT evening 86400") == all_of_elm
   })
 }
 
@@ -1104,7 +1167,9 @@ fn make_request(edit model: ServerModel, edit rng: random.Rng, name: Enumerator)
   match rng.below(8) {
     0 | 1 => {
       shift = if rng.below(4) == 0 { [] } else { any_shift(edit rng) }
-      expect send("{name}", "NEXT {joined(shift)}".trim_end()) == model.next(Asker { name, shift })
+      seconds = if shift.is_empty() { "" } else { ["", "0", "86400"][rng.below(3)] }
+      expect send("{name}", "NEXT {joined(shift)} {seconds}".trim_end())
+        == model.next(Asker { name, shift }, will_wait: seconds != "0")
     }
     2 => expect send("{name}", "RETURN {cluster}") == model.give_back(cluster, name)
     else => {

@@ -9,3 +9,4 @@ pub type Refusal =
   | no_such_cluster    // No cluster has that ID.
   | no_such_address    // No address has that ID.
   | not_held           // The cluster isn't open to the enumerator, or theirs to report on late.
+  | no_work            // No cluster that fits the shift came free in the time that was allowed.

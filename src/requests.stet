@@ -8,6 +8,7 @@ import ./shifts { DayParts, parts_where }
 
 const max_line_size = 512
 const max_cluster_size = 1_000
+const max_wait_seconds = 86_400
 
 pub type Request =
   | load(cluster: ClusterId, listed: NewAddresses)
@@ -16,7 +17,7 @@ pub type Request =
   | recall(cluster: ClusterId, from: Enumerator)
   | waiting
   | due
-  | next(shift: DayParts?)
+  | next(shift: DayParts?, limit: Duration?)
   | report(address: AddressId, outcome: Outcome, day: time.Date, part: DayPart)
   | give_back(ClusterId)
 
@@ -39,8 +40,9 @@ pub fn read(edit connection: listener.Connection) -> Request {
     ["RECALL", cluster, from] => :recall(ClusterId(parse_id(cluster)), Enumerator(parse_id(from)))
     ["WAITING"] => :waiting
     ["DUE"] => :due
-    ["NEXT"] => :next(none)
-    ["NEXT", shift] => :next(parse_shift(shift))
+    ["NEXT"] => :next(none, none)
+    ["NEXT", shift] => :next(parse_shift(shift), none)
+    ["NEXT", shift, seconds] => :next(parse_shift(shift), parse_limit(seconds))
     ["REPORT", address, outcome, day, part] => :report(
       AddressId(parse_id(address)),
       Outcome.from_name(outcome) else fail BadRequest {},
@@ -80,6 +82,12 @@ fn parse_shift(word: Str) -> DayParts {
   }
 
   parts_where(part => named.has(part))
+}
+
+fn parse_limit(word: Str) -> Duration {
+  seconds = word.parse_digits(10) else fail BadRequest {}
+  if seconds > max_wait_seconds { fail BadRequest {} }
+  Duration.from_seconds(Int(seconds))
 }
 
 fn parse_id(word: Str) -> Id { Id.of(word) else fail BadRequest {} }

@@ -48,8 +48,9 @@ fn ServerModel.hand_out(edit self, asker: Asker) -> Text? {
 }
 
 // Returns nothing if the enumerator has to wait.
-pub fn ServerModel.next(edit self, asker: Asker) -> Text {
+pub fn ServerModel.next(edit self, asker: Asker, will_wait: Bool) -> Text {
   if @hand_out(asker) is some(reply) { return reply }
+  if not will_wait { return "ERR no_work" }
   @line.push(asker)
   ""
 }

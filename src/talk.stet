@@ -120,8 +120,8 @@ fn respond(edit connection: listener.Connection, caller: Caller, request: Reques
     (:enumerator(name), :give_back(id)) => replies.returned(engine.give_back(id, name))
     (:enumerator(name), :report(id, outcome, day, part)) =>
       replies.report(engine.report(id, Attempt { by: name, outcome, day, part }))
-    (:enumerator(name), :next(shift)) =>
-      replies.handout(line.wait_for_cluster(edit connection, name, shift))
+    (:enumerator(name), :next(shift, limit)) =>
+      replies.handout(line.wait_for_cluster(edit connection, name, shift, limit))
     else => fail Refusal.forbidden
   }
 }
