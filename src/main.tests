@@ -1106,6 +1106,137 @@ test "a NEXT that races a cluster's last late report is never given an empty clu
   })
 }
 
+test "a handheld whose turn came for one cluster doesn't take another from an earlier handheld" {
+  with_elm_tried(() => {
+    expect send("dee", "NEXT afternoon").starts_with("OK 1 elm\n")
+    expect send("ann", "NEXT morning") == ""
+    expect send("bob", "NEXT afternoon") == ""
+    expect send("sue again", "HELLO {token_of("sue")}") == "OK supervisor sue"
+
+    // The recall makes it Bob's turn. By then elm no longer fits, and oak is first for them both.
+    set_disk_fault(:slow(5s))
+    simulate(only: [], () => {
+      expect send("sue", "RECALL elm dee") == ""
+      expect send("dee", "REPORT e1 refused 2030-05-01 afternoon") == ""
+      expect send("sue again", "LOAD oak 1\no1 1 Oak St") == ""
+      wait(30s)
+    })
+
+    set_disk_fault(:ok)
+    expect (receive("ann"), receive("bob"), receive("sue")) == (all_of_oak, "", "OK queued")
+    expect waiting_names() == ["bob"]
+  })
+}
+
+test "a handheld that won't wait gets just what earlier ones leave, however slow the disk" {
+  with_elm_tried(() => {
+    has_spare = each(true, false)
+    for name in ["ann", "bob"] { expect send(name, "NEXT morning") == "" }
+    expect send("sue again", "HELLO {token_of("sue")}") == "OK supervisor sue"
+
+    set_disk_fault(:slow(each(1500ms, 5s)))
+    expect send("sue", "LOAD oak 1\no1 1 Oak St") == ""
+    simulate(only: [], () => {
+      _ = write_bytes("sue again", "LOAD ash 1\na1 1 Ash St\n", 0s)
+      if has_spare {
+        _ = write_bytes("sue again", "LOAD fir 1\nf1 1 Fir St\n", 0s)
+      }
+
+      wait(2s)
+      _ = write_bytes("cy", "NEXT morning 0\n", 0s)
+      wait(40s)
+    })
+
+    set_disk_fault(:ok)
+    expect (receive("ann"), receive("bob")) == (all_of_oak, all_of_ash)
+    expect receive("cy").lines()[0] == if has_spare { "OK 1 fir" } else { "ERR no_work" }
+  })
+}
+
+test "a handheld that won't wait isn't turned away before the line has heard of a load" {
+  with_elm_tried(() => {
+    set_disk_fault(:slow(5s))
+    simulate(only: [], () => {
+      // The line's look at the queue waits for the first command, and doesn't see the load.
+      expect send("dee", "RETURN elm") == ""
+      expect send("sue", "LOAD oak 1\no1 1 Oak St") == ""
+      expect send("bob", "NEXT morning 0") == ""
+      expect send("cy", "RETURN elm") == ""
+      wait(30s)
+    })
+
+    set_disk_fault(:ok)
+    expect receive("bob") == all_of_oak
+  })
+}
+
+test "a handheld whose time runs out while its handout is being saved gets that cluster" {
+  with_elm_tried(() => {
+    expect send("bob", "NEXT morning 8") == ""
+    set_disk_fault(:slow(5s))
+    expect send("sue", "LOAD oak 1\no1 1 Oak St") == ""
+    wait(20s)
+    expect receive("bob") == all_of_oak
+  })
+}
+
+test "a wait ends on time while the disk is stuck" {
+  with_elm_tried(() => {
+    expect send("bob", "NEXT morning 5") == ""
+    set_disk_fault(:error)
+    expect send("dee", "NEXT evening") == ""
+    wait(3s)
+    expect receive("bob") == "ERR no_work"
+    set_disk_fault(:ok)
+  })
+}
+
+test "when a load races the end of a wait, no_work means that the cluster is still queued" {
+  with_elm_tried(() => {
+    delay = each(990ms, 995ms, 1000ms, 1005ms)
+    (reply, _) = simulate(
+      only: [],
+      () => tasks.all(
+        () => timed("bob", "NEXT morning 1", 10s).0,
+        () => {
+          _ = tasks.sleep(delay)
+          load_oak()
+        },
+      ),
+    )
+
+    outcomes: List<(Text, Text)> = [(all_of_oak, "OK 1 open bob"), ("ERR no_work", "OK 1 queued")]
+    expect outcomes.has((reply, send("sue", "CLUSTER oak").lines()[0]))
+    expect send("sue", "WAITING") == "OK 0"
+  })
+}
+
+test "handhelds that ask at once and won't wait share out all that fits, and the rest are told" {
+  with_elm_tried(() => {
+    load_oak()
+    load_ash()
+    replies = simulate(only: [], () => tasks.map(handhelds, name => send(name, "NEXT morning 0")))
+    expect replies.sorted() == ["ERR no_work", "ERR no_work", all_of_ash, all_of_oak]
+    for at, name in handhelds { expect send(name, "NEXT morning 0") == replies[at] }
+  })
+}
+
+test "whatever fails, a confirmed handout is kept, and no_work leaves a handheld with nothing" {
+  with_elm_tried(() => {
+    load_oak()
+    (to_bob, to_cy) = simulate(() => (send("bob", "NEXT morning 0"), send("cy", "NEXT morning 0")))
+
+    reconnect(["sue"])
+    place = Text(send("sue", "CLUSTER oak").lines()[0])
+    for (name, reply) in [("bob", to_bob), ("cy", to_cy)] {
+      if reply == all_of_oak { expect place == "OK 1 open {name}" }
+      if reply == "ERR no_work" { expect place != "OK 1 open {name}" }
+    }
+
+    expect send("sue", "CLUSTER elm").starts_with("OK 2 queued\n")
+  })
+}
+
 test "a cluster that's returned and recalled at once goes out again only once" {
   with_server(() => {
     sign_in(["sue", "ann", "bob", "cy"])
