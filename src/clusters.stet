@@ -126,6 +126,7 @@ pub fn Cluster.visits(self, shift: DayParts) -> List<Visit> {
   }
 
   claim lists_each_once(result)
+  claim result.is_empty() == not @fits(shift)
 
   var visits = List<Visit>()
   for id, address in @addresses {
@@ -141,6 +142,16 @@ pub fn Cluster.visits(self, shift: DayParts) -> List<Visit> {
 
 // How many addresses it has waiting in the queue for a visit in that day-part.
 pub fn Cluster.queued_work(self, part: DayPart) -> Size {
+  claim result
+    == if @place is :queued(_) {
+      @addresses.values().count(address => address.is_due_in(part))
+    } else {
+      0
+    }
+
+  claim (result > 0)
+    == (@place is :queued(_) and any _, address in @addresses { address.is_due_in(part) })
+
   if @place is :queued(_) { @addresses.count((_, address) => address.can_visit(part)) } else { 0 }
 }
 

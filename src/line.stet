@@ -80,6 +80,10 @@ fn WaitingLine.waiting(self) -> List<Waiter> { @members.map(member => member.wai
 fn WaitingLine.numbers_taken(self) -> u64 { @next_number }
 
 fn WaitingLine.has_work_for(self, member: Member) -> Bool {
+  claim result == any part in DayPart.all {
+    @parts_with_work.has(part) and (member.waiter.named_shift?.has(part) else true)
+  }
+
   member.waiter.shift().overlaps(@parts_with_work)
 }
 
@@ -163,6 +167,11 @@ pub fn wait_for_cluster(
   // It has its place in line before it waits for the office at all.
   claim before engine.open_handout(_, _) { Line.join called }
 
+  // A handheld that's told no_work has been given no cluster.
+  claim if fails :no_work {
+    every engine.hand_out(_, _, _) returned handout { handout is none }
+  }
+
   deadline = limit.map(duration => Clock.monotonic() + duration)
   connection.flush()  // This comes first, or a handheld that isn't reading would hold up the line.
 
@@ -216,6 +225,14 @@ fn has_hung_up(edit connection: listener.Connection) -> Bool {
 
 // Returns none if the queue turns out to have nothing for the member, which then keeps its place.
 fn take_turn(member: Member) -> Turn? {
+  // The office is always told what earlier handhelds are waiting for.
+  claim before engine.hand_out(_, _, kept) {
+    last Line.parts_ahead_of(number) returned parts and number == member.number and parts == kept
+  }
+
+  // A handheld never gives up at a turn at which it asks for a cluster.
+  claim if result is some(:no_work) { engine.hand_out never called }
+
   if Line.should_give_up(member.number) { return :no_work }
 
   ahead = Line.parts_ahead_of(member.number)

@@ -52,6 +52,19 @@ pub type Office {
   claim every name, id in @held_by { @clusters.get(id)?.place == :open(name) }
   claim @queue.size + @held_by.size <= @clusters.size
 
+  // The backlogs have the work that's in the queue, and no other.
+  claim every _, cluster in @clusters {
+    if cluster.place is :queued(ticket) {
+      every part: DayPart { @backlogs.work_at(ticket, part) == cluster.queued_work(part) }
+    }
+  }
+
+  claim every ticket: Size {
+    every part: DayPart { @backlogs.work_at(ticket, part) == 0 or @queue.has(ticket) }
+  }
+
+  claim every part in DayPart.all { @is_tally_of(@backlogs.tally(part), part) }
+
   // No address is dropped or given another street, and no attempt is changed or removed.
   claim every method {
     every id, cluster in old @clusters { @clusters.get(id) is some(now) and now.continues(cluster) }
@@ -70,6 +83,11 @@ pub type Office {
       }
     }
   }
+
+spec fn Office.is_tally_of(self, tally: Tally, part: DayPart) -> Bool {
+  tally.clusters == @clusters.values().count(cluster => cluster.queued_work(part) > 0)
+    and tally.addresses == @clusters.values().sum(cluster => cluster.queued_work(part))
+}
 
 pub fn Office.new() -> Office { Office {} }
 
@@ -95,11 +113,25 @@ fn join_queue(edit queue: SortedMap<Size, ClusterId>, ticket: Size, id: ClusterI
 }
 
 fn leave_queue(edit queue: SortedMap<Size, ClusterId>, ticket: Size) {
-  proved require queue.is_valid()
+  proved require queue.is_valid() and queue.has(ticket)
+  proved require every entry in queue.entries() {
+    (entry.key == ticket) == (entry.value == queue.get(ticket))
+  }
 
-  claim queue.entries() == (old queue).entries().filter(entry => entry.key != ticket)
+  claim never panics
+  claim queue.is_valid() and queue.size == (old queue).size - 1
+  claim every other: Size {
+    queue.get(other) == if other == ticket { none } else { (old queue).get(other) }
+  }
 
+  claim every entry in queue.entries() { entry.key != ticket and (old queue).entries().has(entry) }
+  claim (old queue).get(ticket) is some(id)
+    and queue.entries().map(entry => entry.value)
+      == (old queue).entries().map(entry => entry.value).filter(queued => queued != id)
+
+  spec before = queue.entries()
   _ = queue.remove(ticket)
+  prove queue.entries() == before.filter(entry => entry.key != ticket)
 }
 
 pub spec fn Office.keeps_addresses(self, earlier: Office) -> Bool {
@@ -171,13 +203,13 @@ pub fn Office.load(edit self, id: ClusterId, listed: NewAddresses) {
     @cluster_of[entry.id] = id
   }
 
-  @backlogs.update(ticket, cluster)
   @clusters[id] = cluster
   prove every other: ClusterId {
     other == id or identical(@clusters.get(other), (old @clusters).get(other))
   }
 
   join_queue(edit @queue, ticket, id)
+  @backlogs.update(ticket, @clusters[id])
 }
 
 pub fn Office.cluster(self, id: ClusterId) -> read Cluster? { @clusters.get(id) }
@@ -199,11 +231,28 @@ pub fn Office.parts_with_work(self) -> DayParts {
       == any _, cluster in @clusters { cluster.place is :queued(_) and cluster.fits(shift) }
   }
 
+  prove every part in DayPart.all {
+    (@backlogs.tally(part).clusters > 0)
+      == any _, cluster in @clusters { cluster.queued_work(part) > 0 }
+  }
+
+  prove every shift: DayParts {
+    every _, cluster in @clusters {
+      (cluster.place is :queued(_) and cluster.fits(shift))
+        == ((shift.morning and cluster.queued_work(:morning) > 0)
+          or (shift.afternoon and cluster.queued_work(:afternoon) > 0)
+          or (shift.evening and cluster.queued_work(:evening) > 0))
+    }
+  }
+
   parts_where(part => @backlogs.tally(part).clusters > 0)
 }
 
 // Counts the work in the queue, for each day-part in the order of the day.
 pub fn Office.due(self) -> List<(DayPart, Tally)> {
+  claim result.map(row => row.0) == [:morning, :afternoon, :evening]
+  claim every row in result { @is_tally_of(row.1, row.0) }
+
   DayPart.all.map(part => (part, @backlogs.tally(part)))
 }
 
@@ -245,6 +294,62 @@ spec fn Office.next_for(self, shift: DayParts, ahead: DayParts) -> ClusterId? {
   if @fits(id, ahead) { none } else { id }
 }
 
+// Returns the ticket of the first cluster in the queue that fits the shift.
+fn Office.first_fit(self, shift: DayParts) -> Size? {
+  claim if result is some(ticket) {
+    @queue.get(ticket) is some(id)
+      and @fits(id, shift)
+      and @queue_order().first_where(queued => @fits(queued, shift)) == id
+  } else {
+    @queue_order().first_where(queued => @fits(queued, shift)) is none
+  }
+
+  prove every entry in @queue.entries() {
+    @fits(entry.value, shift)
+      == ((shift.morning and @backlogs.work_at(entry.key, :morning) > 0)
+        or (shift.afternoon and @backlogs.work_at(entry.key, :afternoon) > 0)
+        or (shift.evening and @backlogs.work_at(entry.key, :evening) > 0))
+  }
+
+  first = @backlogs.first(shift)
+  prove every entry in @queue.entries() {
+    if @fits(entry.value, shift) { first is some(ticket) and ticket <= entry.key }
+  }
+
+  prove if first is some(ticket) { @queue.get(ticket) is some(id) and @fits(id, shift) }
+  spec entries = @queue.entries()
+  prove sorted.is_ascending(entries) by {
+    unfold @queue.is_valid()
+    unfold @queue.entries()
+  }
+
+  prove every later in 0..entries.size {
+    every earlier in 0..later { entries[earlier].key < entries[later].key }
+  } by {
+    unfold sorted.is_ascending(entries)
+  }
+
+  prove if first is some(ticket) {
+    at = sorted.index_of(entries, ticket)
+    0 <= at < entries.size
+      and entries[at].key == ticket
+      and @queue.get(ticket) == entries[at].value
+      and (every earlier in 0..at { entries[earlier].key < ticket })
+  }
+
+  prove if first is some(ticket) {
+    at = sorted.index_of(entries, ticket)
+    @fits(@queue_order()[at], shift)
+      and every earlier in 0..at { not @fits(@queue_order()[earlier], shift) }
+  }
+
+  prove if first is some(ticket) {
+    @queue_order().find_where(queued => @fits(queued, shift)) == sorted.index_of(entries, ticket)
+  }
+
+  first
+}
+
 // Opens the first cluster in the queue that fits the shift. An enumerator who already has one gets
 // that again, so it's safe to ask twice. Returns none if there's no cluster to give, or if that one
 // also fits `ahead`, the day-parts that earlier handhelds are waiting for.
@@ -272,8 +377,9 @@ pub fn Office.hand_out(edit self, name: Enumerator, shift: DayParts, ahead: DayP
   claim @keeps_other_holders(old self, name)
 
   if not @held_by.has(name) {
-    ticket = try @backlogs.first(shift)
+    ticket = try @first_fit(shift)
     id = @queue.get(ticket) else panic("the backlogs have only queued clusters")
+    prove every entry in @queue.entries() { (entry.key == ticket) == (entry.value == id) }
     edit cluster = @clusters.get(id) else panic("a cluster is never removed")
     if cluster.fits(ahead) { return none }
     cluster.open(name)
@@ -467,7 +573,6 @@ fn Office.put_back(edit self, row: SavedCluster) -> Bool {
     :queued(ticket) => {
       if @queue.last() is some(last) and ticket <= last.key { return false }
       join_queue(edit @queue, ticket, row.id)
-      @backlogs.update(ticket, row.cluster)
     }
     :open(name) => {
       if @held_by.has(name) { return false }
@@ -487,6 +592,7 @@ fn Office.put_back(edit self, row: SavedCluster) -> Bool {
   }
 
   @clusters[row.id] = row.cluster
+  if row.cluster.place is :queued(ticket) { @backlogs.update(ticket, row.cluster) }
   true
 }
 

@@ -25,4 +25,11 @@ pub fn DayParts.any(self, test: fn(DayPart) -> Bool) -> Bool {
   DayPart.all.any(part => @has(part) and test(part))
 }
 
-pub fn DayParts.overlaps(self, other: DayParts) -> Bool { @any(part => other.has(part)) }
+pub fn DayParts.overlaps(self, other: DayParts) -> Bool {
+  claim result
+    == ((@morning and other.morning)
+      or (@afternoon and other.afternoon)
+      or (@evening and other.evening))
+
+  @any(part => other.has(part))
+}
