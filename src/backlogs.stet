@@ -9,7 +9,7 @@ pub data Tally { clusters: Size, addresses: i128 }
 
 type Backlog {
   due: SortedMap<Size, Size> = SortedMap.new(),  // How many addresses are due, by ticket.
-  addresses: i128 = 0,
+  addresses: i128 = 0,  // Wide enough that no sum of Sizes can overflow it.
 }
   claim @due.is_valid()
   claim every entry in @due.entries() { entry.value > 0 }

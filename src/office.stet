@@ -119,6 +119,7 @@ fn leave_queue(edit queue: SortedMap<Size, ClusterId>, ticket: Size) {
   }
 
   claim never panics
+  claim queue.entries() == (old queue).entries().filter(entry => entry.key != ticket)
   claim queue.is_valid() and queue.size == (old queue).size - 1
   claim every other: Size {
     queue.get(other) == if other == ticket { none } else { (old queue).get(other) }
@@ -129,9 +130,7 @@ fn leave_queue(edit queue: SortedMap<Size, ClusterId>, ticket: Size) {
     and queue.entries().map(entry => entry.value)
       == (old queue).entries().map(entry => entry.value).filter(queued => queued != id)
 
-  spec before = queue.entries()
   _ = queue.remove(ticket)
-  prove queue.entries() == before.filter(entry => entry.key != ticket)
 }
 
 pub spec fn Office.keeps_addresses(self, earlier: Office) -> Bool {
@@ -304,6 +303,7 @@ fn Office.first_fit(self, shift: DayParts) -> Size? {
     @queue_order().first_where(queued => @fits(queued, shift)) is none
   }
 
+  // The backlogs know which clusters fit, so they give the lowest ticket of those that do.
   prove every entry in @queue.entries() {
     @fits(entry.value, shift)
       == ((shift.morning and @backlogs.work_at(entry.key, :morning) > 0)
@@ -317,6 +317,8 @@ fn Office.first_fit(self, shift: DayParts) -> Size? {
   }
 
   prove if first is some(ticket) { @queue.get(ticket) is some(id) and @fits(id, shift) }
+
+  // Tickets ascend along the queue, so no cluster in front of that one fits.
   spec entries = @queue.entries()
   prove sorted.is_ascending(entries) by {
     unfold @queue.is_valid()
