@@ -87,6 +87,13 @@ def kill():
         server.wait()
 
 
+def server_cpu_seconds():
+    with open(f"/proc/{server.pid}/stat") as stat:
+        user, system = stat.read().rpartition(")")[2].split()[11:13]
+
+    return (int(user) + int(system)) / os.sysconf("SC_CLK_TCK")
+
+
 def try_load(supervisor, cluster, size):
     addresses = [f"{address_id(cluster, index)} {STREET}" for index in range(size)]
     return supervisor.ask(f"LOAD {cluster_id(cluster)} {size}", *addresses)

@@ -50,6 +50,11 @@ def check_recovered(supervisor):
         supervisor.ask_listing(f"HISTORY {address_id(0, CLUSTER_SIZE - 1)}"),
         (["unresolved", "morning,afternoon"], ["no_answer 2030-05-01 evening e0"]),
     )
+    # The last 500 were never handed out, two are still recalled, and one was tried in the evening.
+    check(
+        supervisor.ask_listing("DUE")[1],
+        ["morning 503 503000", "afternoon 503 503000", "evening 502 502000"],
+    )
     for cluster, place in [
         (0, ["queued"]), (1, ["open", "e1"]), (3, ["closed"]), (CLUSTERS - 1, ["queued"]),
     ]:
