@@ -1221,6 +1221,23 @@ test "handhelds that ask at once and won't wait share out all that fits, and the
   })
 }
 
+test "a handheld isn't told no_work while its old connection is given a cluster" {
+  with_elm_tried(() => {
+    expect send("bob", "NEXT morning") == ""
+    delay = each(0ms, 2ms, 4ms, 6ms)
+    (_, reply) = simulate(only: [], () => tasks.all(load_oak, () => {
+      _ = tasks.sleep(delay)
+      send("bob again", "HELLO {token_of("bob")}\nNEXT morning 0")
+    }))
+
+    outcomes: List<(Text, Text)> = [
+      ("OK enumerator bob\n{all_of_oak}", "OK 1 open bob"),
+      ("OK enumerator bob\nERR no_work", "OK 1 queued"),
+    ]
+    expect outcomes.has((reply, send("sue", "CLUSTER oak").lines()[0]))
+  })
+}
+
 test "whatever fails, a confirmed handout is kept, and no_work leaves a handheld with nothing" {
   with_elm_tried(() => {
     load_oak()
