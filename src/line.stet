@@ -167,9 +167,12 @@ pub fn wait_for_cluster(
   // It has its place in line before it waits for the office at all.
   claim before engine.open_handout(_, _) { Line.join called }
 
-  // A handheld that's told no_work has been given no cluster.
+  // A handheld that's told no_work has been given no cluster. A handout that fails may still have
+  // been saved, so there was none of those either.
   claim if fails :no_work {
-    every engine.hand_out(_, _, _) returned handout { handout is none }
+    last engine.open_handout returned none
+      and not engine.hand_out failed _
+      and every engine.hand_out(_, _, _) returned handout { handout is none }
   }
 
   deadline = limit.map(duration => Clock.monotonic() + duration)
