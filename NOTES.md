@@ -1,7 +1,7 @@
 # Notes
 
 ## Open questions about the spec
-None.
+- **What if a household asks for a day-part that was already tried?** The ticket on bookings gives no refusal for that, but SPEC.md and rule 1 forbid the visit, and its report would be refused. So that `BOOK` gets `repeated_day_part`, and any earlier booking stands. A household that missed an evening visit, and is only home in the evening, therefore can't be booked. Should a booking be an exception to rule 1? Rule 2 would then have to change too.
 
 ## Rules that must always hold
 1. A household is never sent a visit, or has one recorded, in a day-part that was already tried for it.
@@ -13,21 +13,26 @@ None.
 7. No handheld is left waiting while a queued cluster fits its shift, and no cluster goes to a handheld ahead of an earlier one that it fits and that's still waiting.
 8. A recall never costs a visit: until its enumerator returns the cluster, their report is recorded whenever the address is unresolved and the day-part untried.
 9. A late report never takes a cluster from its holder, or gives one to its sender.
-10. Every address in a handout can be visited in the shift that was named, none that can is left off, and a cluster from the queue has at least one.
+10. Every address in a handout is due in the shift that was named, none that's due is left off, and a cluster from the queue has at least one.
 11. A handheld that's told `no_work` has been given no cluster.
+12. While a booking stands, its address is listed in a handout only for a shift that has the booked day-part.
+13. A booking that the server has confirmed survives a restart or a crash.
+14. A booking makes no difference to which reports are accepted, and moves no cluster.
 
 ## Other rules
 - A cluster that's loaded, returned by its holder or recalled joins the back of the queue, even if nothing was tried.
 - An enumerator has one open cluster at most. It stays theirs through disconnects and restarts until they return it or a supervisor recalls it, even once all of its addresses are settled.
 - An enumerator may try an address in several day-parts before they return its cluster.
 - However often a cluster was recalled from an enumerator, one `RETURN` ends their late reports on it. Nothing else ends them, so a supervisor can't, short of taking their token away.
-- A visit in a day-part that was already tried is refused, even an interview. The address stays due in its other day-parts.
+- A visit in a day-part that was already tried is refused, even an interview. The address keeps its schedule, and any booking.
 - A schedule names no day, and attempts may share a day, so a cluster that comes back can be handed out again at once. A visit in any untried day-part is accepted, and not only in the next one.
 - `interviewed` and `vacant` resolve an address. `no_answer` and `refused` are failed attempts.
 - Whether an address ID exists isn't secret from enumerators, and nor is the status of an address that they've reported on.
 - A repeat of a recorded report is answered with the address's present status and schedule, even after its cluster has gone to someone else.
 - An attempt's day is recorded as reported, and isn't compared with the clock or with other attempts. Histories and the rotation follow the order of the reports.
-- A first visit is scheduled for the morning.
+- A first visit is scheduled for the morning, unless it's booked.
+- A booking names no day, never expires and can't be canceled. Its address waits for as long as nobody works that day-part.
+- Any new attempt ends a booking, even a late report of a visit that was made before the household phoned.
 - An enumerator has one connection at most, and signing in ends the earlier one.
 - A handheld is in line from when the server reads its `NEXT` until it's answered. So one that asks for its open cluster again, or with a limit of 0 seconds, is briefly listed as waiting.
 - A handheld that names all three day-parts has named a shift, so `WAITING` shows it.
@@ -35,5 +40,5 @@ None.
 - A handheld loses its place in line if it disconnects, closes its sending side, signs in again or gets `unavailable`, or if the server restarts. One that drops after its turn has come keeps the cluster.
 - A silent connection is closed after a minute, or after an hour once it has signed in. A wait for a cluster doesn't count as silence.
 - A token can be 506 bytes at most. One under 16 bytes is refused for a while once its public address has had about 30 wrong tries. A wrong short token counts as two, and a supervisor's right one as one.
-- Once memory is full, reports and handouts get `unavailable` too, and not only loads, until the server is given more.
+- Once memory is full, reports, bookings and handouts get `unavailable` too, and not only loads, until the server is given more.
 - A load is all or nothing. Clusters and addresses can't be edited or removed.
