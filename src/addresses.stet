@@ -17,13 +17,21 @@ pub data Attempt { by: Enumerator, outcome: Outcome, day: time.Date, part: DayPa
 
 pub type Status = unresolved | resolved | proxy
 
-// The attempts are in the order in which they were reported.
-pub type Address { pub readonly street: Street, pub readonly attempts: List<Attempt> = [] }
+pub type Address {
+  pub readonly street: Street,
+  pub readonly attempts: List<Attempt> = [],  // These are in the order in which they were reported.
+  pub readonly booking: DayPart? = none,      // When the household has asked for its next visit.
+}
   // No day-part is tried twice.
   claim every part in DayPart.all { @attempts.count(attempt => attempt.part == part) <= 1 }
 
   // Nothing follows the attempt that resolved the address.
   claim every at in 0..@attempts.size - 1 { not @attempts[at].outcome.resolves }
+
+  // Nobody is booked for a visit whose report would be refused.
+  claim if @booking is some(part) {
+    every attempt in @attempts { attempt.part != part and not attempt.outcome.resolves }
+  }
 
 pub Address is Bytes
 
@@ -54,13 +62,19 @@ pub fn Address.status(self) -> Status {
   :unresolved
 }
 
-pub spec fn Address.is_due_in(self, part: DayPart) -> Bool {
+// An enumerator may already be at the door, so this takes no notice of a booking.
+pub spec fn Address.allows_attempt_in(self, part: DayPart) -> Bool {
   @status() is :unresolved and every attempt in @attempts { attempt.part != part }
+}
+
+pub spec fn Address.is_due_in(self, part: DayPart) -> Bool {
+  @allows_attempt_in(part) and (@booking is none or @booking == part)
 }
 
 pub fn Address.can_visit(self, part: DayPart) -> Bool {
   claim result == @is_due_in(part)
 
+  if @booking is some(booked) { return part == booked }
   not @has_tried(part) and @status() is :unresolved
 }
 
@@ -70,7 +84,8 @@ spec fn Address.parts_before(self, part: DayPart) -> Int {
   (Int(part) - Int(last.part) + 2) % 3
 }
 
-// The day-parts of the attempts that are still to be made, with the next one first.
+// The booked day-part, or else those of the attempts that are still to be made, with the next one
+// first.
 pub fn Address.schedule(self) -> List<DayPart> {
   claim every part in result {
     every attempt in @attempts { attempt.part != part }
@@ -79,11 +94,13 @@ pub fn Address.schedule(self) -> List<DayPart> {
   // It has each day-part that's due, once, going round the day from the last attempt.
   claim every part in DayPart.all { result.has(part) == @is_due_in(part) }
   claim every at in 1..result.size { @parts_before(result[at - 1]) < @parts_before(result[at]) }
+  claim if @booking is some(part) { result == [part] }
 
   // An address is never left unresolved with no visit to make, or visited once it's settled.
   claim result.is_empty() == (@status() is not :unresolved)
 
   if @status() is not :unresolved { return [] }
+  if @booking is some(part) { return [part] }
   first: DayPart = if @attempts.last() is some(last) {
     next_in_rotation(last.part)
   } else {
@@ -94,19 +111,36 @@ pub fn Address.schedule(self) -> List<DayPart> {
   [first, second, next_in_rotation(second)].filter(part => not @has_tried(part))
 }
 
-// Whether this is `earlier` with the attempt at the end of its history, or as it was if the attempt
-// was there already.
+// Whether this is `earlier` with the attempt at the end of its history and no booking, or as it was
+// if the attempt was there already.
 pub spec fn Address.is_after_report(self, earlier: Address, attempt: Attempt) -> Bool {
-  @street == earlier.street
-    and @attempts
-      == if earlier.attempts.has(attempt) { earlier.attempts } else { earlier.attempts + [attempt] }
+  if earlier.attempts.has(attempt) { return self == earlier }
+  @street == earlier.street and @attempts == earlier.attempts + [attempt] and @booking is none
+}
+
+fn Address.check_attempt_in(self, part: DayPart) {
+  if @status() is not :unresolved { fail Refusal.settled }
+  if @has_tried(part) { fail Refusal.repeated_day_part }
 }
 
 pub fn Address.record(edit self, attempt: Attempt) {
-  claim succeeds == (old self).is_due_in(attempt.part)
+  claim succeeds == (old self).allows_attempt_in(attempt.part)
   claim @attempts == if succeeds { old @attempts + [attempt] } else { old @attempts }
+  claim @booking == if succeeds { none } else { old @booking }
 
-  if @status() is not :unresolved { fail Refusal.settled }
-  if @has_tried(attempt.part) { fail Refusal.repeated_day_part }
+  @check_attempt_in(attempt.part)
   @attempts.push(attempt)
+  @booking = none
+}
+
+pub spec fn Address.is_after_booking(self, earlier: Address, part: DayPart) -> Bool {
+  @street == earlier.street and @attempts == earlier.attempts and @booking == part
+}
+
+pub fn Address.book(edit self, part: DayPart) {
+  claim succeeds == (old self).allows_attempt_in(part)
+  claim if succeeds { @is_after_booking(old self, part) } else { identical(self, old self) }
+
+  @check_attempt_in(part)
+  @booking = part
 }

@@ -46,3 +46,38 @@ test "a resolved address takes no more attempts" {
   expect address.schedule().is_empty()
   expect address.record(attempt(:no_answer, :morning)) fails :settled
 }
+
+test "a booking is the whole schedule, until another replaces it" {
+  var address = after_failing_in([])
+  for booked in [each(DayPart.all), each(DayPart.all)] {
+    address.book(booked)
+    expect address.schedule() == [booked]
+    expect DayPart.all.filter(part => address.can_visit(part)) == [booked]
+  }
+
+  expect address.attempts.is_empty()
+}
+
+test "an attempt in any day-part ends a booking, and the schedule goes round the day from it" {
+  var address = after_failing_in([])
+  address.book(each(DayPart.all))
+  part = each(DayPart.all)
+  address.record(attempt(:no_answer, part))
+  expect address == after_failing_in([part])
+}
+
+test "a day-part that was tried can't be booked, and a refusal leaves a booking as it was" {
+  var address = after_failing_in([:morning])
+  address.book(:evening)
+  expect address.book(:morning) fails :repeated_day_part
+  expect address.record(attempt(:interviewed, :morning)) fails :repeated_day_part
+  expect address.schedule() == [:evening]
+}
+
+test "a settled address loses its booking, and can't get another" {
+  var address = after_failing_in([:morning, :afternoon])
+  address.book(:evening)
+  address.record(attempt(each(Outcome.all), :evening))
+  expect address.booking is none
+  expect address.book(each(DayPart.all)) fails :settled
+}

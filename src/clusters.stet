@@ -39,7 +39,7 @@ pub spec fn has_no_repeats(listed: [NewAddress]) -> Bool {
 }
 
 pub spec fn is_as_loaded(address: Address, entry: NewAddress) -> Bool {
-  address.street == entry.street and address.attempts.is_empty()
+  address.street == entry.street and address.attempts.is_empty() and address.booking is none
 }
 
 pub fn Cluster.new(listed: NewAddresses, ticket: Size) -> Cluster {
@@ -181,11 +181,12 @@ spec fn Cluster.takes_reports_from(self, name: Enumerator) -> Bool {
 }
 
 pub fn Cluster.record(edit self, id: AddressId, attempt: Attempt) {
-  // A new attempt is accepted exactly if it's due and its sender may report. A repeat always is.
+  // A new attempt is accepted exactly if the address allows it and its sender may report. A repeat
+  // always is.
   claim succeeds
     == ((old @addresses).get(id) is some(was)
       and (was.attempts.has(attempt)
-        or ((old self).takes_reports_from(attempt.by) and was.is_due_in(attempt.part))))
+        or ((old self).takes_reports_from(attempt.by) and was.allows_attempt_in(attempt.part))))
 
   claim if succeeds {
     (old @addresses).get(id) is some(was)

@@ -393,14 +393,14 @@ pub fn Office.hand_out(edit self, name: Enumerator, shift: DayParts, ahead: DayP
   @open_handout(name, shift)
 }
 
-// A new attempt has to be due, and made by someone who has yet to return the address's cluster. One
-// that's already recorded may be sent again.
+// A new attempt has to be in an untried day-part of an unresolved address, and made by someone who
+// has yet to return its cluster. One that's already recorded may be sent again.
 pub spec fn Office.allows_report(self, id: AddressId, attempt: Attempt) -> Bool {
   @address(id) is some(address)
     and (address.attempts.has(attempt)
       or (@cluster_of.get(id) is some(home)
         and @is_unreturned(home, attempt.by)
-        and address.is_due_in(attempt.part)))
+        and address.allows_attempt_in(attempt.part)))
 }
 
 spec fn Office.has_work_in(self, id: ClusterId) -> Bool {

@@ -132,6 +132,20 @@ test "rows that were saved before there were late reports are still read" {
   expect office.give_back(ClusterId("elm"), Enumerator("ann")) fails :not_held
 }
 
+// A build without bookings wrote this, after ann had failed at e1 in the afternoon and elm was
+// recalled from her.
+const row_before_bookings = """
+  gthdjPhDZWxtg3jF5uUq+mRCZTGCcxtbcqEEbEoIgb+YssXAM97AKS9DYW5uGRNWSDEgRWxtIFN0QmUygnMbW3JgSD
+  EgRWxtIFN0YUNhbm7BZFoA
+  """
+
+test "a row that was saved before there were bookings is still read" {
+  saved = codec.from_base64(row_before_bookings.replace("\n", "")) else panic("not base64")
+  office = restored([bytes.try_decode<SavedCluster>(saved) else panic("unreadable row")])
+  expect office.address(AddressId("e1"))?.schedule() == [:evening, :morning]
+  expect office.address(AddressId("e2"))?.schedule() == [:morning, :afternoon, :evening]
+}
+
 // An earlier build wrote this, after ann had failed at c0, finished c1 and taken c2.
 const whole_snapshot = """
   hdk9Z0w13tLjGfRqQmMwgnjFKvpiQmEwgnMbW3KhBGxKCIG/mLLFwBD9wCkvQ2FubhkTVkgxIEVsbSBTdMFkWgVCYz
