@@ -57,7 +57,8 @@ pub spec fn Backlogs.work_at(self, ticket: Size, part: DayPart) -> Int {
   @by_part[Int(part)].work_at(ticket)
 }
 
-// Call this whenever the cluster takes `ticket`, gives it up, or gets a report while it has it.
+// Call this whenever the cluster takes `ticket`, gives it up, or gets a report or a booking while
+// it has it.
 pub fn Backlogs.update(edit self, ticket: Size, cluster: Cluster) {
   proved require every part in DayPart.all {
     @by_part[Int(part)].size_with(ticket, cluster.queued_work(part)) <= 1 << 48

@@ -210,3 +210,21 @@ pub fn Cluster.record(edit self, id: AddressId, attempt: Attempt) {
   address.record(attempt)
   if @place is :queued(_) and not has_work(@addresses) { @place = :closed }
 }
+
+pub fn Cluster.book(edit self, id: AddressId, part: DayPart) {
+  claim succeeds == ((old @addresses).get(id) is some(was) and was.allows_attempt_in(part))
+  claim if succeeds {
+    (old @addresses).get(id) is some(was)
+      and @addresses.get(id) is some(now)
+      and now.is_after_booking(was, part)
+  }
+
+  claim every other: AddressId {
+    other == id or @addresses.get(other) == (old @addresses).get(other)
+  }
+
+  claim if fails { identical(self, old self) }
+
+  edit address = @addresses.get(id) else fail Refusal.no_such_address
+  address.book(part)
+}

@@ -11,6 +11,7 @@ pub data Model {
   queue: List<ClusterId> = [],
   open: List<(Enumerator, ClusterId)> = [],
   recalled: List<(Enumerator, ClusterId)> = [],  // These haven't been returned since.
+  bookings: Map<AddressId, DayPart> = Map(),
 }
 
 pub fn Model.history(self, id: AddressId) -> List<Attempt> {
@@ -28,6 +29,7 @@ pub fn Model.work_in(self, id: ClusterId) -> List<AddressId> {
 
 pub fn Model.due_in(self, id: ClusterId, shift: [DayPart]) -> List<AddressId> {
   @work_in(id).filter(address => {
+    if @bookings.get(address) is some(booked) { return shift.has(booked) }
     tried = @history(address).map(attempt => attempt.part)
     shift.any(part => not tried.has(part))
   })
@@ -77,7 +79,16 @@ pub fn Model.report(edit self, id: AddressId, attempt: Attempt) -> Refusal? {
   if not @needs_visit(id) { return :settled }
   if @history(id).any(earlier => earlier.part == attempt.part) { return :repeated_day_part }
   @attempts.push((id, attempt))
+  @bookings.swap_remove(id)
   @queue = @queue.filter(queued => not @work_in(queued).is_empty())
+  none
+}
+
+pub fn Model.book(edit self, id: AddressId, part: DayPart) -> Refusal? {
+  if not @members.any(member => member.0 == id) { return :no_such_address }
+  if not @needs_visit(id) { return :settled }
+  if @history(id).any(earlier => earlier.part == part) { return :repeated_day_part }
+  @bookings[id] = part
   none
 }
 

@@ -70,8 +70,8 @@ pub type Office {
     every id, cluster in old @clusters { @clusters.get(id) is some(now) and now.continues(cluster) }
   }
 
-  // Only a load adds an address, and only a report adds an attempt.
-  claim every method except [load, report, put_back, restore, restore_whole] {
+  // Only a load adds an address, and only a report or a booking changes one.
+  claim every method except [load, report, book, put_back, restore, restore_whole] {
     @keeps_addresses(old self)
   }
 
@@ -448,6 +448,34 @@ pub fn Office.report(edit self, id: AddressId, attempt: Attempt) -> Address {
   }
 
   cluster.addresses.get(id) else panic("the attempt was just recorded there")
+}
+
+// Books the address's next visit, and returns the address as it now stands.
+pub fn Office.book(edit self, id: AddressId, part: DayPart) -> Address {
+  claim succeeds == ((old self).address(id) is some(was) and was.allows_attempt_in(part))
+  claim if succeeds {
+    @address(id) == result
+      and (old self).address(id) is some(was)
+      and result.is_after_booking(was, part)
+  }
+
+  // No other address changes, and no cluster moves.
+  claim every other: AddressId { other == id or @address(other) == (old self).address(other) }
+  claim identical(@queue, old @queue) and identical(@held_by, old @held_by)
+  claim if fails { identical(self, old self) }
+
+  // A booking never costs a visit.
+  claim every address: AddressId {
+    every attempt: Attempt {
+      @allows_report(address, attempt) == (old self).allows_report(address, attempt)
+    }
+  }
+
+  cluster_id = @cluster_of.get(id) else fail Refusal.no_such_address
+  edit cluster = @clusters.get(cluster_id) else panic("a cluster is never removed")
+  cluster.book(id, part)
+  if cluster.place is :queued(ticket) { @backlogs.update(ticket, cluster) }
+  cluster.addresses.get(id) else panic("the booking was just made there")
 }
 
 // It goes to the back of the queue if it has an address left to visit, and otherwise closes.

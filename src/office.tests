@@ -22,7 +22,7 @@ fn any_address(edit rng: random.Rng) -> AddressId { AddressId("a{rng.below(6)}")
 fn take_step(edit office: Office, edit model: Model, edit rng: random.Rng) {
   name = Enumerator("e{rng.below(3)}")
   cluster = ClusterId("c{rng.below(4)}")
-  match rng.below(8) {
+  match rng.below(9) {
     0 => {
       ids = List.filled_by(1 + rng.below(3), _ => any_address(edit rng))
       expect refusal_of(() => office.load(cluster, new_addresses(ids))) == model.load(cluster, ids)
@@ -39,13 +39,21 @@ fn take_step(edit office: Office, edit model: Model, edit rng: random.Rng) {
         == model.hand_out(name, shift, ahead)
       for visit in handout?.visits else [] {
         tried = model.history(visit.id).map(attempt => attempt.part)
-        expect (tried + visit.schedule).sorted_by(part => Int(part)) == DayPart.all
+        if model.bookings.get(visit.id) is some(booked) {
+          expect visit.schedule == [booked] and shift.has(booked) and not tried.has(booked)
+        } else {
+          expect (tried + visit.schedule).sorted_by(part => Int(part)) == DayPart.all
+        }
       }
     }
     3 => expect refusal_of(() => { _ = office.give_back(cluster, name) })
       == model.give_back(cluster, name)
     4 => expect refusal_of(() => { _ = office.recall(cluster, name) })
       == model.recall(cluster, name)
+    5 => {
+      (id, part) = (any_address(edit rng), DayPart.all[rng.below(3)])
+      expect refusal_of(() => { _ = office.book(id, part) }) == model.book(id, part)
+    }
     else => {
       (id, attempt) = (any_address(edit rng), any_attempt(edit rng, name))
       expect refusal_of(() => { _ = office.report(id, attempt) }) == model.report(id, attempt)
@@ -73,7 +81,11 @@ test "the office agrees with the model, and reads back from a snapshot" (seed: u
   for _ in 0..300 {
     take_step(edit office, edit model, edit rng)
     expect office.queue.values() == model.queue
-    for (id, _) in model.members { expect office.address(id)?.attempts == model.history(id) }
+    for (id, _) in model.members {
+      expect office.address(id)?.attempts == model.history(id)
+      expect office.address(id)?.booking == model.bookings.get(id)
+    }
+
     for (part, tally) in office.due() {
       expect (tally.clusters, Int(tally.addresses)) == model.tally(part)
     }
