@@ -48,11 +48,12 @@ Requests and replies are lines of UTF-8. A connection begins with `HELLO token`.
 | Supervisor | `WAITING` | `OK n` | `name since`, and the shift if one was named, first in line first |
 | Supervisor | `DUE`, for the work in the queue | `OK 3` | `day-part clusters addresses`, from morning to evening |
 | Supervisor | `RECALL cluster name`, for a lost handheld | `OK queued`, or `OK closed` if no address is left to visit | |
+| Supervisor | `BOOK address day-part`, for its next visit | `OK unresolved day-part` | |
 | Enumerator | `NEXT`, `NEXT shift` or `NEXT shift seconds`, which waits until a cluster fits | `OK n cluster`, or `ERR no_work` once the seconds are up | `address schedule street` |
 | Enumerator | `REPORT address outcome day day-part` | `OK status`, and a schedule if unresolved | |
 | Enumerator | `RETURN cluster` | `OK queued`, `OK closed` if no address is left to visit, or `OK recalled` if it had been recalled | |
 
-- A **schedule** is the day-parts that are still to be tried, with the next one first.
+- A **schedule** is the day-parts that are still to be tried, with the next one first, or the booked day-part alone.
 - A **status** is `unresolved`, `resolved` or `proxy`.
 - The **outcomes** `interviewed` and `vacant` resolve an address. `no_answer` and `refused` are failed attempts.
 - A **day** is written YYYY-MM-DD. IDs and names are 1 to 64 of `a-z`, `0-9`, `-`, `_` and `.`, and a street has up to 200 bytes, with no tabs, other control characters or marks of text direction.
@@ -60,17 +61,25 @@ Requests and replies are lines of UTF-8. A connection begins with `HELLO token`.
 
 A refused request gets `ERR` and a word from src/refusal.stet, and changes nothing. Three other errors close the connection: `bad_token`, `bad_request` and `unavailable`.
 
-After `unavailable` or a lost connection, the last request may or may not have been saved, so reconnect and send it again. `NEXT` returns what's left of the cluster that the enumerator already has open, and the same `REPORT` counts once. If a `LOAD` had gone through, its repeat gets `cluster_exists`. A repeated `RETURN` or `RECALL` gets `not_held`, unless the enumerator has taken that cluster again, in which case it's taken back again.
+After `unavailable` or a lost connection, the last request may or may not have been saved, so reconnect and send it again. `NEXT` returns what's left of the cluster that the enumerator already has open, and the same `REPORT` counts once. If a `LOAD` had gone through, its repeat gets `cluster_exists`. A repeated `RETURN` or `RECALL` gets `not_held`, unless the enumerator has taken that cluster again, in which case it's taken back again. A repeated `BOOK` is a new one, so it books again if an attempt has ended the first, or is refused if that attempt rules it out.
 
 ### Shifts
 
-A **shift** is one to three different day-parts, joined by commas in any order, as in `NEXT evening,afternoon`. Plain `NEXT` means all three. An address is **due** in a shift if it's unresolved and one of the shift's day-parts is untried, and a cluster **fits** a shift if it has such an address.
+A **shift** is one to three different day-parts, joined by commas in any order, as in `NEXT evening,afternoon`. Plain `NEXT` means all three. An address is **due** in a shift if its schedule has one of the shift's day-parts, and a cluster **fits** a shift if it has such an address.
 
 - A handheld gets the first queued cluster that fits, and the reply lists only the addresses that are due, each with its whole schedule. An enumerator who has a cluster open gets that one, listed for the shift that they now name, even as `OK 0 cluster`.
 - The whole cluster is theirs. A shift puts no limit on `REPORT`, and is neither remembered nor compared with the clock.
 - If nothing fits, the handheld waits in the one line. A cluster goes to the handheld that has waited longest among those it fits. Clusters and handhelds that are passed over keep their places.
 - `seconds`, from 0 to 86400, limits the wait. The handheld then gets `ERR no_work` and leaves the line, and its connection stays open. With 0, it still gets its open cluster, or a queued one that fits and that no earlier handheld gets. Without `seconds`, there's no limit.
 - `DUE` counts the queued clusters that fit each day-part, and their addresses that are due in it.
+
+### Bookings
+
+When a household says when it's home, a supervisor's `BOOK` makes that day-part the address's whole schedule. `NEXT` and `DUE` go by that, and plain `NEXT` still lists it. Another `BOOK` replaces the booking.
+
+- An address that's resolved or marked for proxy follow-up gets `settled`. **A day-part that was already tried can't be booked,** and gets `repeated_day_part`.
+- A booking makes no difference to which reports are accepted, and adds no line to `HISTORY`. It ends with the address's next new attempt, in whatever day-part, and the schedule goes round the day from that. A report that's repeated or refused doesn't end it.
+- The cluster keeps its place in the queue, or stays with its holder, who only sees the booking when they send `NEXT` again.
 
 ### Late reports
 

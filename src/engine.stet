@@ -17,6 +17,7 @@ type Command =
   | give_back(cluster: ClusterId, from: Enumerator)
   | recall(cluster: ClusterId, from: Enumerator)
   | hand_out_for_shift(to: Enumerator, shift: DayParts, ahead: DayParts)
+  | book(address: AddressId, part: DayPart)
 
 // Earlier builds logged recalls as take_back too, and took no reports after them.
 Command is Bytes { give_back as "take_back" }
@@ -27,6 +28,7 @@ type Answer =
   | reported(Address)
   | returned(Returned)
   | recalled(Place)
+  | booked(Address)
 
 type Query =
   | cluster(ClusterId)
@@ -61,6 +63,7 @@ fn apply(edit office: Office, command: Command) -> Answer {
     :report(id, attempt) => :reported(office.report(id, attempt))
     :give_back(id, from) => :returned(office.give_back(id, from))
     :recall(id, from) => :recalled(office.recall(id, from))
+    :book(id, part) => :booked(office.book(id, part))
   }
 }
 
@@ -109,6 +112,11 @@ pub fn give_back(id: ClusterId, from: Enumerator) -> Returned {
 pub fn recall(id: ClusterId, from: Enumerator) -> Place {
   :recalled(place) = state_machine.execute(Engine, :recall(id, from)) else mismatched()
   place
+}
+
+pub fn book(id: AddressId, part: DayPart) -> Address {
+  :booked(updated) = state_machine.execute(Engine, :book(id, part)) else mismatched()
+  updated
 }
 
 pub fn cluster(id: ClusterId) -> Cluster? {

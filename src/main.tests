@@ -5,6 +5,7 @@ import time
 import server/scenarios {
   checkpoint, close, kill, power_loss, send_sigterm, set_disk_fault, start, wait, write_bytes,
 }
+import ./addresses { DayPart }
 import ./model { any_attempt, any_shift }
 import ./names { AddressId, ClusterId, Enumerator, Id }
 import ./server_model { Asker, ServerModel, joined, street_of }
@@ -602,11 +603,17 @@ test "a street is passed on as it was written" {
 
 // ## Late reports
 
-// Sue has loaded elm, and Ann has taken it.
-fn with_elm_open_to_ann(scenario: fn()) {
+fn with_elm_loaded(scenario: fn()) {
   with_server(() => {
     sign_in(everyone)
     expect send("sue", "LOAD elm 2\ne1 1 Elm St\ne2 2 Elm St") == "OK"
+    scenario()
+  })
+}
+
+// Sue has loaded elm, and Ann has taken it.
+fn with_elm_open_to_ann(scenario: fn()) {
+  with_elm_loaded(() => {
     expect send("ann", "NEXT").starts_with("OK 2 elm\n")
     scenario()
   })
@@ -915,6 +922,112 @@ test "a supervisor sees how much queued work fits each day-part" {
     expect send("bob", "NEXT evening") == all_of_elm
     expect send("sue", "DUE") == "OK 3\nmorning 1 1\nafternoon 1 1\nevening 1 1"
     expect send("bob", "DUE") == "ERR forbidden"
+  })
+}
+
+// ## Bookings
+
+fn book(address: Str, part: Str) {
+  expect send("sue", "BOOK {address} {part}") == "OK unresolved {part}"
+}
+
+test "a booked address is due only in its day-part, and plain NEXT still lists it" {
+  with_elm_loaded(() => {
+    book("e1", "evening")
+    expect send("sue", "HISTORY e1") == "OK 0 unresolved evening"
+    expect send("sue", "DUE") == "OK 3\nmorning 1 1\nafternoon 1 1\nevening 1 2"
+
+    e2 = "e2 morning,afternoon,evening 2 Elm St"
+    expect send("ann", "NEXT morning") == "OK 1 elm\n{e2}"
+    expect send("ann", "NEXT") == "OK 2 elm\ne1 evening 1 Elm St\n{e2}"
+  })
+}
+
+test "a new attempt ends a booking, and a repeated report doesn't" {
+  with_elm_loaded(() => {
+    book("e1", "evening")
+    expect send("ann", "NEXT").starts_with("OK 2 elm\n")
+    report = "REPORT e1 no_answer 2030-05-01 evening"
+    expect send("ann", report) == "OK unresolved morning,afternoon"
+
+    book("e1", "afternoon")
+    expect send("ann", report) == "OK unresolved afternoon"
+    expect send("sue", "HISTORY e1")
+      == "OK 1 unresolved afternoon\nno_answer 2030-05-01 evening ann"
+  })
+}
+
+test "a booking leaves a cluster with its holder, who may report in another day-part" {
+  with_elm_open_to_ann(() => {
+    book("e1", "evening")
+    expect send("sue", "CLUSTER elm").starts_with("OK 2 open ann\n")
+    expect send("ann", "NEXT afternoon") == "OK 1 elm\ne2 morning,afternoon,evening 2 Elm St"
+    expect send("ann", "REPORT e1 refused 2030-05-01 morning") == "OK unresolved afternoon,evening"
+    expect send("ann", "NEXT afternoon")
+      == "OK 2 elm\ne1 afternoon,evening 1 Elm St\ne2 morning,afternoon,evening 2 Elm St"
+  })
+}
+
+test "a booking that makes a cluster fit a waiting handheld sends it out at once" {
+  with_elm_loaded(() => {
+    for address in ["e1", "e2"] { book(address, "evening") }
+    expect send("bob", "NEXT morning") == ""
+    book("e2", "morning")
+    expect send("sue", "WAITING") == "OK 0"
+    expect receive("bob") == "OK 1 elm\ne2 morning 2 Elm St"
+  })
+}
+
+test "bookings and their cluster's place in the queue come back after a restart" {
+  with_elm_loaded(() => {
+    for address in ["e1", "e2"] { book(address, "evening") }
+    load_oak()
+    load_ash()
+    restart(each(Ending.all))
+    reconnect(["bob"])
+    expect send("bob", "NEXT afternoon") == all_of_oak
+
+    restart(:stopped)
+    reconnect(["ann"])
+    expect send("ann", "NEXT evening") == "OK 2 elm\ne1 evening 1 Elm St\ne2 evening 2 Elm St"
+  })
+}
+
+test "a BOOK that's refused or malformed changes nothing" {
+  with_elm_open_to_ann(() => {
+    expect send("ann", "REPORT e1 interviewed 2030-05-01 morning") == "OK resolved"
+    expect send("sue", "BOOK e1 evening") == "ERR settled"
+    expect send("sue", "BOOK e9 evening") == "ERR no_such_address"
+    expect send("ann", "BOOK e2 evening") == "ERR forbidden"
+    for words in ["e2", "e2 night", "e2 afternoon,evening", "e2 evening now"] {
+      reply = write_bytes("sue", "BOOK {words}\n", 1s)
+      expect reply.bytes() == "ERR bad_request\n" and reply.is_closed()
+      reconnect(["sue"])
+    }
+
+    expect send("sue", "HISTORY e2") == "OK 0 unresolved morning,afternoon,evening"
+  })
+}
+
+test "a booking never sends a household a visit in a day-part that was tried" {
+  with_elm_tried(() => {
+    book("e1", "evening")
+    expect send("sue", "BOOK e1 morning") == "ERR repeated_day_part"
+    expect send("bob", "NEXT morning,afternoon 0") == "ERR no_work"
+    expect send("bob", "NEXT") == "OK 2 elm\ne1 evening 1 Elm St\ne2 evening 2 Elm St"
+
+    expect send("bob", "REPORT e2 refused 2030-05-01 evening") == "OK proxy"
+    expect send("sue", "BOOK e2 evening") == "ERR settled"
+  })
+}
+
+test "a late report that ends a booking makes its queued cluster fit other shifts again" {
+  with_elm_open_to_ann(() => {
+    expect send("sue", "RECALL elm ann") == "OK queued"
+    for address in ["e1", "e2"] { book(address, "evening") }
+    expect send("bob", "NEXT afternoon") == ""
+    expect send("ann", "REPORT e1 refused 2030-05-01 morning") == "OK unresolved afternoon,evening"
+    expect receive("bob") == "OK 1 elm\ne1 afternoon,evening 1 Elm St"
   })
 }
 
@@ -1332,7 +1445,7 @@ fn make_request(edit model: ServerModel, edit rng: random.Rng, name: Enumerator)
 
 fn take_step(edit model: ServerModel, edit rng: random.Rng) {
   name = Enumerator(Id(pick(edit rng, handhelds)))
-  match rng.below(40) {
+  match rng.below(46) {
     0 => {
       restart(pick(edit rng, Ending.all))
       reconnect(everyone)
@@ -1348,6 +1461,10 @@ fn take_step(edit model: ServerModel, edit rng: random.Rng) {
       expect send("sue", "RECALL {cluster} {name}") == model.recall(cluster, name)
     }
     8..=10 => load_any(edit model, edit rng)
+    11..=16 => {
+      (id, part) = (pick(edit rng, address_ids), pick(edit rng, DayPart.all))
+      expect send("sue", "BOOK {id} {part.name}") == model.book(id, part)
+    }
     else => if not model.line.any(asker => asker.name == name) {
       make_request(edit model, edit rng, name)
     }

@@ -46,7 +46,7 @@ pub fn cluster(found: Cluster) -> Text {
   )
 }
 
-pub fn report(address: Address) -> Text { "OK {status_words(address)}\n" }
+pub fn status(address: Address) -> Text { "OK {status_words(address)}\n" }
 
 pub fn history(address: Address) -> Text {
   listing(

@@ -15,6 +15,7 @@ pub type Request =
   | cluster(ClusterId)
   | history(AddressId)
   | recall(cluster: ClusterId, from: Enumerator)
+  | book(address: AddressId, part: DayPart)
   | waiting
   | due
   | next(shift: DayParts?, limit: Duration?)
@@ -38,6 +39,7 @@ pub fn read(edit connection: listener.Connection) -> Request {
     ["CLUSTER", cluster] => :cluster(ClusterId(parse_id(cluster)))
     ["HISTORY", address] => :history(AddressId(parse_id(address)))
     ["RECALL", cluster, from] => :recall(ClusterId(parse_id(cluster)), Enumerator(parse_id(from)))
+    ["BOOK", address, part] => :book(AddressId(parse_id(address)), parse_part(part))
     ["WAITING"] => :waiting
     ["DUE"] => :due
     ["NEXT"] => :next(none, none)
@@ -47,7 +49,7 @@ pub fn read(edit connection: listener.Connection) -> Request {
       AddressId(parse_id(address)),
       Outcome.from_name(outcome) else fail BadRequest {},
       time.Date.parse(day) else fail BadRequest {},
-      DayPart.from_name(part) else fail BadRequest {},
+      parse_part(part),
     )
     ["RETURN", cluster] => :give_back(ClusterId(parse_id(cluster)))
     else => fail BadRequest {}
@@ -73,10 +75,12 @@ fn parse_address(line: Str) -> NewAddress {
   NewAddress { id: AddressId(parse_id(id)), street }
 }
 
+fn parse_part(word: Str) -> DayPart { DayPart.from_name(word) else fail BadRequest {} }
+
 fn parse_shift(word: Str) -> DayParts {
   var named = List<DayPart>()
   for name in word.split(',') {
-    part = DayPart.from_name(name) else fail BadRequest {}
+    part = parse_part(name)
     if named.has(part) { fail BadRequest {} }
     named.push(part)
   }

@@ -17,6 +17,7 @@ pub fn street_of(address: AddressId, cluster: ClusterId) -> Text { "{address} {c
 fn with_lines(heading: Text, lines: [Text]) -> Text { ([heading] + lines).join("\n") }
 
 fn ServerModel.schedule(self, id: AddressId) -> Text {
+  if @office.bookings.get(id) is some(booked) { return booked.name }
   tried = @office.history(id).map(attempt => Text(attempt.part.name))
   two_days: List<Text> = ["morning", "afternoon", "evening", "morning", "afternoon", "evening"]
   start = if tried.last() is some(last) and two_days.find(last) is some(at) { at + 1 } else { 0 }
@@ -78,6 +79,11 @@ pub fn ServerModel.load(edit self, id: ClusterId, listed: [AddressId]) -> Text {
 pub fn ServerModel.report(edit self, id: AddressId, attempt: Attempt) -> Text {
   if @office.report(id, attempt) is some(refusal) { return "ERR {refusal.name}" }
   "OK {@status_and_schedule(id)}"
+}
+
+pub fn ServerModel.book(edit self, id: AddressId, part: DayPart) -> Text {
+  if @office.book(id, part) is some(refusal) { return "ERR {refusal.name}" }
+  "OK unresolved {part.name}"
 }
 
 pub fn ServerModel.recall(edit self, id: ClusterId, from: Enumerator) -> Text {

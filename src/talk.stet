@@ -88,11 +88,12 @@ fn serve_requests(edit connection: listener.Connection, caller: Caller) {
 }
 
 fn respond(edit connection: listener.Connection, caller: Caller, request: Request) -> Text {
-  // Only a supervisor loads addresses, recalls, or looks at clusters, histories, the queue or the
-  // line.
+  // Only a supervisor loads addresses, recalls, books, or looks at clusters, histories, the queue
+  // or the line.
   claim if caller is not :supervisor(_) {
     engine.load never called
       and engine.recall never called
+      and engine.book never called
       and engine.cluster never called
       and engine.address never called
       and engine.due never called
@@ -117,9 +118,10 @@ fn respond(edit connection: listener.Connection, caller: Caller, request: Reques
     (:supervisor(_), :waiting) => replies.waiting(Line.waiting())
     (:supervisor(_), :due) => replies.due(engine.due())
     (:supervisor(_), :recall(id, name)) => replies.taken_back(engine.recall(id, name))
+    (:supervisor(_), :book(id, part)) => replies.status(engine.book(id, part))
     (:enumerator(name), :give_back(id)) => replies.returned(engine.give_back(id, name))
     (:enumerator(name), :report(id, outcome, day, part)) =>
-      replies.report(engine.report(id, Attempt { by: name, outcome, day, part }))
+      replies.status(engine.report(id, Attempt { by: name, outcome, day, part }))
     (:enumerator(name), :next(shift, limit)) =>
       replies.handout(line.wait_for_cluster(edit connection, name, shift, limit))
     else => fail Refusal.forbidden
