@@ -1401,6 +1401,75 @@ test "of two loads that race for an address, one is accepted and the other leave
   })
 }
 
+test "a booking that races a report in its day-part never outlasts that attempt" {
+  with_elm_open_to_ann(() => {
+    (booked, reported) = simulate(
+      only: [],
+      () => tasks.all(
+        () => send("sue", "BOOK e1 evening"),
+        () => send("ann", "REPORT e1 no_answer 2030-05-01 evening"),
+      ),
+    )
+    expect booked is "OK unresolved evening" | "ERR repeated_day_part"
+    expect reported == "OK unresolved morning,afternoon"
+    expect send("sue", "HISTORY e1")
+      == "OK 1 unresolved morning,afternoon\nno_answer 2030-05-01 evening ann"
+  })
+}
+
+test "a NEXT that races a booking gets its cluster as it was, or passes it over" {
+  with_elm_loaded(() => {
+    book("e2", "evening")
+    load_oak()
+    (_, handout) = simulate(
+      only: [],
+      () => tasks.all(() => book("e1", "evening"), () => send("bob", "NEXT morning")),
+    )
+    outcomes: List<(Text, Text)> = [
+      ("OK 1 elm\ne1 morning,afternoon,evening 1 Elm St", "OK 2 open bob"),
+      (all_of_oak, "OK 2 queued"),
+    ]
+    expect outcomes.has((handout, send("sue", "CLUSTER elm").lines()[0]))
+  })
+}
+
+test "a handheld whose booking is replaced just as its turn comes keeps its place in line" {
+  with_elm_loaded(() => {
+    for address in ["e1", "e2"] { book(address, "evening") }
+    for name in ["bob", "cy"] { expect send(name, "NEXT morning") == "" }
+    expect send("dee", "NEXT afternoon") == ""
+    expect send("sue again", "HELLO {token_of("sue")}") == "OK supervisor sue"
+
+    // The line hears of the first booking only once it's saved, and by then there's a second.
+    set_disk_fault(:slow(5s))
+    simulate(only: [], () => {
+      expect send("sue", "BOOK e1 morning") == ""
+      expect send("sue again", "BOOK e1 afternoon") == ""
+      wait(30s)
+    })
+
+    set_disk_fault(:ok)
+    expect (receive("sue"), receive("bob"), receive("dee"))
+      == ("OK unresolved morning", "", "OK 1 elm\ne1 afternoon 1 Elm St")
+    expect waiting_names() == ["bob", "cy"]
+  })
+}
+
+test "whatever fails, a confirmed booking is kept, and the queue's counts go by what was kept" {
+  with_elm_loaded(() => {
+    book("e1", "morning")
+    reply = simulate(() => send("sue", "BOOK e1 evening"))
+
+    power_loss()
+    start([])
+    reconnect(["sue"])
+    records = send("sue", "HISTORY e1\nDUE")
+    replaced = "OK 0 unresolved evening\nOK 3\nmorning 1 1\nafternoon 1 1\nevening 1 2"
+    as_before = "OK 0 unresolved morning\nOK 3\nmorning 1 2\nafternoon 1 1\nevening 1 1"
+    expect records == replaced or (records == as_before and not reply.starts_with("OK"))
+  })
+}
+
 // ## The whole server against the slow model
 
 const handhelds: List<Text> = ["ann", "bob", "cy", "dee"]
