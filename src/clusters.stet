@@ -125,6 +125,13 @@ pub fn Cluster.visits(self, shift: DayParts) -> List<Visit> {
     }
   }
 
+  // No booking can hide an unresolved address from a handheld that works all day.
+  claim every id, address in @addresses {
+    if shift == shifts.whole_day and address.status() is :unresolved {
+      any visit in result { visit.id == id }
+    }
+  }
+
   claim lists_each_once(result)
   claim result.is_empty() == not @fits(shift)
 

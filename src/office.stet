@@ -272,11 +272,23 @@ spec fn Office.is_work_complete(self, handout: Handout, shift: DayParts) -> Bool
   }
 }
 
+// A household that has said when it's home is sent a visit for then, and by a shift that works
+// then.
+spec fn Office.keeps_to_bookings(self, handout: Handout, shift: DayParts) -> Bool {
+  every visit in handout.visits {
+    if @address(visit.id) is some(address) and address.booking is some(part) {
+      shift.has(part) and visit.schedule == [part]
+    }
+  }
+}
+
 pub fn Office.open_handout(self, name: Enumerator, shift: DayParts) -> Handout? {
   claim result?.cluster == @held_by.get(name)
   claim if result is some(handout) {
     @is_work_due(handout, shift) and @is_work_complete(handout, shift)
   }
+
+  claim if result is some(handout) { @keeps_to_bookings(handout, shift) }
 
   id = try @held_by.get(name)
   cluster = @clusters.get(id) else panic("a cluster is never removed")
@@ -360,6 +372,7 @@ pub fn Office.hand_out(edit self, name: Enumerator, shift: DayParts, ahead: DayP
     @is_work_due(handout, shift) and @is_work_complete(handout, shift)
   }
 
+  claim if result is some(handout) { @keeps_to_bookings(handout, shift) }
   claim result?.cluster == @held_by.get(name)
   claim result?.cluster == ((old @held_by).get(name) else (old self).next_for(shift, ahead))
 
