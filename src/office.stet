@@ -107,6 +107,9 @@ fn join_queue(edit queue: SortedMap<Size, ClusterId>, ticket: Size, id: ClusterI
 
   claim never panics
   claim queue.entries() == (old queue).entries() + [sorted.Entry { key: ticket, value: id }]
+  claim every other: Size {
+    queue.get(other) == if other == ticket { id } else { (old queue).get(other) }
+  }
 
   prove sorted.count_below(queue.entries(), ticket) == queue.entries().size
   _ = queue.put(ticket, id)
@@ -208,6 +211,7 @@ pub fn Office.load(edit self, id: ClusterId, listed: NewAddresses) {
   }
 
   join_queue(edit @queue, ticket, id)
+  prove every entry in @queue.entries() { @clusters.get(entry.value)?.place == :queued(entry.key) }
   @backlogs.update(ticket, @clusters[id])
 }
 
@@ -452,6 +456,11 @@ pub fn Office.report(edit self, id: AddressId, attempt: Attempt) -> Address {
   edit cluster = @clusters.get(cluster_id) else panic("a cluster is never removed")
   place_before = cluster.place
   cluster.record(id, attempt)
+  prove cluster.place == place_before or (place_before is :queued(_) and cluster.place is :closed)
+  prove every other: ClusterId {
+    other == cluster_id or identical(@clusters.get(other), (old @clusters).get(other))
+  }
+
   if place_before is :queued(ticket) {
     @backlogs.update(ticket, cluster)
     if cluster.place is :closed {
