@@ -45,15 +45,26 @@ def finish_recalled_cluster(supervisor, handhelds):
         check(handhelds[3].ask(report), "OK resolved")
 
 
+def book_last_cluster(supervisor):
+    for index in range(CLUSTER_SIZE):
+        booking = f"BOOK {address_id(CLUSTERS - 1, index)} afternoon"
+        check(supervisor.ask(booking), "OK unresolved afternoon")
+
+
 def check_recovered(supervisor):
     check(
         supervisor.ask_listing(f"HISTORY {address_id(0, CLUSTER_SIZE - 1)}"),
         (["unresolved", "morning,afternoon"], ["no_answer 2030-05-01 evening e0"]),
     )
+    check(
+        supervisor.ask_listing(f"HISTORY {address_id(CLUSTERS - 1, CLUSTER_SIZE - 1)}"),
+        (["unresolved", "afternoon"], []),
+    )
     # The last 500 were never handed out, two are still recalled, and one was tried in the evening.
+    # The very last is booked for the afternoon.
     check(
         supervisor.ask_listing("DUE")[1],
-        ["morning 503 503000", "afternoon 503 503000", "evening 502 502000"],
+        ["morning 502 502000", "afternoon 503 503000", "evening 501 501000"],
     )
     for cluster, place in [
         (0, ["queued"]), (1, ["open", "e1"]), (3, ["closed"]), (CLUSTERS - 1, ["queued"]),
@@ -76,6 +87,7 @@ def main():
     check(supervisor.ask("LOAD extra 1", "extra 1 Elm St"), "ERR office_full")
     work_first_cluster(handhelds[0])
     finish_recalled_cluster(supervisor, handhelds)
+    book_last_cluster(supervisor)
 
     kill()
     check_recovered(start())
