@@ -96,25 +96,27 @@ A handheld that looks lost may only have lost its signal. So an enumerator from 
 
 **Of the office's records,** in src/addresses.stet, src/clusters.stet, src/backlogs.stet and src/office.stet:
 
-- No address has two attempts in one day-part. An unresolved address's schedule is exactly its untried day-parts, going round the day from its last attempt, or from the morning if it has none.
+- No address has two attempts in one day-part. A booked address's schedule is that day-part alone, which is never one that was tried. Any other unresolved address's is exactly its untried day-parts, going round the day from its last attempt, or from the morning if it has none.
 - An address is marked for proxy follow-up exactly when an attempt has failed in each of the three day-parts.
 - An address is in one cluster, and two enumerators' open clusters never share an address.
 - A cluster with an unresolved address is either in the queue, once, or open to one enumerator.
-- No address is dropped or given another street, and no attempt is changed or removed. Apart from reading a snapshot at the start, only a load adds an address, and only a report adds an attempt.
-- A **load** is accepted exactly when the cluster and its addresses are new, none is listed twice, and the office stays within a million. Each address then has its street and no attempts, no other address changes, and the cluster joins the back of the queue.
+- No address is dropped or given another street, and no attempt is changed or removed. Apart from reading a snapshot at the start, only a load adds an address, only a report adds an attempt, and only a `BOOK` or a report changes a booking.
+- A **load** is accepted exactly when the cluster and its addresses are new, none is listed twice, and the office stays within a million. Each address then has its street, no attempts and no booking, no other address changes, and the cluster joins the back of the queue.
 - A **handout** is the enumerator's open cluster, or else the first in the queue that fits their shift. If that also fits a day-part that the line says an earlier handheld is waiting for, they get nothing yet. It has each of the cluster's addresses that are due in the shift once, with its street and whole schedule, and no others. One from the queue has at least one address.
+- A booked address is in a handout only for a shift that has the booked day-part. A handout for the whole day has every unresolved address of its cluster, booked or not.
 - An enumerator **may report** on a cluster from when it's handed to them until they return it. Apart from reading a snapshot, nothing else changes who may, and a recall never changes which reports are accepted.
-- A new **report** is accepted exactly when its enumerator may report on the address's cluster, the address is unresolved, and the day-part is untried. It adds that one attempt to that address, and none to any other. A repeat is always accepted, and adds nothing. A new report on a loaded address from anyone who may not report gets `not_held`, whatever its history.
+- A new **report** is accepted exactly when its enumerator may report on the address's cluster, the address is unresolved, and the day-part is untried. It adds that one attempt to that address and ends its booking, and changes no other address. A repeat is always accepted, and changes no address. A new report on a loaded address from anyone who may not report gets `not_held`, whatever its history.
 - No report changes who has which cluster open. One that leaves a queued cluster with no unresolved address closes it and takes it out of the queue, and no other changes the queue.
 - A **recall** is accepted exactly when that enumerator has that cluster open, and a **return** exactly when they may report on it. If it was open to them, it joins the back of the queue if it has an unresolved address, and otherwise closes. Any other return moves nothing.
-- None of those five reorders the rest of the queue, or changes another enumerator's open cluster.
+- A **booking** is accepted exactly when the address is loaded and unresolved, and the day-part is untried. It replaces that address's booking, and changes no history, no other address and no cluster's place. It never changes which reports are accepted.
+- None of those six reorders the rest of the queue, or changes another enumerator's open cluster.
 - The counts for **`DUE`** are exactly the queued clusters that fit each day-part, and their addresses that are due in it. The office says that a shift has work exactly when a queued cluster fits it.
 
 **Of every command and query on those records,** in src/engine.stet: a refused command changes nothing, and none panics unless clusters have been queued 2^56 times.
 
 These stop at the records. That a request is read rightly and reaches the right command, and that the reply says what the office answered, is only tested. So is the word for each refusal, apart from `not_held` above. A valid request can still get `unavailable` if the disk or memory is short, and a large one can lose its connection if memory is.
 
-**Of who may do what,** in src/staff.stet and src/talk.stet: a connection reaches the office only after its token has been accepted, and then as the token's owner, in that token's role. Only a supervisor's request loads addresses, recalls, or shows a cluster, a history, the queue's counts or the line. Only an enumerator's takes a cluster or reports, and they take, report and return only in their own name. That each list of tokens is read for the right role, that a good token is accepted, and that a permitted request becomes the right command, is only tested. Checking the token itself is left to Stet's library.
+**Of who may do what,** in src/staff.stet and src/talk.stet: a connection reaches the office only after its token has been accepted, and then as the token's owner, in that token's role. Only a supervisor's request loads addresses, recalls, books, or shows a cluster, a history, the queue's counts or the line. Only an enumerator's takes a cluster or reports, and they take, report and return only in their own name. That each list of tokens is read for the right role, that a good token is accepted, and that a permitted request becomes the right command, is only tested. Checking the token itself is left to Stet's library.
 
 **Of the line,** in src/line.stet: a handheld joins at the back before the office is asked for its open cluster, and one that leaves doesn't reorder the others. The turn goes to the earliest whose shift has work, as the line last heard from the office. Each time that a handheld asks for a queued cluster, the office is told every day-part that earlier ones are waiting for. A `NEXT` that ends in `no_work` was handed no cluster. That the line keeps up with the queue, and that a handheld waits for its turn, is woken for it, gives up on time and no sooner, and leaves when its connection ends, is only tested.
 
@@ -124,4 +126,4 @@ IDs, names and streets are checked whenever they're read, from a request or from
 
 ## What's only tested
 
-Besides what's named above: retries and reconnecting, timeouts, holding off wrong tokens, a server with no room for another connection, the limit of 1,000 addresses in a cluster, that earlier builds' data is still read, and that confirmed changes, including who may report late, survive a restart, a crash, a power loss or a bad disk. The tests compare the office, and the whole server's replies and line, with a slow model. They also race callers against each other, script handhelds that drop, and run the built server with a million addresses, with 100,000 queued clusters that fit none of 200 waiting handhelds, and until its memory is full.
+Besides what's named above: retries and reconnecting, timeouts, holding off wrong tokens, a server with no room for another connection, the limit of 1,000 addresses in a cluster, that earlier builds' data is still read, and that confirmed changes, including bookings and who may report late, survive a restart, a crash, a power loss or a bad disk. The tests compare the office, and the whole server's replies and line, with a slow model. They also race callers against each other, script handhelds that drop, and run the built server with a million addresses, with 100,000 queued clusters that fit none of 200 waiting handhelds, and until its memory is full.
