@@ -102,23 +102,32 @@ A handheld that looks lost may only have lost its signal. So an enumerator from 
 - A cluster with an unresolved address is either in the queue, once, or open to one enumerator.
 - No address is dropped or given another street, and no attempt is changed or removed. Apart from reading a snapshot at the start, only a load adds an address, only a report adds an attempt, and only a `BOOK` or a report changes a booking.
 - A **load** is accepted exactly when the cluster and its addresses are new, none is listed twice, and the office stays within a million. Each address then has its street, no attempts and no booking, no other address changes, and the cluster joins the back of the queue.
-- A **handout** is the enumerator's open cluster, or else the first in the queue that fits their shift. If that also fits a day-part that the line says an earlier handheld is waiting for, they get nothing yet. It has each of the cluster's addresses that are due in the shift once, with its street and whole schedule, and no others. One from the queue has at least one address.
+- A **handout** is the enumerator's open cluster, or else the first in the queue that fits their shift. A queued cluster is held back if it also fits a day-part that an earlier handheld is said to be waiting for. The handout has each of the cluster's addresses that are due in the shift once, with its street and whole schedule, and no others. One from the queue has at least one address.
 - A booked address is in a handout only for a shift that has the booked day-part. A handout for the whole day has every unresolved address of its cluster, booked or not.
 - An enumerator **may report** on a cluster from when it's handed to them until they return it. Apart from reading a snapshot, nothing else changes who may, and a recall never changes which reports are accepted.
-- A new **report** is accepted exactly when its enumerator may report on the address's cluster, the address is unresolved, and the day-part is untried. It adds that one attempt to that address and ends its booking, and changes no other address. A repeat is always accepted, and changes no address. A new report on a loaded address from anyone who may not report gets `not_held`, whatever its history.
+- A new **report** is accepted exactly when its enumerator may report on the address's cluster, the address is unresolved, and the day-part is untried. It adds that one attempt to that address and ends its booking, and changes no other address. A repeat, with the same enumerator, outcome, day and day-part, is always accepted, and changes no address. A new report on a loaded address from anyone who may not report gets `not_held`, whatever its history.
 - No report changes who has which cluster open. One that leaves a queued cluster with no unresolved address closes it and takes it out of the queue, and no other changes the queue.
 - A **recall** is accepted exactly when that enumerator has that cluster open, and a **return** exactly when they may report on it. If it was open to them, it joins the back of the queue if it has an unresolved address, and otherwise closes. Any other return moves nothing.
 - A **booking** is accepted exactly when the address is loaded and unresolved, and the day-part is untried. It replaces that address's booking, and changes no history, no other address and no cluster's place. It never changes which reports are accepted.
-- None of those six reorders the rest of the queue, or changes another enumerator's open cluster.
+- No load, handout, report, recall, return or booking reorders the rest of the queue, or changes another enumerator's open cluster.
 - The counts for **`DUE`** are exactly the queued clusters that fit each day-part, and their addresses that are due in it. The office says that a shift has work exactly when a queued cluster fits it.
 
 **Of every command and query on those records,** in src/engine.stet: a refused command changes nothing, and none panics unless clusters have been queued 2^56 times.
 
-These stop at the records. That a request is read rightly and reaches the right command, and that the reply says what the office answered, is only tested. So is the word for each refusal, apart from `not_held` above. A valid request can still get `unavailable` if the disk or memory is short, and a large one can lose its connection if memory is.
+These stop at the records. An address there is its ID, so a household that's loaded under two IDs counts as two. A handout is right when it's made, and a later booking or late report doesn't update the handheld's list.
+
+That a request is read rightly and reaches the right command, with the shift or day-part that it named, is only tested, as is that the reply says what the office answered. So is the word for each refusal, apart from `not_held` above. A valid request can still get `unavailable` if the disk or memory is short, and a large one can lose its connection if memory is.
 
 **Of who may do what,** in src/staff.stet and src/talk.stet: a connection reaches the office only after its token has been accepted, and then as the token's owner, in that token's role. Only a supervisor's request loads addresses, recalls, books, or shows a cluster, a history, the queue's counts or the line. Only an enumerator's takes a cluster or reports, and they take, report and return only in their own name. That each list of tokens is read for the right role, that a good token is accepted, and that a permitted request becomes the right command, is only tested. Checking the token itself is left to Stet's library.
 
-**Of the line,** in src/line.stet: a handheld joins at the back before the office is asked for its open cluster, and one that leaves doesn't reorder the others. The turn goes to the earliest whose shift has work, as the line last heard from the office. Each time that a handheld asks for a queued cluster, the office is told every day-part that earlier ones are waiting for. A `NEXT` that ends in `no_work` was handed no cluster. That the line keeps up with the queue, and that a handheld waits for its turn, is woken for it, gives up on time and no sooner, and leaves when its connection ends, is only tested.
+**Of the line,** in src/line.stet:
+
+- A handheld joins at the back, before the office is asked for its open cluster. One that leaves doesn't reorder the others.
+- The turn goes to the earliest handheld whose shift has work, as the line last heard from the office.
+- Each time that a handheld asks for a queued cluster, the line works out every day-part that's wanted by those ahead of a given place, and passes that on. That it's this handheld's place, and that the day-parts reach the office unchanged, is only tested.
+- A `NEXT` that ends in `no_work` was handed no cluster. That the enumerator's earlier connection wasn't handed one meanwhile is only tested.
+
+So first come, first served is only partly proved. It's also only tested that the line keeps up with the queue, and that a handheld waits for its turn, is woken for it, gives up on time and no sooner, and leaves when its connection ends.
 
 ## What's checked as it runs
 
