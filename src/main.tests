@@ -1031,6 +1031,55 @@ test "a late report that ends a booking makes its queued cluster fit other shift
   })
 }
 
+// ## Repeated loads
+
+const load_elm = "LOAD elm 2\ne1 1 Elm St\ne2 2 Elm St"
+
+test "a load that's repeated gets OK, and queues nothing more" {
+  with_elm_loaded(() => {
+    load_oak()
+    expect send("sue", load_elm) == "OK"
+    expect send("sue", "DUE") == "OK 3\nmorning 2 3\nafternoon 2 3\nevening 2 3"
+    expect send("ann", "NEXT").starts_with("OK 2 elm\n")
+    expect send("bob", "NEXT") == all_of_oak
+    expect send("cy", "NEXT morning 0") == "ERR no_work"
+  })
+}
+
+test "any other load under a cluster's ID is refused, however often it's sent" {
+  with_elm_loaded(() => {
+    for load in [
+      "LOAD elm 1\ne1 1 Elm St",
+      "LOAD elm 3\ne1 1 Elm St\ne2 2 Elm St\ne3 3 Elm St",
+      "LOAD elm 2\ne2 2 Elm St\ne1 1 Elm St",
+      "LOAD elm 2\ne1 1 Elm St\ne2 2 Elm Street",
+      "LOAD elm 2\ne1 1 Elm St\ne1 1 Elm St",
+    ] {
+      for _ in 0..2 { expect send("sue", load) == "ERR cluster_exists" }
+    }
+
+    expect send("sue", "HISTORY e3") == "ERR no_such_address"
+    expect send("sue", "LOAD ash 2\ne1 1 Elm St\ne2 2 Elm St") == "ERR duplicate_address"
+  })
+}
+
+test "a repeated load leaves a cluster where it is, with its reports and bookings" {
+  with_elm_open_to_ann(() => {
+    expect send("ann", "REPORT e1 interviewed 2030-05-01 morning") == "OK resolved"
+    book("e2", "evening")
+    expect send("sue", load_elm) == "OK"
+    expect send("sue", "CLUSTER elm").starts_with("OK 2 open ann\n")
+    expect send("sue", "HISTORY e2") == "OK 0 unresolved evening"
+    expect send("ann", "REPORT e2 vacant 2030-05-01 evening\nRETURN elm")
+      == "OK resolved\nOK closed"
+
+    restart(each(Ending.all))
+    reconnect(["sue"])
+    expect send("sue", load_elm) == "OK"
+    expect send("sue", "CLUSTER elm").starts_with("OK 2 closed\n")
+  })
+}
+
 // ## Races
 
 test "handhelds that ask at once are served in the order that the supervisor is shown" {
