@@ -42,8 +42,16 @@ pub spec fn is_as_loaded(address: Address, entry: NewAddress) -> Bool {
   address.street == entry.street and address.attempts.is_empty() and address.booking is none
 }
 
+// Whether the cluster has just these IDs and streets, in this order.
+pub spec fn Cluster.has_exactly(self, listed: [NewAddress]) -> Bool {
+  @addresses.size == listed.size and every at in 0..listed.size {
+    @addresses.key_at(at) == listed[at].id and @addresses.value_at(at).street == listed[at].street
+  }
+}
+
 pub fn Cluster.new(listed: NewAddresses, ticket: Size) -> Cluster {
   claim succeeds == has_no_repeats(listed)
+  claim if succeeds { result.has_exactly(listed) }
   claim if succeeds {
     result.place == :queued(ticket)
       and every name: Enumerator { not result.recalled_from.has(name) }
@@ -69,7 +77,7 @@ pub fn Cluster.new(listed: NewAddresses, ticket: Size) -> Cluster {
 }
 
 pub spec fn Cluster.continues(self, earlier: Cluster) -> Bool {
-  every id, address in earlier.addresses {
+  @addresses.keys() == earlier.addresses.keys() and every id, address in earlier.addresses {
     @addresses.get(id) is some(now)
       and now.street == address.street
       and now.attempts.first_items(address.attempts.size) == address.attempts

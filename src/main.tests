@@ -6,6 +6,7 @@ import server/scenarios {
   checkpoint, close, kill, power_loss, send_sigterm, set_disk_fault, start, wait, write_bytes,
 }
 import ./addresses { DayPart }
+import ./clusters { NewAddress }
 import ./model { any_attempt, any_shift }
 import ./names { AddressId, ClusterId, Enumerator, Id }
 import ./server_model { Asker, ServerModel, joined, street_of }
@@ -1536,8 +1537,10 @@ fn likely_cluster(model: ServerModel, edit rng: random.Rng, name: Enumerator) ->
 
 fn load_any(edit model: ServerModel, edit rng: random.Rng) {
   id = pick(edit rng, cluster_ids)
-  listed = List.filled_by(1 + rng.below(3), _ => pick(edit rng, address_ids))
-  lines = listed.map(address => "{address} {street_of(address, id)}").join("\n")
+  ids = List.filled_by(1 + rng.below(3), _ => pick(edit rng, address_ids))
+  fresh = ids.map(address => NewAddress { id: address, street: street_of(address, id) })
+  listed = model.office.any_load(edit rng, id, fresh)
+  lines = listed.map(entry => "{entry.id} {entry.street}").join("\n")
   expect send("sue", "LOAD {id} {listed.size}\n{lines}") == model.load(id, listed)
 }
 

@@ -2,10 +2,12 @@
 import random
 import time
 import ./addresses { Attempt, DayPart, Outcome }
+import ./clusters { NewAddress }
 import ./names { AddressId, ClusterId, Enumerator }
 import ./refusal { Refusal }
 
 pub data Model {
+  loads: Map<ClusterId, List<NewAddress>> = Map(),  // Those that were accepted.
   members: List<(AddressId, ClusterId)> = [],
   attempts: List<(AddressId, Attempt)> = [],
   queue: List<ClusterId> = [],
@@ -41,11 +43,15 @@ pub fn Model.tally(self, part: DayPart) -> (Int, Int) {
   (counts.count(count => count > 0), counts.sum())
 }
 
-pub fn Model.load(edit self, id: ClusterId, listed: [AddressId]) -> Refusal? {
-  if @members.any(member => member.1 == id) { return :cluster_exists }
-  all = @members.map(member => member.0) + listed
+pub fn Model.load(edit self, id: ClusterId, listed: [NewAddress]) -> Refusal? {
+  if @loads.get(id) is some(first) {
+    return if first == listed { none } else { :cluster_exists }
+  }
+
+  all = @members.map(member => member.0) + listed.map(entry => entry.id)
   if Set.of(all).size < all.size { return :duplicate_address }
-  for address in listed { @members.push((address, id)) }
+  @loads[id] = listed
+  for entry in listed { @members.push((entry.id, id)) }
   @queue.push(id)
   none
 }
@@ -111,6 +117,29 @@ pub fn Model.give_back(edit self, id: ClusterId, from: Enumerator) -> Refusal? {
   @recalled.retain(entry => entry != (from, id))
   refusal = @take_back(id, from)
   if was_recalled { none } else { refusal }
+}
+
+// If the cluster is loaded, this usually repeats that load, exactly or with one slip. Otherwise
+// it's `fresh`, which isn't empty.
+pub fn Model.any_load(
+  self,
+  edit rng: random.Rng,
+  id: ClusterId,
+  fresh: [NewAddress],
+) -> List<NewAddress> {
+  var listed = copy (@loads.get(id) else return fresh)
+  at = rng.below(listed.size)
+  match rng.below(8) {
+    0 => return fresh
+    1 => listed.insert(rng.below(listed.size + 1), fresh[0])
+    2 if listed.size > 1 => _ = listed.remove(at)
+    3 => listed.swap(0, at)
+    4 => listed[at].id = fresh[0].id
+    5 => listed[at].street = "9 Other St"
+    else => {}
+  }
+
+  listed
 }
 
 // Most attempts fail, so that addresses often get as far as proxy follow-up.

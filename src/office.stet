@@ -65,7 +65,8 @@ pub type Office {
 
   claim every part in DayPart.all { @is_tally_of(@backlogs.tally(part), part) }
 
-  // No address is dropped or given another street, and no attempt is changed or removed.
+  // A cluster keeps its addresses, their order and their streets, and no attempt is changed or
+  // removed.
   claim every method {
     every id, cluster in old @clusters { @clusters.get(id) is some(now) and now.continues(cluster) }
   }
@@ -167,14 +168,20 @@ spec fn Office.keeps_other_reporters(
 }
 
 pub fn Office.load(edit self, id: ClusterId, listed: NewAddresses) {
-  claim succeeds
-    == (not (old @clusters).has(id)
-      and clusters.has_no_repeats(listed)
-      and every entry in listed { (old self).address(entry.id) is none }
-      and (old @cluster_of).size + listed.size <= 1_000_000)
+  // The answer tells the supervisor whether the office has the cluster that they listed.
+  claim succeeds == (@clusters.get(id) is some(cluster) and cluster.has_exactly(listed))
 
-  claim if succeeds {
-    every entry in listed {
+  claim if (old @clusters).has(id) {
+    identical(self, old self) and (succeeds or fails :cluster_exists)
+  } else {
+    succeeds
+      == (clusters.has_no_repeats(listed)
+        and every entry in listed { (old self).address(entry.id) is none }
+        and (old @cluster_of).size + listed.size <= 1_000_000)
+  }
+
+  claim if succeeds and not (old @clusters).has(id) {
+    @queue_order() == (old self).queue_order() + [id] and every entry in listed {
       @cluster_of.get(entry.id) == id
         and @address(entry.id) is some(address)
         and clusters.is_as_loaded(address, entry)
@@ -185,7 +192,6 @@ pub fn Office.load(edit self, id: ClusterId, listed: NewAddresses) {
     @address(other) == (old self).address(other) or any entry in listed { entry.id == other }
   }
 
-  claim if succeeds { @queue_order() == (old self).queue_order() + [id] }
   claim identical(@held_by, old @held_by)
   claim if fails { identical(self, old self) }
 

@@ -25,7 +25,8 @@ fn take_step(edit office: Office, edit model: Model, edit rng: random.Rng) {
   match rng.below(9) {
     0 => {
       ids = List.filled_by(1 + rng.below(3), _ => any_address(edit rng))
-      expect refusal_of(() => office.load(cluster, new_addresses(ids))) == model.load(cluster, ids)
+      listed = model.any_load(edit rng, cluster, new_addresses(ids))
+      expect refusal_of(() => office.load(cluster, listed)) == model.load(cluster, listed)
     }
     1 | 2 => {
       shift = any_shift(edit rng)

@@ -1,6 +1,7 @@
 // What README.md says that the server replies, worked out from the slow model and a plain list of
 // who is waiting.
 import ./addresses { Attempt, DayPart }
+import ./clusters { NewAddress }
 import ./model { Model }
 import ./names { AddressId, ClusterId, Enumerator }
 
@@ -72,7 +73,7 @@ pub fn ServerModel.waiting(self) -> Text {
   }))
 }
 
-pub fn ServerModel.load(edit self, id: ClusterId, listed: [AddressId]) -> Text {
+pub fn ServerModel.load(edit self, id: ClusterId, listed: [NewAddress]) -> Text {
   if @office.load(id, listed) is some(refusal) { "ERR {refusal.name}" } else { "OK" }
 }
 
