@@ -18,9 +18,10 @@
 12. While a booking stands, its address is listed in a handout only for a shift that has the booked day-part.
 13. A booking that the server has confirmed survives a restart or a crash.
 14. A booking makes no difference to which reports are accepted, and moves no cluster.
+15. A load gets `OK` only if that cluster then has exactly the addresses and streets that it listed, and repeating it changes nothing.
 
 ## Other rules
-- A cluster that's loaded, returned by its holder or recalled joins the back of the queue, even if nothing was tried.
+- A cluster that's first loaded, returned by its holder or recalled joins the back of the queue, even if nothing was tried.
 - An enumerator has one open cluster at most. It stays theirs through disconnects and restarts until they return it or a supervisor recalls it, even once all of its addresses are settled.
 - An enumerator may try an address in several day-parts before they return its cluster.
 - However often a cluster was recalled from an enumerator, one `RETURN` ends their late reports on it. Nothing else ends them, so a supervisor can't, short of taking their token away.
@@ -40,5 +41,6 @@
 - A handheld loses its place in line if it disconnects, closes its sending side, signs in again or gets `unavailable`, or if the server restarts. One that drops after its turn has come keeps the cluster.
 - A silent connection is closed after a minute, or after an hour once it has signed in. A wait for a cluster doesn't count as silence.
 - A token can be 506 bytes at most. One under 16 bytes is refused for a while once its public address has had about 30 wrong tries. A wrong short token counts as two, and a supervisor's right one as one.
-- Once memory is full, reports, bookings and handouts get `unavailable` too, and not only loads, until the server is given more.
+- Once memory is full, reports, bookings and handouts get `unavailable` too, and not only loads, new or repeated, until the server is given more.
 - A load is all or nothing. Clusters and addresses can't be edited or removed.
+- Spaces around a street are dropped, so they don't count when a load is compared with its cluster. Case, and spaces within a street, do.

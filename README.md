@@ -61,7 +61,7 @@ Requests and replies are lines of UTF-8. A connection begins with `HELLO token`.
 
 A refused request gets `ERR` and a word from src/refusal.stet, and changes nothing. Three other errors close the connection: `bad_token`, `bad_request` and `unavailable`.
 
-After `unavailable` or a lost connection, the last request may or may not have been saved, so reconnect and send it again. `NEXT` returns what's left of the cluster that the enumerator already has open, and the same `REPORT` counts once. If a `LOAD` had gone through, its repeat gets `cluster_exists`. A repeated `RETURN` or `RECALL` gets `not_held`, unless the enumerator has taken that cluster again, in which case it's taken back again. A repeated `BOOK` is a new one, so it books again if an attempt has ended the first, or is refused if that attempt rules it out.
+After `unavailable` or a lost connection, the last request may or may not have been saved, so reconnect and send it again. `NEXT` returns what's left of the cluster that the enumerator already has open, and the same `REPORT` counts once. A `LOAD` that repeats a cluster exactly, with the same IDs and streets in the same order, gets `OK` and changes nothing, whatever has happened to the cluster since, and even in a full office. Any other `LOAD` under that ID gets `cluster_exists`, **which means that it wasn't loaded.** A repeated `RETURN` or `RECALL` gets `not_held`, unless the enumerator has taken that cluster again, in which case it's taken back again. A repeated `BOOK` is a new one, so it books again if an attempt has ended the first, or is refused if that attempt rules it out.
 
 ### Shifts
 
@@ -100,8 +100,9 @@ A handheld that looks lost may only have lost its signal. So an enumerator from 
 - An address is marked for proxy follow-up exactly when an attempt has failed in each of the three day-parts.
 - An address is in one cluster, and two enumerators' open clusters never share an address.
 - A cluster with an unresolved address is either in the queue, once, or open to one enumerator.
-- No address is dropped or given another street, and no attempt is changed or removed. Apart from reading a snapshot at the start, only a load adds an address, only a report adds an attempt, and only a `BOOK` or a report changes a booking.
-- A **load** is accepted exactly when the cluster and its addresses are new, none is listed twice, and the office stays within a million. Each address then has its street, no attempts and no booking, no other address changes, and the cluster joins the back of the queue.
+- No address is dropped, moved within its cluster or given another street, and no attempt is changed or removed. Apart from reading a snapshot at the start, only a load adds an address, only a report adds an attempt, and only a `BOOK` or a report changes a booking.
+- A **load** is accepted exactly when its cluster then has just the IDs and streets that it listed, in that order. One under an ID that's already loaded changes nothing, and is either accepted or gets `cluster_exists`.
+- A load of a new cluster is accepted exactly when its addresses are new, none is listed twice, and the office stays within a million. Each address then has its street, no attempts and no booking, no other address changes, and the cluster joins the back of the queue.
 - A **handout** is the enumerator's open cluster, or else the first in the queue that fits their shift. A queued cluster is held back if it also fits a day-part that an earlier handheld is said to be waiting for. The handout has each of the cluster's addresses that are due in the shift once, with its street and whole schedule, and no others. One from the queue has at least one address.
 - A booked address is in a handout only for a shift that has the booked day-part. A handout for the whole day has every unresolved address of its cluster, booked or not.
 - An enumerator **may report** on a cluster from when it's handed to them until they return it. Apart from reading a snapshot, nothing else changes who may, and a recall never changes which reports are accepted.
@@ -116,7 +117,7 @@ A handheld that looks lost may only have lost its signal. So an enumerator from 
 
 These stop at the records. An address there is its ID, so a household that's loaded under two IDs counts as two. A handout is right when it's made, and a later booking or late report doesn't update the handheld's list.
 
-That a request is read rightly and reaches the right command, with the shift or day-part that it named, is only tested, as is that the reply says what the office answered. So is the word for each refusal, apart from `not_held` above. A valid request can still get `unavailable` if the disk or memory is short, and a large one can lose its connection if memory is.
+That a request is read rightly and reaches the right command, with the shift or day-part that it named, is only tested, as is that the reply says what the office answered. So is the word for each refusal, apart from `cluster_exists` and `not_held` above. A valid request can still get `unavailable` if the disk or memory is short, and a large one can lose its connection if memory is.
 
 **Of who may do what,** in src/staff.stet and src/talk.stet: a connection reaches the office only after its token has been accepted, and then as the token's owner, in that token's role. Only a supervisor's request loads addresses, recalls, books, or shows a cluster, a history, the queue's counts or the line. Only an enumerator's takes a cluster or reports, and they take, report and return only in their own name. That each list of tokens is read for the right role, that a good token is accepted, and that a permitted request becomes the right command, is only tested. Checking the token itself is left to Stet's library.
 

@@ -76,6 +76,11 @@ pub fn Cluster.new(listed: NewAddresses, ticket: Size) -> Cluster {
   Cluster { addresses, place: :queued(ticket) }
 }
 
+// The cluster as it was loaded.
+pub fn Cluster.listed(self) -> List<NewAddress> {
+  @addresses.map((id, address) => NewAddress { id, street: address.street })
+}
+
 pub spec fn Cluster.continues(self, earlier: Cluster) -> Bool {
   @addresses.keys() == earlier.addresses.keys() and every id, address in earlier.addresses {
     @addresses.get(id) is some(now)

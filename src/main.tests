@@ -92,7 +92,7 @@ test "a loaded cluster survives a power failure" {
     power_loss()
     start([])
     reconnect(["sue"])
-    expect send("sue", "LOAD elm 1\ne1 1 Elm St") == "ERR cluster_exists"
+    expect send("sue", "CLUSTER elm") == "OK 1 queued\ne1 unresolved 1 Elm St"
   })
 }
 
@@ -489,13 +489,12 @@ test "whatever fails as a cluster changes hands, exactly one enumerator ends up 
 test "whatever fails, a load is all or nothing, and a confirmed one reaches the line" {
   with_server(() => {
     sign_in(["sue", "ann"])
-    load = "LOAD elm 2\ne1 1 Elm St\ne2 2 Elm St"
     expect send("ann", "NEXT") == ""
-    reply = simulate(() => send("sue", load))
+    reply = simulate(() => send("sue", load_elm))
 
     reconnect(["sue", "ann"])
-    retried = send("sue", load)
-    expect retried == "ERR cluster_exists" or (retried == "OK" and reply != "OK")
+    if reply == "OK" { expect send("sue", "CLUSTER elm").starts_with("OK 2 ") }
+    expect send("sue", load_elm) == "OK"
     expect send("ann", "NEXT")
       == "OK 2 elm\ne1 morning,afternoon,evening 1 Elm St\ne2 morning,afternoon,evening 2 Elm St"
   })
@@ -1448,6 +1447,28 @@ test "of two loads that race for an address, one is accepted and the other leave
     for at, id in clusters {
       expect (send(id, "HISTORY {id}1") == "ERR no_such_address") == (replies[at] != "OK")
     }
+  })
+}
+
+test "of loads that race for a cluster's ID, just those that list what was kept get OK" {
+  with_server(() => {
+    streets: List<Text> = ["1 Elm St", "1 Elm Street", "1 Elm St"]
+    for at in 0..3 {
+      expect send("sue {at}", "HELLO {token_of("sue")}") == "OK supervisor sue"
+    }
+
+    replies = simulate(
+      only: [],
+      () => tasks.map_index(3, at => send("sue {at}", "LOAD elm 1\ne1 {streets[at]}")),
+    )
+
+    kept = send("sue 0", "CLUSTER elm")
+    for at, street in streets {
+      is_kept = kept == "OK 1 queued\ne1 unresolved {street}"
+      expect replies[at] == if is_kept { "OK" } else { "ERR cluster_exists" }
+    }
+
+    expect send("sue 0", "DUE") == "OK 3\nmorning 1 1\nafternoon 1 1\nevening 1 1"
   })
 }
 

@@ -195,7 +195,12 @@ pub fn Office.load(edit self, id: ClusterId, listed: NewAddresses) {
   claim identical(@held_by, old @held_by)
   claim if fails { identical(self, old self) }
 
-  if @clusters.has(id) { fail Refusal.cluster_exists }
+  if @clusters.get(id) is some(loaded) {
+    // A supervisor who never got a reply sends the load again.
+    if loaded.listed() == listed { return }
+    fail Refusal.cluster_exists
+  }
+
   ticket = @next_ticket()
   cluster = Cluster.new(listed, ticket)
   if listed.any(entry => @cluster_of.has(entry.id)) { fail Refusal.duplicate_address }

@@ -1,7 +1,7 @@
 // Why a request was refused. The client gets "ERR" and the case's name, and nothing has changed.
 pub type Refusal =
   | forbidden          // The request is for the other role.
-  | cluster_exists     // A cluster already has that ID.
+  | cluster_exists     // A cluster already has that ID, and the load isn't an exact repeat of it.
   | duplicate_address  // An address is listed twice, or is already in another cluster.
   | office_full        // The office would have too many addresses.
   | settled            // The address is already resolved, or marked for proxy follow-up.

@@ -52,6 +52,11 @@ def book_last_cluster(supervisor):
 
 
 def check_recovered(supervisor):
+    # Repeats are accepted in a full office, and the checks below show that they change nothing.
+    for cluster in [0, 1, 3, CLUSTERS - 1]:
+        load(supervisor, cluster)
+        check(try_load(supervisor, cluster, CLUSTER_SIZE - 1), "ERR cluster_exists")
+
     check(
         supervisor.ask_listing(f"HISTORY {address_id(0, CLUSTER_SIZE - 1)}"),
         (["unresolved", "morning,afternoon"], ["no_answer 2030-05-01 evening e0"]),
