@@ -1031,6 +1031,32 @@ test "a late report that ends a booking makes its queued cluster fit other shift
   })
 }
 
+test "a late report of a visit in another day-part leaves a booking standing" {
+  with_elm_open_to_ann(() => {
+    expect send("sue", "RECALL elm ann") == "OK queued"
+    book("e1", "evening")
+    expect send("ann", "REPORT e1 no_answer 2030-05-01 morning") == "OK unresolved evening"
+
+    restart(each(Ending.all))
+    reconnect(everyone)
+    expect send("sue", "DUE") == "OK 3\nmorning 1 1\nafternoon 1 1\nevening 1 2"
+    expect send("bob", "NEXT afternoon") == "OK 1 elm\ne2 morning,afternoon,evening 2 Elm St"
+    expect send("bob", "REPORT e1 no_answer 2030-05-01 evening") == "OK unresolved afternoon"
+  })
+}
+
+test "a booking outlasts its holder's failures, until its day-part is tried or it's resolved" {
+  with_elm_open_to_ann(() => {
+    for address in ["e1", "e2"] { book(address, "evening") }
+    expect send("ann", "REPORT e1 refused 2030-05-01 morning") == "OK unresolved evening"
+    expect send("sue", "BOOK e1 morning") == "ERR repeated_day_part"
+    expect send("ann", "REPORT e1 no_answer 2030-05-01 afternoon") == "OK unresolved evening"
+    expect send("ann", "REPORT e1 no_answer 2030-05-01 evening") == "OK proxy"
+    expect send("ann", "REPORT e2 interviewed 2030-05-01 morning") == "OK resolved"
+    expect send("ann", "RETURN elm") == "OK closed"
+  })
+}
+
 // ## Repeated loads
 
 const load_elm = "LOAD elm 2\ne1 1 Elm St\ne2 2 Elm St"
