@@ -133,6 +133,13 @@ pub fn Address.record(edit self, attempt: Attempt) {
   @booking = none
 }
 
+// Whether the booking that `earlier` had still stands, unless its day-part has been tried or the
+// address is resolved.
+pub spec fn Address.honors_booking_of(self, earlier: Address) -> Bool {
+  part = earlier.booking else return true
+  @booking == part or @status() is :resolved or any attempt in @attempts { attempt.part == part }
+}
+
 pub spec fn Address.is_after_booking(self, earlier: Address, part: DayPart) -> Bool {
   @street == earlier.street and @attempts == earlier.attempts and @booking == part
 }

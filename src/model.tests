@@ -85,7 +85,7 @@ pub fn Model.report(edit self, id: AddressId, attempt: Attempt) -> Refusal? {
   if not @needs_visit(id) { return :settled }
   if @history(id).any(earlier => earlier.part == attempt.part) { return :repeated_day_part }
   @attempts.push((id, attempt))
-  @bookings.swap_remove(id)
+  if @bookings.get(id) == attempt.part or not @needs_visit(id) { @bookings.swap_remove(id) }
   @queue = @queue.filter(queued => not @work_in(queued).is_empty())
   none
 }

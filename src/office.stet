@@ -76,6 +76,15 @@ pub type Office {
     @keeps_addresses(old self)
   }
 
+  // A booking stands until its day-part is tried, its address is resolved, or another replaces it.
+  claim every method except [book, put_back, restore, restore_whole] {
+    every id: AddressId {
+      if (old self).address(id) is some(was) {
+        @address(id) is some(now) and now.honors_booking_of(was)
+      }
+    }
+  }
+
   // Only a handout or a return changes who may report. take_back is private, and its callers count.
   claim every method except [hand_out, give_back, take_back, put_back, restore, restore_whole] {
     every id: ClusterId {
