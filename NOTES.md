@@ -1,10 +1,10 @@
 # Notes
 
 ## Open questions about the spec
-- **What if a household asks for a day-part that was already tried?** The ticket on bookings gives no refusal for that, but SPEC.md and rule 1 forbid the visit, and its report would be refused. So that `BOOK` gets `repeated_day_part`, and any earlier booking stands. A household that missed an evening visit, and is only home in the evening, therefore can't be booked. Should a booking be an exception to rule 1? Rule 2 would then have to change too.
+None.
 
 ## Rules that must always hold
-1. A household is never sent a visit, or has one recorded, in a day-part that was already tried for it.
+1. A household is never sent a visit, or has one recorded, in a day-part that was already tried for it. A booking is no exception.
 2. An address is marked for proxy follow-up exactly when three attempts have failed, one in each day-part, and it's then never handed out again.
 3. An address is never in more than one enumerator's open cluster.
 4. A cluster that's handed out contains only unresolved addresses.
@@ -19,6 +19,7 @@
 13. A booking that the server has confirmed survives a restart or a crash.
 14. A booking makes no difference to which reports are accepted, and moves no cluster.
 15. A load gets `OK` only if that cluster then has exactly the addresses and streets that it listed, and repeating it changes nothing.
+16. A booking stands until its day-part is tried, its address is resolved, or another `BOOK` replaces it.
 
 ## Other rules
 - A cluster that's first loaded, returned by its holder or recalled joins the back of the queue, even if nothing was tried.
@@ -33,7 +34,7 @@
 - An attempt's day is recorded as reported, and isn't compared with the clock or with other attempts. Histories and the rotation follow the order of the reports.
 - A first visit is scheduled for the morning, unless it's booked.
 - A booking names no day, never expires and can't be canceled. Its address waits for as long as nobody works that day-part.
-- Any new attempt ends a booking, even a late report of a visit that was made before the household phoned.
+- An attempt in the booked day-part ends the booking, even a late report of a visit that was made before the household phoned.
 - An enumerator has one connection at most, and signing in ends the earlier one.
 - A handheld is in line from when the server reads its `NEXT` until it's answered. So one that asks for its open cluster again, or with a limit of 0 seconds, is briefly listed as waiting.
 - A handheld that names all three day-parts has named a shift, so `WAITING` shows it.

@@ -48,7 +48,7 @@ Requests and replies are lines of UTF-8. A connection begins with `HELLO token`.
 | Supervisor | `WAITING` | `OK n` | `name since`, and the shift if one was named, first in line first |
 | Supervisor | `DUE`, for the work in the queue | `OK 3` | `day-part clusters addresses`, from morning to evening |
 | Supervisor | `RECALL cluster name`, for a lost handheld | `OK queued`, or `OK closed` if no address is left to visit | |
-| Supervisor | `BOOK address day-part`, for its next visit | `OK unresolved day-part` | |
+| Supervisor | `BOOK address day-part`, for when the household is home | `OK unresolved day-part` | |
 | Enumerator | `NEXT`, `NEXT shift` or `NEXT shift seconds`, which waits until a cluster fits | `OK n cluster`, or `ERR no_work` once the seconds are up | `address schedule street` |
 | Enumerator | `REPORT address outcome day day-part` | `OK status`, and a schedule if unresolved | |
 | Enumerator | `RETURN cluster` | `OK queued`, `OK closed` if no address is left to visit, or `OK recalled` if it had been recalled | |
@@ -61,7 +61,7 @@ Requests and replies are lines of UTF-8. A connection begins with `HELLO token`.
 
 A refused request gets `ERR` and a word from src/refusal.stet, and changes nothing. Three other errors close the connection: `bad_token`, `bad_request` and `unavailable`.
 
-After `unavailable` or a lost connection, the last request may or may not have been saved, so reconnect and send it again. `NEXT` returns what's left of the cluster that the enumerator already has open, and the same `REPORT` counts once. A `LOAD` that repeats a cluster exactly, with the same IDs and streets in the same order, gets `OK` and changes nothing, whatever has happened to the cluster since, and even in a full office. Any other `LOAD` under that ID gets `cluster_exists`, **which means that it wasn't loaded.** A repeated `RETURN` or `RECALL` gets `not_held`, unless the enumerator has taken that cluster again, in which case it's taken back again. A repeated `BOOK` is a new one, so it books again if an attempt has ended the first, or is refused if that attempt rules it out.
+After `unavailable` or a lost connection, the last request may or may not have been saved, so reconnect and send it again. `NEXT` returns what's left of the cluster that the enumerator already has open, and the same `REPORT` counts once. A `LOAD` that repeats a cluster exactly, with the same IDs and streets in the same order, gets `OK` and changes nothing, whatever has happened to the cluster since, and even in a full office. Any other `LOAD` under that ID gets `cluster_exists`, **which means that it wasn't loaded.** A repeated `RETURN` or `RECALL` gets `not_held`, unless the enumerator has taken that cluster again, in which case it's taken back again. A repeated `BOOK` is a new one, so it replaces any booking that was made since, and is refused if an attempt has since tried its day-part or settled the address.
 
 ### Shifts
 
@@ -78,7 +78,9 @@ A **shift** is one to three different day-parts, joined by commas in any order, 
 When a household says when it's home, a supervisor's `BOOK` makes that day-part the address's whole schedule. `NEXT` and `DUE` go by that, and plain `NEXT` still lists it. Another `BOOK` replaces the booking.
 
 - An address that's resolved or marked for proxy follow-up gets `settled`. **A day-part that was already tried can't be booked,** and gets `repeated_day_part`.
-- A booking makes no difference to which reports are accepted, and adds no line to `HISTORY`. It ends with the address's next new attempt, in whatever day-part, and the schedule goes round the day from that. A report that's repeated or refused doesn't end it.
+- A booking makes no difference to which reports are accepted, and adds no line to `HISTORY`.
+- It ends with an attempt in the booked day-part, and the schedule goes round the day from that, or with one that resolves the address. **A failed attempt in another day-part is recorded, and leaves the booking standing,** whoever reports it. A report that's repeated or refused doesn't end it.
+- Earlier builds ended a booking at any new attempt, and one that they ended stays ended.
 - The cluster keeps its place in the queue, or stays with its holder, who only sees the booking when they send `NEXT` again.
 
 ### Late reports
@@ -106,10 +108,11 @@ A handheld that looks lost may only have lost its signal. So an enumerator from 
 - A **handout** is the enumerator's open cluster, or else the first in the queue that fits their shift. A queued cluster is held back if it also fits a day-part that an earlier handheld is said to be waiting for. The handout has each of the cluster's addresses that are due in the shift once, with its street and whole schedule, and no others. One from the queue has at least one address.
 - A booked address is in a handout only for a shift that has the booked day-part. A handout for the whole day has every unresolved address of its cluster, booked or not.
 - An enumerator **may report** on a cluster from when it's handed to them until they return it. Apart from reading a snapshot, nothing else changes who may, and a recall never changes which reports are accepted.
-- A new **report** is accepted exactly when its enumerator may report on the address's cluster, the address is unresolved, and the day-part is untried. It adds that one attempt to that address and ends its booking, and changes no other address. A repeat, with the same enumerator, outcome, day and day-part, is always accepted, and changes no address. A new report on a loaded address from anyone who may not report gets `not_held`, whatever its history.
+- A new **report** is accepted exactly when its enumerator may report on the address's cluster, the address is unresolved, and the day-part is untried. It adds that one attempt to that address, ends its booking exactly when the attempt is in the booked day-part or resolves the address, and changes no other address. A repeat, with the same enumerator, outcome, day and day-part, is always accepted, and changes no address. A new report on a loaded address from anyone who may not report gets `not_held`, whatever its history.
 - No report changes who has which cluster open. One that leaves a queued cluster with no unresolved address closes it and takes it out of the queue, and no other changes the queue.
 - A **recall** is accepted exactly when that enumerator has that cluster open, and a **return** exactly when they may report on it. If it was open to them, it joins the back of the queue if it has an unresolved address, and otherwise closes. Any other return moves nothing.
 - A **booking** is accepted exactly when the address is loaded and unresolved, and the day-part is untried. It replaces that address's booking, and changes no history, no other address and no cluster's place. It never changes which reports are accepted.
+- A booking stands until its day-part is tried, its address is resolved, or another `BOOK` replaces it. The one exception is a report that's replayed from an earlier build's log. That today's reports aren't logged as that kind, and that a replayed one ends the booking as it did then, is only tested.
 - No load, handout, report, recall, return or booking reorders the rest of the queue, or changes another enumerator's open cluster.
 - The counts for **`DUE`** are exactly the queued clusters that fit each day-part, and their addresses that are due in it. The office says that a shift has work exactly when a queued cluster fits it.
 

@@ -20,7 +20,7 @@ pub type Status = unresolved | resolved | proxy
 pub type Address {
   pub readonly street: Street,
   pub readonly attempts: List<Attempt> = [],  // These are in the order in which they were reported.
-  pub readonly booking: DayPart? = none,      // When the household has asked for its next visit.
+  pub readonly booking: DayPart? = none,      // When the household has asked to be visited.
 }
   // No day-part is tried twice.
   claim every part in DayPart.all { @attempts.count(attempt => attempt.part == part) <= 1 }
@@ -111,11 +111,22 @@ pub fn Address.schedule(self) -> List<DayPart> {
   [first, second, next_in_rotation(second)].filter(part => not @has_tried(part))
 }
 
-// Whether this is `earlier` with the attempt at the end of its history and no booking, or as it was
-// if the attempt was there already.
+// Only a failed attempt in another day-part leaves a booking standing.
+spec fn Address.booking_after(self, attempt: Attempt) -> DayPart? {
+  if attempt.outcome is :no_answer | :refused and @booking != attempt.part {
+    @booking
+  } else {
+    none
+  }
+}
+
+// Whether this is `earlier` with the attempt at the end of its history, or as it was if the attempt
+// was there already.
 pub spec fn Address.is_after_report(self, earlier: Address, attempt: Attempt) -> Bool {
   if earlier.attempts.has(attempt) { return self == earlier }
-  @street == earlier.street and @attempts == earlier.attempts + [attempt] and @booking is none
+  @street == earlier.street
+    and @attempts == earlier.attempts + [attempt]
+    and @booking == earlier.booking_after(attempt)
 }
 
 fn Address.check_attempt_in(self, part: DayPart) {
@@ -126,12 +137,14 @@ fn Address.check_attempt_in(self, part: DayPart) {
 pub fn Address.record(edit self, attempt: Attempt) {
   claim succeeds == (old self).allows_attempt_in(attempt.part)
   claim @attempts == if succeeds { old @attempts + [attempt] } else { old @attempts }
-  claim @booking == if succeeds { none } else { old @booking }
+  claim @booking == if succeeds { (old self).booking_after(attempt) } else { old @booking }
 
   @check_attempt_in(attempt.part)
   @attempts.push(attempt)
-  @booking = none
+  if attempt.outcome.resolves or @booking == attempt.part { @booking = none }
 }
+
+pub fn Address.end_booking(edit self) { @booking = none }
 
 // Whether the booking that `earlier` had still stands, unless its day-part has been tried or the
 // address is resolved.

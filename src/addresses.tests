@@ -58,12 +58,22 @@ test "a booking is the whole schedule, until another replaces it" {
   expect address.attempts.is_empty()
 }
 
-test "an attempt in any day-part ends a booking, and the schedule goes round the day from it" {
+test "an attempt in its day-part ends a booking, and the schedule goes round the day from it" {
   var address = after_failing_in([])
-  address.book(each(DayPart.all))
   part = each(DayPart.all)
+  address.book(part)
   address.record(attempt(:no_answer, part))
   expect address == after_failing_in([part])
+}
+
+test "an attempt in another day-part is recorded, and ends a booking only if it resolves" {
+  var address = after_failing_in([])
+  booked = each(DayPart.all)
+  address.book(booked)
+  made = attempt(each(Outcome.all), DayPart.all.filter(part => part != booked)[each(0, 1)])
+  address.record(made)
+  expect address.attempts == [made]
+  expect address.booking == if made.outcome is :interviewed | :vacant { none } else { booked }
 }
 
 test "a day-part that was tried can't be booked, and a refusal leaves a booking as it was" {

@@ -248,3 +248,9 @@ pub fn Cluster.book(edit self, id: AddressId, part: DayPart) {
   edit address = @addresses.get(id) else fail Refusal.no_such_address
   address.book(part)
 }
+
+pub fn Cluster.end_booking(edit self, id: AddressId) {
+  proved require @addresses.has(id)
+
+  @addresses[id].end_booking()
+}

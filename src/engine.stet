@@ -12,12 +12,13 @@ import ./shifts { DayParts, no_parts, whole_day }
 
 type Command =
   | load(cluster: ClusterId, listed: NewAddresses)
-  | hand_out(to: Enumerator)  // Only builds without shifts logged this.
-  | report(address: AddressId, attempt: Attempt)
+  | hand_out(to: Enumerator)                      // Only builds without shifts logged this.
+  | report(address: AddressId, attempt: Attempt)  // Only earlier builds logged this.
   | give_back(cluster: ClusterId, from: Enumerator)
   | recall(cluster: ClusterId, from: Enumerator)
   | hand_out_for_shift(to: Enumerator, shift: DayParts, ahead: DayParts)
   | book(address: AddressId, part: DayPart)
+  | report_honoring_booking(address: AddressId, attempt: Attempt)
 
 // Earlier builds logged recalls as take_back too, and took no reports after them.
 Command is Bytes { give_back as "take_back" }
@@ -53,6 +54,9 @@ fn apply(edit office: Office, command: Command) -> Answer {
   // Nothing undoes a refused command, so it mustn't have made an edit.
   claim if fails { identical(office, old office) }
 
+  // Only a report from an earlier build's log ends a booking before its time.
+  claim before Office.end_booking(_, ended) { command is :report(id, _) and id == ended }
+
   match command {
     :load(cluster, listed) => {
       office.load(cluster, listed)
@@ -60,11 +64,20 @@ fn apply(edit office: Office, command: Command) -> Answer {
     }
     :hand_out(name) => :handed_out(office.hand_out(name, whole_day, no_parts))
     :hand_out_for_shift(name, shift, ahead) => :handed_out(office.hand_out(name, shift, ahead))
-    :report(id, attempt) => :reported(office.report(id, attempt))
+    :report(id, attempt) => :reported(replay_earlier_report(edit office, id, attempt))
+    :report_honoring_booking(id, attempt) => :reported(office.report(id, attempt))
     :give_back(id, from) => :returned(office.give_back(id, from))
     :recall(id, from) => :recalled(office.recall(id, from))
     :book(id, part) => :booked(office.book(id, part))
   }
+}
+
+// Earlier builds ended a booking at any new attempt. It has to stay ended, or the handouts that
+// follow in their log could go to other enumerators than the ones who were told of them.
+fn replay_earlier_report(edit office: Office, id: AddressId, attempt: Attempt) -> Address {
+  is_repeat = office.address(id) is some(address) and address.attempts.has(attempt)
+  updated = office.report(id, attempt)
+  if is_repeat { updated } else { office.end_booking(id) }
 }
 
 fn find(office: Office, query: Query) -> Found {
@@ -100,7 +113,8 @@ pub fn hand_out(name: Enumerator, shift: DayParts, ahead: DayParts) -> Handout? 
 }
 
 pub fn report(id: AddressId, attempt: Attempt) -> Address {
-  :reported(updated) = state_machine.execute(Engine, :report(id, attempt)) else mismatched()
+  answer = state_machine.execute(Engine, :report_honoring_booking(id, attempt))
+  :reported(updated) = answer else mismatched()
   updated
 }
 

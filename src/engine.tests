@@ -25,3 +25,26 @@ test "a handout that an earlier build logged is replayed for the whole day" {
   _ = apply(edit office, bytes.try_decode<Command>(logged) else panic("unreadable command"))
   expect office.cluster(elm)?.place == :open(ann)
 }
+
+test "a report that an earlier build logged ends a booking, unless it was refused or a repeat" {
+  (ann, elm, e1) = (Enumerator("ann"), ClusterId("elm"), AddressId("e1"))
+  var office = Office.new()
+  office.load(elm, [NewAddress { id: e1, street: "1 Elm St" }])
+  _ = office.book(e1, :evening)
+
+  // This is ann's report of no answer at e1 in the morning.
+  logged = codec.from_base64("wlAtQmUxhGxKCIG/mLLFwBD9wCkvQ2FubhkTVg==") else panic("not base64")
+  report = bytes.try_decode<Command>(logged) else panic("unreadable command")
+  expect apply(edit office, report) fails :not_held
+  expect office.address(e1)?.schedule() == [:evening]
+
+  _ = office.hand_out(ann, whole_day, no_parts)
+  _ = office.recall(elm, ann)
+  _ = apply(edit office, report)
+  expect office.address(e1)?.schedule() == [:afternoon, :evening]
+  expect office.due().map(((_, tally)) => tally.clusters) == [0, 1, 1]
+
+  _ = office.book(e1, :evening)
+  _ = apply(edit office, report)
+  expect office.address(e1)?.schedule() == [:evening]
+}

@@ -943,7 +943,7 @@ test "a booked address is due only in its day-part, and plain NEXT still lists i
   })
 }
 
-test "a new attempt ends a booking, and a repeated report doesn't" {
+test "an attempt in its day-part ends a booking, and a repeat of it doesn't end the next" {
   with_elm_loaded(() => {
     book("e1", "evening")
     expect send("ann", "NEXT").starts_with("OK 2 elm\n")
@@ -962,9 +962,8 @@ test "a booking leaves a cluster with its holder, who may report in another day-
     book("e1", "evening")
     expect send("sue", "CLUSTER elm").starts_with("OK 2 open ann\n")
     expect send("ann", "NEXT afternoon") == "OK 1 elm\ne2 morning,afternoon,evening 2 Elm St"
-    expect send("ann", "REPORT e1 refused 2030-05-01 morning") == "OK unresolved afternoon,evening"
-    expect send("ann", "NEXT afternoon")
-      == "OK 2 elm\ne1 afternoon,evening 1 Elm St\ne2 morning,afternoon,evening 2 Elm St"
+    expect send("ann", "REPORT e1 refused 2030-05-01 morning") == "OK unresolved evening"
+    expect send("ann", "NEXT afternoon") == "OK 1 elm\ne2 morning,afternoon,evening 2 Elm St"
   })
 }
 
@@ -1026,8 +1025,10 @@ test "a late report that ends a booking makes its queued cluster fit other shift
     expect send("sue", "RECALL elm ann") == "OK queued"
     for address in ["e1", "e2"] { book(address, "evening") }
     expect send("bob", "NEXT afternoon") == ""
-    expect send("ann", "REPORT e1 refused 2030-05-01 morning") == "OK unresolved afternoon,evening"
-    expect receive("bob") == "OK 1 elm\ne1 afternoon,evening 1 Elm St"
+    expect send("ann", "REPORT e1 refused 2030-05-01 morning") == "OK unresolved evening"
+    expect receive("bob") == ""
+    expect send("ann", "REPORT e1 refused 2030-05-01 evening") == "OK unresolved afternoon"
+    expect receive("bob") == "OK 1 elm\ne1 afternoon 1 Elm St"
   })
 }
 
@@ -1511,6 +1512,19 @@ test "a booking that races a report in its day-part never outlasts that attempt"
     expect reported == "OK unresolved morning,afternoon"
     expect send("sue", "HISTORY e1")
       == "OK 1 unresolved morning,afternoon\nno_answer 2030-05-01 evening ann"
+  })
+}
+
+test "a booking that races a failure in another day-part stands, whichever comes first" {
+  with_elm_open_to_ann(() => {
+    _ = simulate(
+      only: [],
+      () => tasks.all(
+        () => book("e1", "evening"),
+        () => send("ann", "REPORT e1 no_answer 2030-05-01 morning"),
+      ),
+    )
+    expect send("sue", "HISTORY e1") == "OK 1 unresolved evening\nno_answer 2030-05-01 morning ann"
   })
 }
 

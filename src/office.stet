@@ -72,12 +72,13 @@ pub type Office {
   }
 
   // Only a load adds an address, and only a report or a booking changes one.
-  claim every method except [load, report, book, put_back, restore, restore_whole] {
+  claim every method except [load, report, book, end_booking, put_back, restore, restore_whole] {
     @keeps_addresses(old self)
   }
 
   // A booking stands until its day-part is tried, its address is resolved, or another replaces it.
-  claim every method except [book, put_back, restore, restore_whole] {
+  // end_booking only replays what an earlier build did.
+  claim every method except [book, end_booking, put_back, restore, restore_whole] {
     every id: AddressId {
       if (old self).address(id) is some(was) {
         @address(id) is some(now) and now.honors_booking_of(was)
@@ -492,7 +493,7 @@ pub fn Office.report(edit self, id: AddressId, attempt: Attempt) -> Address {
   cluster.addresses.get(id) else panic("the attempt was just recorded there")
 }
 
-// Books the address's next visit, and returns the address as it now stands.
+// Books a visit to the address, and returns the address as it now stands.
 pub fn Office.book(edit self, id: AddressId, part: DayPart) -> Address {
   claim succeeds == ((old self).address(id) is some(was) and was.allows_attempt_in(part))
   claim if succeeds {
@@ -518,6 +519,22 @@ pub fn Office.book(edit self, id: AddressId, part: DayPart) -> Address {
   cluster.book(id, part)
   if cluster.place is :queued(ticket) { @backlogs.update(ticket, cluster) }
   cluster.addresses.get(id) else panic("the booking was just made there")
+}
+
+// Ends any booking, as earlier builds did at each new attempt, and returns the address as it now
+// stands.
+pub fn Office.end_booking(edit self, id: AddressId) -> Address {
+  proved require @address(id) is not none
+
+  claim @address(id) == result and result.booking is none
+  claim result.attempts == (old self).address(id)?.attempts
+  claim every other: AddressId { other == id or @address(other) == (old self).address(other) }
+  claim identical(@queue, old @queue) and identical(@held_by, old @held_by)
+
+  edit cluster = @clusters[@cluster_of[id]]
+  cluster.end_booking(id)
+  if cluster.place is :queued(ticket) { @backlogs.update(ticket, cluster) }
+  cluster.addresses[id]
 }
 
 // It goes to the back of the queue if it has an address left to visit, and otherwise closes.
