@@ -48,3 +48,12 @@ test "a report that an earlier build logged ends a booking, unless it was refuse
   _ = apply(edit office, report)
   expect office.address(e1)?.schedule() == [:evening]
 }
+
+// The log has which commands were refused, and the server won't start if a replay disagrees.
+test "a load that an earlier build logged is still refused if it's a repeat" {
+  logged = codec.from_base64("wu6/Q2VsbaEC2F1bckJlMUgxIEVsbSBTdA==") else panic("not base64")
+  load = bytes.try_decode<Command>(logged) else panic("unreadable command")
+  var office = Office.new()
+  expect apply(edit office, load) is :loaded
+  expect apply(edit office, load) fails :cluster_exists
+}
