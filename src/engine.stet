@@ -10,15 +10,18 @@ import ./office { Handout, Office, Returned }
 import ./refusal { Refusal }
 import ./shifts { DayParts, no_parts, whole_day }
 
+// A logged command has to be replayed with the result that it had, so a change of rules takes a new
+// case. Only earlier builds logged `load`, `hand_out` and `report`.
 type Command =
   | load(cluster: ClusterId, listed: NewAddresses)
-  | hand_out(to: Enumerator)                      // Only builds without shifts logged this.
-  | report(address: AddressId, attempt: Attempt)  // Only earlier builds logged this.
+  | hand_out(to: Enumerator)
+  | report(address: AddressId, attempt: Attempt)
   | give_back(cluster: ClusterId, from: Enumerator)
   | recall(cluster: ClusterId, from: Enumerator)
   | hand_out_for_shift(to: Enumerator, shift: DayParts, ahead: DayParts)
   | book(address: AddressId, part: DayPart)
   | report_honoring_booking(address: AddressId, attempt: Attempt)
+  | load_or_confirm(cluster: ClusterId, listed: NewAddresses)
 
 // Earlier builds logged recalls as take_back too, and took no reports after them.
 Command is Bytes { give_back as "take_back" }
@@ -58,7 +61,8 @@ fn apply(edit office: Office, command: Command) -> Answer {
   claim before Office.end_booking(_, ended) { command is :report(id, _) and id == ended }
 
   match command {
-    :load(cluster, listed) => {
+    :load(cluster, _) if office.cluster(cluster) is not none => fail Refusal.cluster_exists
+    :load(cluster, listed) | :load_or_confirm(cluster, listed) => {
       office.load(cluster, listed)
       :loaded
     }
@@ -100,7 +104,7 @@ pub fn run(folder: Path, serve: concurrent fn() fails error.Error) {
 // ## Office's methods, as a connection calls them
 
 pub fn load(cluster: ClusterId, listed: NewAddresses) {
-  :loaded = state_machine.execute(Engine, :load(cluster, listed)) else mismatched()
+  :loaded = state_machine.execute(Engine, :load_or_confirm(cluster, listed)) else mismatched()
 }
 
 pub fn hand_out(name: Enumerator, shift: DayParts, ahead: DayParts) -> Handout? {
