@@ -1107,6 +1107,53 @@ test "a repeated load leaves a cluster where it is, with its reports and booking
   })
 }
 
+// ## Open clusters
+
+test "a supervisor finds the cluster that went to a silent handheld, and recalls it" {
+  with_server(() => {
+    sign_in(everyone)
+    expect send("ann", "NEXT") == ""
+    expect send("sue", load_elm) == "OK"
+    expect send("sue", "WAITING\nDUE") == "OK 0\nOK 3\nmorning 0 0\nafternoon 0 0\nevening 0 0"
+    expect send("sue", "OPEN") == "OK 1\nann elm"
+    expect send("sue", "RECALL elm ann\nOPEN") == "OK queued\nOK 0"
+  })
+}
+
+test "OPEN lists the open clusters by their holders' names, and only for a supervisor" {
+  with_elm_loaded(() => {
+    expect send("sue", "OPEN") == "OK 0"
+    load_oak()
+    expect send("bob", "NEXT").starts_with("OK 2 elm\n")
+    expect send("ann", "NEXT") == all_of_oak
+    expect send("sue", "OPEN") == "OK 2\nann oak\nbob elm"
+    expect send("ann", "OPEN") == "ERR forbidden"
+    reply = write_bytes("sue", "OPEN ann\n", 1s)
+    expect reply.bytes() == "ERR bad_request\n" and reply.is_closed()
+  })
+}
+
+test "OPEN lists a cluster that has nothing left to visit, and whose holder has no token" {
+  with_elm_loaded(() => {
+    load_oak()
+    expect send("bob", "NEXT").starts_with("OK 2 elm\n")
+    for address in ["e1", "e2"] {
+      expect send("bob", "REPORT {address} vacant 2030-05-01 morning") == "OK resolved"
+    }
+
+    expect send("ann", "NEXT") == all_of_oak
+    expect send("sue", "RECALL oak ann") == "OK queued"
+
+    send_sigterm()
+    start(["ENUMERATORS=ann:{token_of("ann")}"])
+    reconnect(["sue"])
+    expect send("bob again", "HELLO {token_of("bob")}") == "ERR bad_token"
+    expect send("sue", "OPEN") == "OK 1\nbob elm"
+    expect send("sue", "RECALL elm bob") == "OK closed"
+    expect send("sue", "OPEN") == "OK 0"
+  })
+}
+
 // ## Races
 
 test "handhelds that ask at once are served in the order that the supervisor is shown" {
