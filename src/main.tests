@@ -1714,7 +1714,7 @@ test "every reply and the line agree with the model, through drops and restarts"
       take_step(edit model, edit rng)
       if model.serve_line() is some((name, handout)) { expect receive("{name}") == handout }
       expect waiting_reply() == model.waiting()
-      expect send("sue", "DUE") == model.due()
+      expect send("sue", "DUE\nOPEN") == "{model.due()}\n{model.open()}"
     }
 
     expect_same_records(model)

@@ -116,6 +116,12 @@ pub fn ServerModel.history(self, id: AddressId) -> Text {
   )
 }
 
+// A space comes before any byte of a name, so sorting the lines sorts the names.
+pub fn ServerModel.open(self) -> Text {
+  lines = @office.open.map(((name, cluster)) => "{name} {cluster}")
+  with_lines("OK {lines.size}", lines.sorted())
+}
+
 pub fn ServerModel.due(self) -> Text {
   with_lines("OK 3", DayPart.all.map(part => {
     (clusters, addresses) = @office.tally(part)
