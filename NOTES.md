@@ -20,6 +20,7 @@ None.
 14. A booking makes no difference to which reports are accepted, and moves no cluster.
 15. A load gets `OK` only if that cluster then has exactly the addresses and streets that it listed, and repeating it changes nothing.
 16. A booking stands until its day-part is tried, its address is resolved, or another `BOOK` replaces it.
+17. `OPEN` lists every open cluster once, with its holder, and no other.
 
 ## Other rules
 - A cluster that's first loaded, returned by its holder or recalled joins the back of the queue, even if nothing was tried.

@@ -47,6 +47,7 @@ Requests and replies are lines of UTF-8. A connection begins with `HELLO token`.
 | Supervisor | `HISTORY address` | `OK n status`, and a schedule if unresolved | `outcome day day-part name` |
 | Supervisor | `WAITING` | `OK n` | `name since`, and the shift if one was named, first in line first |
 | Supervisor | `DUE`, for the work in the queue | `OK 3` | `day-part clusters addresses`, from morning to evening |
+| Supervisor | `OPEN`, for the clusters that enumerators have | `OK n` | `name cluster`, in byte order of the names |
 | Supervisor | `RECALL cluster name`, for a lost handheld | `OK queued`, or `OK closed` if no address is left to visit | |
 | Supervisor | `BOOK address day-part`, for when the household is home | `OK unresolved day-part` | |
 | Enumerator | `NEXT`, `NEXT shift` or `NEXT shift seconds`, which waits until a cluster fits | `OK n cluster`, or `ERR no_work` once the seconds are up | `address schedule street` |
@@ -57,6 +58,7 @@ Requests and replies are lines of UTF-8. A connection begins with `HELLO token`.
 - A **status** is `unresolved`, `resolved` or `proxy`.
 - The **outcomes** `interviewed` and `vacant` resolve an address. `no_answer` and `refused` are failed attempts.
 - A **day** is written YYYY-MM-DD. IDs and names are 1 to 64 of `a-z`, `0-9`, `-`, `_` and `.`, and a street has up to 200 bytes, with no tabs, other control characters or marks of text direction.
+- A cluster is **open** from its handout until it's returned or recalled. `OPEN` lists it even if it has nothing left to visit, or its holder no longer has a token.
 - A cluster has 1 to 1,000 addresses, and the office up to a million. With the longest IDs and streets, a full office needs 3 GB of memory, and a snapshot holds up replies for some seconds.
 
 A refused request gets `ERR` and a word from src/refusal.stet, and changes nothing. Three other errors close the connection: `bad_token`, `bad_request` and `unavailable`.
@@ -114,6 +116,7 @@ A handheld that looks lost may only have lost its signal. So an enumerator from 
 - A **booking** is accepted exactly when the address is loaded and unresolved, and the day-part is untried. It replaces that address's booking, and changes no history, no other address and no cluster's place. It never changes which reports are accepted.
 - A booking stands until its day-part is tried, its address is resolved, or another `BOOK` replaces it. The one exception is a report that's replayed from an earlier build's log. That today's reports aren't logged as that kind, and that a replayed one ends the booking as it did then, is only tested.
 - No load, handout, report, recall, return or booking reorders the rest of the queue, or changes another enumerator's open cluster.
+- The list for **`OPEN`** has every open cluster once, with its holder, and no other, in byte order of the names.
 - The counts for **`DUE`** are exactly the queued clusters that fit each day-part, and their addresses that are due in it. The office says that a shift has work exactly when a queued cluster fits it.
 
 **Of every command and query on those records,** in src/engine.stet: a refused command changes nothing, and none panics unless clusters have been queued 2^56 times.
@@ -122,7 +125,7 @@ These stop at the records. An address there is its ID, so a household that's loa
 
 That a request is read rightly and reaches the right command, with the shift or day-part that it named, is only tested, as is that the reply says what the office answered. So is the word for each refusal, apart from `cluster_exists` and `not_held` above. A valid request can still get `unavailable` if the disk or memory is short, and a large one can lose its connection if memory is.
 
-**Of who may do what,** in src/staff.stet and src/talk.stet: a connection reaches the office only after its token has been accepted, and then as the token's owner, in that token's role. Only a supervisor's request loads addresses, recalls, books, or shows a cluster, a history, the queue's counts or the line. Only an enumerator's takes a cluster or reports, and they take, report and return only in their own name. That each list of tokens is read for the right role, that a good token is accepted, and that a permitted request becomes the right command, is only tested. Checking the token itself is left to Stet's library.
+**Of who may do what,** in src/staff.stet and src/talk.stet: a connection reaches the office only after its token has been accepted, and then as the token's owner, in that token's role. Only a supervisor's request loads addresses, recalls, books, or shows a cluster, a history, the open clusters, the queue's counts or the line. Only an enumerator's takes a cluster or reports, and they take, report and return only in their own name. That each list of tokens is read for the right role, that a good token is accepted, and that a permitted request becomes the right command, is only tested. Checking the token itself is left to Stet's library.
 
 **Of the line,** in src/line.stet:
 

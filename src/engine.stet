@@ -6,7 +6,7 @@ import ./addresses { Address, Attempt, DayPart }
 import ./backlogs { Tally }
 import ./clusters { Cluster, NewAddresses, Place }
 import ./names { AddressId, ClusterId, Enumerator }
-import ./office { Handout, Office, Returned }
+import ./office { Handout, Office, OpenCluster, Returned }
 import ./refusal { Refusal }
 import ./shifts { DayParts, no_parts, whole_day }
 
@@ -38,6 +38,7 @@ type Query =
   | cluster(ClusterId)
   | address(AddressId)
   | due
+  | open_clusters
   | parts_with_work
   | open_handout(Enumerator, DayParts)
 
@@ -45,6 +46,7 @@ type Found =
   | cluster(Cluster?)
   | address(Address?)
   | due(List<(DayPart, Tally)>)
+  | open_clusters(List<OpenCluster>)
   | parts_with_work(DayParts)
   | open_handout(Handout?)
 
@@ -91,6 +93,7 @@ fn find(office: Office, query: Query) -> Found {
     :cluster(id) => :cluster(office.cluster(id))
     :address(id) => :address(office.address(id))
     :due => :due(office.due())
+    :open_clusters => :open_clusters(office.open_clusters())
     :parts_with_work => :parts_with_work(office.parts_with_work())
     :open_handout(name, shift) => :open_handout(office.open_handout(name, shift))
   }
@@ -149,6 +152,11 @@ pub fn address(id: AddressId) -> Address? {
 
 pub fn due() -> List<(DayPart, Tally)> {
   :due(found) = state_machine.look_up(Engine, :due) else mismatched()
+  found
+}
+
+pub fn open_clusters() -> List<OpenCluster> {
+  :open_clusters(found) = state_machine.look_up(Engine, :open_clusters) else mismatched()
   found
 }
 

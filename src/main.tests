@@ -1506,6 +1506,18 @@ test "a cluster that's returned and recalled at once goes out again only once" {
   })
 }
 
+test "an OPEN that races a change of hands lists the cluster once at most" {
+  with_elm_open_to_ann(() => {
+    expect send("bob", "NEXT") == ""
+    (_, listed) = simulate(
+      only: [],
+      () => tasks.all(() => send("ann", "RETURN elm"), () => send("sue", "OPEN")),
+    )
+    expect listed is "OK 1\nann elm" | "OK 0" | "OK 1\nbob elm"
+    expect send("sue", "OPEN") == "OK 1\nbob elm"
+  })
+}
+
 test "of two loads that race for an address, one is accepted and the other leaves nothing" {
   with_server(() => {
     clusters: List<Text> = ["elm", "oak"]

@@ -16,6 +16,8 @@ const max_addresses = 1_000_000
 // The work in an enumerator's open cluster that's due in their shift.
 pub data Handout { cluster: ClusterId, visits: List<Visit> }
 
+pub data OpenCluster { holder: Enumerator, cluster: ClusterId }
+
 // Where a returned cluster went, unless it had been recalled already.
 pub type Returned = moved(Place) | recalled
 
@@ -278,6 +280,25 @@ pub fn Office.due(self) -> List<(DayPart, Tally)> {
   claim every row in result { @is_tally_of(row.1, row.0) }
 
   DayPart.all.map(part => (part, @backlogs.tally(part)))
+}
+
+pub fn Office.open_clusters(self) -> List<OpenCluster> {
+  // It has every open cluster once, with its holder, and no other.
+  claim every id, cluster in @clusters {
+    if cluster.place is :open(holder) { result.has(OpenCluster { holder, cluster: id }) }
+  }
+
+  claim every row in result { @clusters.get(row.cluster)?.place == :open(row.holder) }
+  claim every later in 0..result.size {
+    every earlier in 0..later { result[earlier].cluster != result[later].cluster }
+  }
+
+  // They're in byte order of the names.
+  claim every at in 1..result.size { result[at - 1].holder.value <= result[at].holder.value }
+
+  @held_by
+    .map((holder, cluster) => OpenCluster { holder, cluster })
+    .sorted_by(row => row.holder.value[..])
 }
 
 spec fn Office.is_work_due(self, handout: Handout, shift: DayParts) -> Bool {

@@ -4,7 +4,7 @@ import ./addresses { Address, DayPart }
 import ./backlogs { Tally }
 import ./clusters { Cluster, Place }
 import ./line { Waiter }
-import ./office { Handout, Returned }
+import ./office { Handout, OpenCluster, Returned }
 
 // The first line says how many follow it.
 fn listing(details: [Text], lines: [Text]) -> Text {
@@ -73,4 +73,8 @@ pub fn waiting(waiters: [Waiter]) -> Text { listing([], waiters.map(waiter_line)
 
 pub fn due(tallies: [(DayPart, Tally)]) -> Text {
   listing([], tallies.map(((part, tally)) => "{part.name} {tally.clusters} {tally.addresses}"))
+}
+
+pub fn open_clusters(rows: [OpenCluster]) -> Text {
+  listing([], rows.map(row => "{row.holder} {row.cluster}"))
 }

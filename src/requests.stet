@@ -18,6 +18,7 @@ pub type Request =
   | book(address: AddressId, part: DayPart)
   | waiting
   | due
+  | open
   | next(shift: DayParts?, limit: Duration?)
   | report(address: AddressId, outcome: Outcome, day: time.Date, part: DayPart)
   | give_back(ClusterId)
@@ -42,6 +43,7 @@ pub fn read(edit connection: listener.Connection) -> Request {
     ["BOOK", address, part] => :book(AddressId(parse_id(address)), parse_part(part))
     ["WAITING"] => :waiting
     ["DUE"] => :due
+    ["OPEN"] => :open
     ["NEXT"] => :next(none, none)
     ["NEXT", shift] => :next(parse_shift(shift), none)
     ["NEXT", shift, seconds] => :next(parse_shift(shift), parse_limit(seconds))

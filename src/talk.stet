@@ -97,6 +97,7 @@ fn respond(edit connection: listener.Connection, caller: Caller, request: Reques
       and engine.cluster never called
       and engine.address never called
       and engine.due never called
+      and engine.open_clusters never called
       and Line.waiting never called
   }
 
@@ -117,6 +118,7 @@ fn respond(edit connection: listener.Connection, caller: Caller, request: Reques
       replies.history(engine.address(id) else fail Refusal.no_such_address)
     (:supervisor(_), :waiting) => replies.waiting(Line.waiting())
     (:supervisor(_), :due) => replies.due(engine.due())
+    (:supervisor(_), :open) => replies.open_clusters(engine.open_clusters())
     (:supervisor(_), :recall(id, name)) => replies.taken_back(engine.recall(id, name))
     (:supervisor(_), :book(id, part)) => replies.status(engine.book(id, part))
     (:enumerator(name), :give_back(id)) => replies.returned(engine.give_back(id, name))

@@ -71,6 +71,12 @@ def check_recovered(supervisor):
         supervisor.ask_listing("DUE")[1],
         ["morning 502 502000", "afternoon 503 503000", "evening 501 501000"],
     )
+    # The first five handhelds but e1 have returned their clusters, or had them recalled.
+    holders = sorted(["e1"] + HANDHELDS[5:])
+    check(
+        supervisor.ask_listing("OPEN"),
+        ([], [f"{name} {cluster_id(HANDHELDS.index(name))}" for name in holders]),
+    )
     for cluster, place in [
         (0, ["queued"]), (1, ["open", "e1"]), (3, ["closed"]), (CLUSTERS - 1, ["queued"]),
     ]:
