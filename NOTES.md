@@ -40,7 +40,7 @@ None.
 - A handheld is in line from when the server reads its `NEXT` until it's answered. So one that asks for its open cluster again, or with a limit of 0 seconds, is briefly listed as waiting.
 - A handheld that names all three day-parts has named a shift, so `WAITING` shows it.
 - A limit counts from when the server reads the `NEXT`, and is on the wait for work, not for the disk. If a queued cluster fits when the time is up, the handheld stays until it has one, or until earlier handhelds have taken all that fit.
-- A handheld loses its place in line if it disconnects, closes its sending side, signs in again or gets `unavailable`, or if the server restarts. One that drops after its turn has come keeps the cluster.
+- A handheld loses its place in line if it disconnects, closes its sending side, signs in again or gets `unavailable`, or if the server restarts. A disconnect or a close behind more than 32 KB of input may not be noticed. One that drops unnoticed, or after its turn has come, keeps the cluster that it's given.
 - A silent connection is closed after a minute, or after an hour once it has signed in. A wait for a cluster doesn't count as silence.
 - A token can be 506 bytes at most. One under 16 bytes is refused for a while once its public address has had about 30 wrong tries. A wrong short token counts as two, and a supervisor's right one as one.
 - Once memory is full, reports, bookings and handouts get `unavailable` too, and not only loads, new or repeated, until the server is given more.

@@ -65,6 +65,12 @@ A refused request gets `ERR` and a word from src/refusal.stet, and changes nothi
 
 After `unavailable` or a lost connection, the last request may or may not have been saved, so reconnect and send it again. `NEXT` returns what's left of the cluster that the enumerator already has open, and the same `REPORT` counts once. A `LOAD` that repeats a cluster exactly, with the same IDs and streets in the same order, gets `OK` and changes nothing, whatever has happened to the cluster since, and even in a full office. Any other `LOAD` under that ID gets `cluster_exists`, **which means that it wasn't loaded.** A repeated `RETURN` or `RECALL` gets `not_held`, unless the enumerator has taken that cluster again, in which case it's taken back again. A repeated `BOOK` is a new one, so it replaces any booking that was made since, and is refused if an attempt has since tried its day-part or settled the address.
 
+### Hanging up
+
+A handheld that disconnects while it waits loses its place in line, and the requests that it sent behind its `NEXT` aren't run. **That's noticed behind up to 32 KB (32,768 bytes)** sent after the `NEXT`, so send reports first.
+
+A hang-up arrives only after all that was sent before it, and the server reads only so far ahead. So beyond 32 KB it may not be seen, depending on the system's buffers. The handheld then stays in `WAITING`, and can be given a cluster, after which some of its requests may be run. The same can happen to one that goes silent without disconnecting. `OPEN` shows that cluster, which stays theirs until they reconnect and return it, or it's recalled. A handheld that stays connected loses nothing by sending more: its requests run when the wait ends.
+
 ### Shifts
 
 A **shift** is one to three different day-parts, joined by commas in any order, as in `NEXT evening,afternoon`. Plain `NEXT` means all three. An address is **due** in a shift if its schedule has one of the shift's day-parts, and a cluster **fits** a shift if it has such an address.

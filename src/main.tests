@@ -322,6 +322,29 @@ test "a handheld that hangs up leaves the line, and is given nothing" {
   })
 }
 
+// README.md says that a hang-up is noticed behind this many bytes.
+const max_backlog = 32_768
+
+const backlog_report = "REPORT e1 no_answer 2030-05-01 morning\n"
+
+// The last report may be cut off.
+fn reports_of_size(bytes: Size) -> Text {
+  backlog_report.repeat(bytes / backlog_report.size + 1).first_bytes(bytes)
+}
+
+test "a hang-up is noticed behind as many bytes of reports as README.md allows" {
+  with_elm_open_to_ann(() => {
+    expect send("bob", each("NEXT", "NEXT morning 60")) == ""
+    _ = write_bytes("bob", reports_of_size(max_backlog), 1s)
+    expect waiting_names() == ["bob"]
+    close("bob")
+    wait(1s)
+    expect send("sue", "WAITING") == "OK 0"
+    load_oak()
+    expect send("sue", "CLUSTER oak").starts_with("OK 1 queued\n")
+  })
+}
+
 test "when clusters come free together, a newcomer still doesn't pass those in line" {
   with_server(() => {
     sign_in(["sue", "ann", "bob", "cy"])
@@ -1205,7 +1228,7 @@ test "a handheld that hangs up while the disk is slow doesn't take the next one'
 // Each of these leaves a NEXT at a different stage while the disk is slow.
 type Asking = already_in_line | alone | behind_a_request | before_more_input
 
-data Plan { asking: Asking, hangs_up: Bool }
+data Plan { asking: Asking, has_backlog: Bool, hangs_up: Bool }
 
 test "wherever a slow disk holds up NEXT, only handhelds that stay get clusters" (
   plans: [Plan; 4],
@@ -1227,6 +1250,11 @@ test "wherever a slow disk holds up NEXT, only handhelds that stay get clusters"
         :before_more_input => for request in ["NEXT", "RETURN elm"] {
           expect send(name, request) == ""
         }
+      }
+
+      if plans[at].has_backlog {
+        sent = if plans[at].asking is :before_more_input { "RETURN elm\n".size } else { 0 }
+        _ = write_bytes(name, reports_of_size(max_backlog - sent), 0s)
       }
 
       if plans[at].hangs_up { close(name) }

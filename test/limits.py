@@ -1,0 +1,51 @@
+#!/usr/bin/env python3
+# Runs the built server at the limits in README.md that depend on the operating system.
+import time
+
+from harness import Client, check, run, start, stop
+
+MAX_BACKLOG = 32_768
+REPORT = b"REPORT a1 no_answer 2030-05-01 morning\n"
+
+
+def wait_for_line(supervisor, length):
+    deadline = time.monotonic() + 30
+    while len(supervisor.ask_listing("WAITING")[1]) != length:
+        if time.monotonic() > deadline:
+            raise SystemExit(f"the line never had {length} handhelds")
+
+
+def wait_with_backlog(supervisor, name, backlog):
+    handheld = Client(name)
+    handheld.send("NEXT")
+    wait_for_line(supervisor, 1)
+    handheld.socket.sendall(backlog)
+    return handheld
+
+
+def check_backlogs():
+    supervisor = start()
+    reports = REPORT * 5200  # This is 200 KB.
+
+    # Within the limit, a handheld that hangs up leaves the line.
+    handheld = wait_with_backlog(supervisor, "e0", reports[:MAX_BACKLOG])
+    handheld.replies.close()
+    handheld.socket.close()
+    wait_for_line(supervisor, 0)
+
+    # Beyond it, one that stays keeps its place, and loses no request.
+    handheld = wait_with_backlog(supervisor, "e1", reports)
+    check(supervisor.ask("LOAD ash 1", "a1 1 Ash St"), "OK")
+    check(handheld.listing()[0], ["ash"])
+    for _ in range(reports.count(REPORT)):
+        check(handheld.line(), "OK unresolved afternoon,evening")
+
+    check(supervisor.ask_listing("OPEN"), ([], ["e1 ash"]))
+    stop()
+
+
+def main():
+    check_backlogs()
+
+
+run(main)
