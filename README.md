@@ -11,6 +11,8 @@ A TCP server for a census field office. Supervisors load nonresponding addresses
 
 Outside a demo, make each token from 16 random bytes. The server has no TLS, so put it behind a VPN or a TLS proxy. It stops on SIGTERM. After a crash, start the same build once before you upgrade. Copy the data too, since an earlier build may refuse what a later one has saved.
 
+**There's room for about 3,000 enumerators.** Linux limits the value of `ENUMERATORS`, and that of `SUPERVISORS`, to 131,059 bytes, if its pages are the usual 4 KB. Each person takes the length of their name and their token, and two bytes more. So 3,360 fit with 10-character names and 27-character tokens, and 2,978 with 32-character tokens. With more, the server can't be launched: "Argument list too long".
+
 Here are two connections, with `>` before what the client sends:
 
     > HELLO sue-0123456789abcdef
@@ -148,4 +150,4 @@ IDs, names and streets are checked whenever they're read, from a request or from
 
 ## What's only tested
 
-Besides what's named above: retries and reconnecting, timeouts, holding off wrong tokens, a server with no room for another connection, the limit of 1,000 addresses in a cluster, that earlier builds' data is still read, and that confirmed changes, including bookings and who may report late, survive a restart, a crash, a power loss or a bad disk. The tests compare the office, and the whole server's replies and line, with a slow model. They also race callers against each other, script handhelds that drop, and run the built server with a million addresses, with 100,000 queued clusters that fit none of 200 waiting handhelds, and until its memory is full.
+Besides what's named above: retries and reconnecting, timeouts, holding off wrong tokens, a server with no room for another connection, the limit of 1,000 addresses in a cluster, that a hang-up is noticed behind 32 KB, that earlier builds' data is still read and their logs replayed, and that confirmed changes, including bookings and who may report late, survive a restart, a crash, a power loss or a bad disk. The tests compare the office, and the whole server's replies and line, with a slow model. They also race callers against each other, script handhelds that drop, and run the built server with a million addresses, with 100,000 queued clusters that fit none of 200 waiting handhelds, with 3,360 enumerators who each have a cluster open, and until its memory is full.

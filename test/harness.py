@@ -16,6 +16,10 @@ def token(name):
     return f"{name}-0123456789abcdef"
 
 
+def roster(names):
+    return ",".join(f"{name}:{token(name)}" for name in names)
+
+
 # IDs are padded to the longest that's allowed.
 def cluster_id(cluster):
     return f"{cluster:064}"
@@ -61,9 +65,9 @@ def start(folder="data", settings={}):
         [os.environ["PROGRAM"], "--listen", f"127.0.0.1:{PORT}", "--data", folder],
         env={
             **os.environ,
-            **settings,
             "SUPERVISORS": f"sue:{token('sue')}",
-            "ENUMERATORS": ",".join(f"{name}:{token(name)}" for name in HANDHELDS),
+            "ENUMERATORS": roster(HANDHELDS),
+            **settings,
         },
         stdout=subprocess.PIPE,
         stderr=open("log", "w"),

@@ -2,9 +2,10 @@
 # Runs the built server at the limits in README.md that depend on the operating system.
 import time
 
-from harness import Client, check, run, start, stop
+from harness import Client, check, cluster_id, roster, run, start, stop, try_load
 
 MAX_BACKLOG = 32_768
+MAX_ROSTER = 131_059
 REPORT = b"REPORT a1 no_answer 2030-05-01 morning\n"
 
 
@@ -44,8 +45,26 @@ def check_backlogs():
     stop()
 
 
+# Each enumerator in the longest roster takes a cluster.
+def check_roster():
+    # These have 10 characters, and their tokens 27. The last one takes up the bytes that are left.
+    names = [f"e{number:09}" for number in reversed(range(3360))]
+    names[-1] += "-last-name"
+    check(len(roster(names)), MAX_ROSTER)
+
+    supervisor = start("roster", {"ENUMERATORS": roster(names)})
+    for cluster, name in enumerate(names):
+        check(try_load(supervisor, cluster, 1), "OK")
+        check(Client(name).ask_listing("NEXT")[0], [cluster_id(cluster)])
+
+    rows = sorted(f"{name} {cluster_id(cluster)}" for cluster, name in enumerate(names))
+    check(supervisor.ask_listing("OPEN"), ([], rows))
+    stop()
+
+
 def main():
     check_backlogs()
+    check_roster()
 
 
 run(main)
