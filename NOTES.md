@@ -4,23 +4,16 @@
 None.
 
 ## Rules that must always hold
-1. A household is never sent a visit, or has one recorded, in a day-part that was already tried for it. A booking is no exception.
+1. A household is never sent a visit, or has one recorded, in a day-part that was already tried for it.
 2. An address is marked for proxy follow-up exactly when three attempts have failed, one in each day-part, and it's then never handed out again.
-3. An address is never in more than one enumerator's open cluster.
-4. A cluster that's handed out contains only unresolved addresses.
+3. An address is never in more than one enumerator's open cluster, and `OPEN` lists every open cluster once, with its holder, and no other.
+4. A handout lists exactly those of its cluster's addresses that are due in the shift that was named, so all of them are unresolved. One from the queue has at least one.
 5. No household is forgotten: an unresolved address is always in the queue or in someone's open cluster.
-6. An attempt that the server has confirmed is never lost or counted twice, even after a crash or a retry.
-7. No handheld is left waiting while a queued cluster fits its shift, and no cluster goes to a handheld ahead of an earlier one that it fits and that's still waiting.
-8. A recall never costs a visit: until its enumerator returns the cluster, their report is recorded whenever the address is unresolved and the day-part untried.
-9. A late report never takes a cluster from its holder, or gives one to its sender.
-10. Every address in a handout is due in the shift that was named, none that's due is left off, and a cluster from the queue has at least one.
-11. A handheld that's told `no_work` has been given no cluster.
-12. While a booking stands, its address is listed in a handout only for a shift that has the booked day-part.
-13. A booking that the server has confirmed survives a restart or a crash.
-14. A booking makes no difference to which reports are accepted, and moves no cluster.
-15. A load gets `OK` only if that cluster then has exactly the addresses and streets that it listed, and repeating it changes nothing.
-16. A booking stands until its day-part is tried, its address is resolved, or another `BOOK` replaces it.
-17. `OPEN` lists every open cluster once, with its holder, and no other.
+6. A confirmed attempt or booking is never lost in a restart or a crash, and no attempt is counted twice, even after a retry.
+7. No handheld is left waiting while a queued cluster fits its shift, and no cluster goes to a handheld ahead of an earlier one that it fits and that's still waiting. One that's told `no_work` has been given no cluster.
+8. A recall never costs a visit: until its enumerator returns the cluster, their report is recorded whenever the address is unresolved and the day-part untried. Such a report never takes a cluster from its holder, or gives one to its sender.
+9. A booking stands until its day-part is tried, its address is resolved, or another `BOOK` replaces it. Meanwhile its address is listed only for a shift that has the booked day-part. It never moves a cluster, or changes which reports are accepted.
+10. A load gets `OK` only if that cluster then has exactly the addresses and streets that it listed, and repeating it changes nothing.
 
 ## Other rules
 - A cluster that's first loaded, returned by its holder or recalled joins the back of the queue, even if nothing was tried.
