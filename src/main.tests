@@ -147,6 +147,16 @@ test "a token decides who the caller is, and nothing runs without one" {
   })
 }
 
+test "a second HELLO closes its connection, and doesn't sign in the token's owner" {
+  with_elm_open_to_ann(() => {
+    expect send("bob", "NEXT evening,morning,afternoon") == ""
+    reply = write_bytes("ann", "HELLO {token_of("bob")}\n", 1s)
+    expect reply.bytes() == "ERR bad_request\n" and reply.is_closed()
+    expect waiting_reply() == "OK 1\nbob since morning,afternoon,evening"
+    expect send("sue", "OPEN") == "OK 1\nann elm"
+  })
+}
+
 test "the server won't start with a token in both roles, or a name that would break a reply" {
   with_server(() => {
     send_sigterm()
@@ -594,6 +604,18 @@ test "the earliest and latest days are recorded as reported, and read back" {
   })
 }
 
+test "February 29 is a day only in a leap year" {
+  with_elm_open_to_ann(() => {
+    expect send("ann", "REPORT e1 no_answer 2032-02-29 morning")
+      == "OK unresolved afternoon,evening"
+    reply = write_bytes("ann", "REPORT e2 no_answer 2030-02-29 morning\n", 1s)
+    expect reply.bytes() == "ERR bad_request\n" and reply.is_closed()
+    expect send("sue", "HISTORY e1")
+      == "OK 1 unresolved afternoon,evening\nno_answer 2032-02-29 morning ann"
+    expect send("sue", "HISTORY e2") == "OK 0 unresolved morning,afternoon,evening"
+  })
+}
+
 test "a street that isn't UTF-8 is refused" {
   with_server(() => {
     sign_in(["sue"])
@@ -746,6 +768,21 @@ test "a cluster that late reports finish stays open to its holder" {
     expect send("bob", "NEXT") == "OK 0 elm"
     expect send("bob", "RETURN elm") == "OK closed"
     expect send("ann", "RETURN elm") == "OK recalled"
+  })
+}
+
+test "a finished cluster closes when it's recalled, and takes late reports until it's returned" {
+  with_elm_open_to_ann(() => {
+    for address in ["e1", "e2"] {
+      expect send("ann", "REPORT {address} vacant 2030-05-01 morning") == "OK resolved"
+    }
+
+    expect send("sue", "RECALL elm ann") == "OK closed"
+    new_report = "REPORT e1 interviewed 2030-05-01 evening"
+    expect send("ann", new_report) == "ERR settled"
+    expect send("ann", "RETURN elm") == "OK recalled"
+    expect send("ann", new_report) == "ERR not_held"
+    expect send("ann", "REPORT e1 vacant 2030-05-01 morning") == "OK resolved"
   })
 }
 
@@ -1069,6 +1106,23 @@ test "a late report of a visit in another day-part leaves a booking standing" {
   })
 }
 
+test "late reports can take a booked address to proxy follow-up, which closes its queued cluster" {
+  with_elm_open_to_ann(() => {
+    expect send("sue", "RECALL elm ann") == "OK queued"
+    book("e2", "evening")
+    expect send("ann", "REPORT e1 vacant 2030-05-01 morning") == "OK resolved"
+    for part in ["morning", "afternoon"] {
+      expect send("ann", "REPORT e2 no_answer 2030-05-01 {part}") == "OK unresolved evening"
+    }
+
+    expect send("sue", "DUE") == "OK 3\nmorning 0 0\nafternoon 0 0\nevening 1 1"
+    expect send("ann", "REPORT e2 refused 2030-05-01 evening") == "OK proxy"
+    expect send("sue", "CLUSTER elm") == "OK 2 closed\ne1 resolved 1 Elm St\ne2 proxy 2 Elm St"
+    expect send("bob", "NEXT evening 0") == "ERR no_work"
+    expect send("ann", "RETURN elm") == "OK recalled"
+  })
+}
+
 test "a booking outlasts its holder's failures, until its day-part is tried or it's resolved" {
   with_elm_open_to_ann(() => {
     for address in ["e1", "e2"] { book(address, "evening") }
@@ -1113,6 +1167,18 @@ test "any other load under a cluster's ID is refused, however often it's sent" {
   })
 }
 
+test "spaces around a street don't count when a load is repeated, but case and inner ones do" {
+  with_elm_loaded(() => {
+    expect send("sue", "LOAD elm 2\ne1   1 Elm St  \ne2 2 Elm St") == "OK"
+    for street in ["1 elm St", "1  Elm St"] {
+      expect send("sue", "LOAD elm 2\ne1 {street}\ne2 2 Elm St") == "ERR cluster_exists"
+    }
+
+    expect send("sue", "CLUSTER elm")
+      == "OK 2 queued\ne1 unresolved 1 Elm St\ne2 unresolved 2 Elm St"
+  })
+}
+
 test "a repeated load leaves a cluster where it is, with its reports and bookings" {
   with_elm_open_to_ann(() => {
     expect send("ann", "REPORT e1 interviewed 2030-05-01 morning") == "OK resolved"
@@ -1153,6 +1219,22 @@ test "OPEN lists the open clusters by their holders' names, and only for a super
     expect send("ann", "OPEN") == "ERR forbidden"
     reply = write_bytes("sue", "OPEN ann\n", 1s)
     expect reply.bytes() == "ERR bad_request\n" and reply.is_closed()
+  })
+}
+
+test "OPEN puts names with digits and punctuation in byte order" {
+  with_elm_loaded(() => {
+    names = ["ab", "a_b", "a9", "a10", "a.b", "a-b", "a"]
+    send_sigterm()
+    start(["ENUMERATORS={names.map(name => "{name}:{token_of(name)}").join(",")}"])
+    reconnect(["sue"])
+    sign_in(names)
+    for number in 1..=6 {
+      expect send("sue", "LOAD c{number} 1\nm{number} {number} Main St") == "OK"
+    }
+
+    for name in names { expect send(name, "NEXT").starts_with("OK ") }
+    expect send("sue", "OPEN") == "OK 7\na c6\na-b c5\na.b c4\na10 c3\na9 c2\na_b c1\nab elm"
   })
 }
 
