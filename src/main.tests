@@ -1,7 +1,6 @@
 // These tests run the real main on a simulated network, disk and clock.
 import random
 import tasks
-import time
 import server/scenarios {
   checkpoint, close, kill, power_loss, send_sigterm, set_disk_fault, start, wait, write_bytes,
 }
@@ -9,67 +8,19 @@ import ./addresses { DayPart }
 import ./clusters { NewAddress }
 import ./model { any_attempt, any_shift }
 import ./names { AddressId, ClusterId, Enumerator, Id }
+import ./scenes/helpers {
+  Ending, book, everyone, handhelds, receive, reconnect, restart, roster_of, send, sign_in,
+  token_of, tried_elm_handout, waiting_names, waiting_reply, with_elm_loaded, with_elm_open_to_ann,
+  with_elm_tried, with_server,
+}
 import ./server_model { Asker, ServerModel, joined, street_of }
 
 with scenarios
-
-fn with_server(scenario: fn()) {
-  enumerators = ["ann", "bob", "cy", "dee"].map(name => "{name}:{token_of(name)}").join(",")
-  scenarios.run(
-    main,
-    settings: [
-      "--listen",
-      "127.0.0.1:8090",
-      "SUPERVISORS=sue:{token_of("sue")}",
-      "ENUMERATORS={enumerators}",
-    ],
-    scenario,
-  )
-}
-
-fn token_of(name: Str) -> Text { "{name}-0123456789abcdef" }
-
-// Sends a request on the named connection, which stays open, and returns what arrives in a second.
-fn send(connection: Str, request: Str) -> Text {
-  write_bytes(connection, "{request}\n", 1s).bytes().utf8_lossy().trim_end()
-}
-
-// Returns what has arrived on the named connection, or arrives in a second.
-fn receive(connection: Str) -> Text {
-  write_bytes(connection, "", 1s).bytes().utf8_lossy().trim_end()
-}
-
-// Signs each person in, on a connection with their name.
-fn sign_in(people: [Str]) {
-  for name in people {
-    expect send(name, "HELLO {token_of(name)}").ends_with(" {name}")
-  }
-}
-
-fn reconnect(people: [Str]) {
-  for name in people { close(name) }
-  sign_in(people)
-}
 
 // Loads a cluster whose addresses are named after it, as in elm1 and elm2.
 fn load_cluster(cluster: Str, size: Int) {
   lines = List.filled_by(size, index => "{cluster}{index + 1} {index + 1} {cluster} St")
   expect send("sue", "LOAD {cluster} {size}\n{lines.join("\n")}") == "OK"
-}
-
-// The names that the supervisor sees in the line.
-fn waiting_names() -> List<Text> {
-  send("sue", "WAITING").lines()[1..].map(waiter => Text(waiter.cut(' ').0))
-}
-
-// The reply to WAITING, with "since" in place of each time.
-fn waiting_reply() -> Text {
-  send("sue", "WAITING")
-    .lines()
-    .map(line => {
-      line.split(' ').map(word => if time.parse(word) is none { word } else { "since" }).join(" ")
-    })
-    .join("\n")
 }
 
 test "a cluster is loaded once, and an address is in only one" {
@@ -431,18 +382,6 @@ test "each role is refused the other's requests" {
   })
 }
 
-type Ending = killed | lost_power | stopped
-
-fn restart(ending: Ending) {
-  match ending {
-    :killed => kill()
-    :lost_power => power_loss()
-    :stopped => send_sigterm()
-  }
-
-  start([])
-}
-
 test "histories, open clusters and the queue's order all come back after a restart" {
   with_server(() => {
     sign_in(["sue", "ann", "bob", "cy"])
@@ -648,22 +587,6 @@ test "a street is passed on as it was written" {
 
 // ## Late reports
 
-fn with_elm_loaded(scenario: fn()) {
-  with_server(() => {
-    sign_in(everyone)
-    expect send("sue", "LOAD elm 2\ne1 1 Elm St\ne2 2 Elm St") == "OK"
-    scenario()
-  })
-}
-
-// Sue has loaded elm, and Ann has taken it.
-fn with_elm_open_to_ann(scenario: fn()) {
-  with_elm_loaded(() => {
-    expect send("ann", "NEXT").starts_with("OK 2 elm\n")
-    scenario()
-  })
-}
-
 test "visits that are reported after a recall are kept, and left out of the next handout" {
   with_elm_open_to_ann(() => {
     expect send("sue", "RECALL elm ann") == "OK queued"
@@ -819,24 +742,12 @@ test "whatever fails, a confirmed recall allows late reports, and a confirmed on
 
 // ## Shifts
 
-// Elm is queued. Its e1 is due in the afternoon and the evening, and its e2 only in the evening.
-fn with_elm_tried(scenario: fn()) {
-  with_elm_open_to_ann(() => {
-    for (address, part) in [("e1", "morning"), ("e2", "morning"), ("e2", "afternoon")] {
-      expect send("ann", "REPORT {address} no_answer 2030-05-01 {part}").starts_with("OK ")
-    }
-
-    expect send("ann", "RETURN elm") == "OK queued"
-    scenario()
-  })
-}
-
 fn load_oak() { expect send("sue", "LOAD oak 1\no1 1 Oak St") == "OK" }
 
 fn load_ash() { expect send("sue", "LOAD ash 1\na1 1 Ash St") == "OK" }
 
-const all_of_elm = "OK 2 elm\ne1 afternoon,evening 1 Elm St\ne2 evening 2 Elm St"
 const all_of_oak = "OK 1 oak\no1 morning,afternoon,evening 1 Oak St"
+
 const all_of_ash = "OK 1 ash\na1 morning,afternoon,evening 1 Ash St"
 
 test "a cluster from the middle of the queue stays its holder's, and the rest keep their places" {
@@ -848,7 +759,7 @@ test "a cluster from the middle of the queue stays its holder's, and the rest ke
     restart(each(Ending.all))
     reconnect(everyone)
     expect send("sue", "CLUSTER oak").starts_with("OK 1 open bob\n")
-    expect send("cy", "NEXT") == all_of_elm
+    expect send("cy", "NEXT") == tried_elm_handout
     expect send("ann", "NEXT evening") == all_of_ash
   })
 }
@@ -866,13 +777,13 @@ test "an open cluster is listed for the shift that's named, which puts no limit 
 test "a cluster goes to the longest waiter that it fits, and those passed over keep their places" {
   with_elm_tried(() => {
     expect send("ann", "NEXT morning") == ""
-    expect send("bob", "NEXT evening") == all_of_elm
+    expect send("bob", "NEXT evening") == tried_elm_handout
     expect send("cy", "NEXT evening,morning") == ""
     expect send("dee", "NEXT") == ""
     expect waiting_reply() == "OK 3\nann since morning\ncy since morning,evening\ndee since"
 
     expect send("bob", "RETURN elm") == "OK queued"
-    expect receive("cy") == all_of_elm
+    expect receive("cy") == tried_elm_handout
     load_oak()
     expect receive("ann") == all_of_oak
     expect waiting_reply() == "OK 1\ndee since"
@@ -915,7 +826,7 @@ test "a wait can last a day, and what was sent behind it runs afterward" {
     wait(10s)
     expect receive("bob") == "ERR no_work\nERR not_held"
     wait(55m, jumps: 10)
-    expect send("bob", "NEXT evening 0") == all_of_elm
+    expect send("bob", "NEXT evening 0") == tried_elm_handout
   })
 }
 
@@ -971,7 +882,7 @@ test "a malformed NEXT closes the connection, and takes nothing" {
     }
 
     expect send("sue", "CLUSTER elm").starts_with("OK 2 queued\n")
-    expect send("bob", "NEXT evening 86400") == all_of_elm
+    expect send("bob", "NEXT evening 86400") == tried_elm_handout
   })
 }
 
@@ -979,17 +890,13 @@ test "a supervisor sees how much queued work fits each day-part" {
   with_elm_tried(() => {
     load_oak()
     expect send("sue", "DUE") == "OK 3\nmorning 1 1\nafternoon 2 2\nevening 2 3"
-    expect send("bob", "NEXT evening") == all_of_elm
+    expect send("bob", "NEXT evening") == tried_elm_handout
     expect send("sue", "DUE") == "OK 3\nmorning 1 1\nafternoon 1 1\nevening 1 1"
     expect send("bob", "DUE") == "ERR forbidden"
   })
 }
 
 // ## Bookings
-
-fn book(address: Str, part: Str) {
-  expect send("sue", "BOOK {address} {part}") == "OK unresolved {part}"
-}
 
 test "a booked address is due only in its day-part, and plain NEXT still lists it" {
   with_elm_loaded(() => {
@@ -1226,7 +1133,7 @@ test "OPEN puts names with digits and punctuation in byte order" {
   with_elm_loaded(() => {
     names = ["ab", "a_b", "a9", "a10", "a.b", "a-b", "a"]
     send_sigterm()
-    start(["ENUMERATORS={names.map(name => "{name}:{token_of(name)}").join(",")}"])
+    start(["ENUMERATORS={roster_of(names)}"])
     reconnect(["sue"])
     sign_in(names)
     for number in 1..=6 {
@@ -1250,7 +1157,7 @@ test "OPEN lists a cluster that has nothing left to visit, and whose holder has 
     expect send("sue", "RECALL oak ann") == "OK queued"
 
     send_sigterm()
-    start(["ENUMERATORS=ann:{token_of("ann")}"])
+    start(["ENUMERATORS={roster_of(["ann"])}"])
     reconnect(["sue"])
     expect send("bob again", "HELLO {token_of("bob")}") == "ERR bad_token"
     expect send("sue", "OPEN") == "OK 1\nbob elm"
@@ -1752,9 +1659,8 @@ test "whatever fails, a confirmed booking is kept, and the queue's counts go by 
 
 // ## The whole server against the slow model
 
-const handhelds: List<Text> = ["ann", "bob", "cy", "dee"]
-const everyone: List<Text> = handhelds + ["sue"]
 const cluster_ids: List<ClusterId> = List.filled_by(6, number => ClusterId("c{number}"))
+
 const address_ids: List<AddressId> = List.filled_by(12, number => AddressId("a{number}"))
 
 fn pick<T: Copy>(edit rng: random.Rng, choices: [T]) -> T { choices[rng.below(choices.size)] }
