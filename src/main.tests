@@ -9,24 +9,18 @@ import ./clusters { NewAddress }
 import ./model { any_attempt, any_shift }
 import ./names { AddressId, ClusterId, Enumerator, Id }
 import ./scenes/helpers {
-  Ending, book, everyone, handhelds, receive, reconnect, restart, roster_of, send, sign_in,
-  token_of, tried_elm_handout, waiting_names, waiting_reply, with_elm_loaded, with_elm_open_to_ann,
-  with_elm_tried, with_server,
+  Ending, book, load, load_request, untried_handout, everyone, handhelds, receive, reconnect,
+  restart, roster_of, send, sign_in, token_of, tried_elm_handout, waiting_names, waiting_reply,
+  with_elm_loaded, with_elm_open_to_ann, with_elm_tried, with_server,
 }
 import ./server_model { Asker, ServerModel, joined, street_of }
 
 with scenarios
 
-// Loads a cluster whose addresses are named after it, as in elm1 and elm2.
-fn load_cluster(cluster: Str, size: Int) {
-  lines = List.filled_by(size, index => "{cluster}{index + 1} {index + 1} {cluster} St")
-  expect send("sue", "LOAD {cluster} {size}\n{lines.join("\n")}") == "OK"
-}
-
 test "a cluster is loaded once, and an address is in only one" {
   with_server(() => {
     sign_in(["sue"])
-    expect send("sue", "LOAD elm 2\ne1 1 Elm St\ne2 2 Elm St") == "OK"
+    load("elm", 2)
     expect send("sue", "LOAD elm 1\ne3 3 Elm St") == "ERR cluster_exists"
     expect send("sue", "LOAD oak 2\no1 1 Oak St\ne2 2 Elm St") == "ERR duplicate_address"
     expect send("sue", "LOAD oak 2\no1 1 Oak St\no1 1 Oak St") == "ERR duplicate_address"
@@ -39,7 +33,7 @@ test "a cluster is loaded once, and an address is in only one" {
 test "a loaded cluster survives a power failure" {
   with_server(() => {
     sign_in(["sue"])
-    expect send("sue", "LOAD elm 1\ne1 1 Elm St") == "OK"
+    load("elm", 1)
     power_loss()
     start([])
     reconnect(["sue"])
@@ -69,32 +63,32 @@ test "a malformed request closes the connection, and what follows it isn't run" 
     ]
     for request in malformed {
       sign_in(["sue"])
-      reply = write_bytes("sue", "{request}\nLOAD oak 1\no1 1 Oak St\n", 1s)
+      reply = write_bytes("sue", "{request}\n{load_request("oak", 1)}\n", 1s)
       expect reply.bytes() == "ERR bad_request\n" and reply.is_closed()
       close("sue")
     }
 
     sign_in(["sue"])
-    expect send("sue", "LOAD oak 1\no1 1 Oak St") == "OK"
+    load("oak", 1)
   })
 }
 
 test "a token decides who the caller is, and nothing runs without one" {
   with_server(() => {
-    load = "LOAD elm 1\ne1 1 Elm St"
+    request = load_request("elm", 1)
     for (name, opening, expected) in [
       ("silent", "", "ERR bad_request\n"),
       ("guesser", "HELLO sue\n", "ERR bad_token\n"),
       ("blank", "HELLO \n", "ERR bad_token\n"),
     ] {
-      reply = write_bytes(name, "{opening}{load}\n", 1s)
+      reply = write_bytes(name, "{opening}{request}\n", 1s)
       expect reply.bytes() == expected and reply.is_closed()
     }
 
     expect send("ann", "HELLO {token_of("ann")}") == "OK enumerator ann"
-    expect send("ann", load) == "ERR forbidden"
+    expect send("ann", request) == "ERR forbidden"
     expect send("sue", "HELLO {token_of("sue")}") == "OK supervisor sue"
-    expect send("sue", load) == "OK"
+    expect send("sue", request) == "OK"
   })
 }
 
@@ -121,19 +115,19 @@ test "the server won't start with a token in both roles, or a name that would br
 test "clusters go out in the order they were loaded, and an enumerator has one at a time" {
   with_server(() => {
     sign_in(["sue", "ann", "bob"])
-    load_cluster("oak", 2)
-    load_cluster("elm", 1)
-    expect send("sue", "CLUSTER elm") == "OK 1 queued\nelm1 unresolved 1 elm St"
+    load("oak", 2)
+    load("elm", 1)
+    expect send("sue", "CLUSTER elm") == "OK 1 queued\ne1 unresolved 1 Elm St"
 
     oak = """
       OK 2 oak
-      oak1 morning,afternoon,evening 1 oak St
-      oak2 morning,afternoon,evening 2 oak St
+      o1 morning,afternoon,evening 1 Oak St
+      o2 morning,afternoon,evening 2 Oak St
       """
     expect send("ann", "NEXT") == oak
     expect send("ann", "NEXT") == oak
-    expect send("bob", "NEXT") == "OK 1 elm\nelm1 morning,afternoon,evening 1 elm St"
-    expect send("sue", "CLUSTER elm") == "OK 1 open bob\nelm1 unresolved 1 elm St"
+    expect send("bob", "NEXT") == "OK 1 elm\ne1 morning,afternoon,evening 1 Elm St"
+    expect send("sue", "CLUSTER elm") == "OK 1 open bob\ne1 unresolved 1 Elm St"
     expect send("sue", "CLUSTER ash") == "ERR no_such_cluster"
   })
 }
@@ -141,7 +135,7 @@ test "clusters go out in the order they were loaded, and an enumerator has one a
 test "enumerators who ask at once each get a different cluster" {
   with_server(() => {
     sign_in(["sue", "ann", "bob", "cy"])
-    for cluster in ["ash", "elm", "oak"] { load_cluster(cluster, 1) }
+    for cluster in ["ash", "elm", "oak"] { load(cluster, 1) }
     replies = simulate(only: [], () => tasks.map(["ann", "bob", "cy"], name => send(name, "NEXT")))
     expect replies.map(reply => reply.lines()[0]).sorted() == ["OK 1 ash", "OK 1 elm", "OK 1 oak"]
   })
@@ -150,27 +144,26 @@ test "enumerators who ask at once each get a different cluster" {
 test "attempts are recorded in the address's history, each in a new day-part" {
   with_server(() => {
     sign_in(["sue", "ann"])
-    load_cluster("elm", 2)
+    load("elm", 2)
     _ = send("ann", "NEXT")
-    expect send("sue", "HISTORY elm1") == "OK 0 unresolved morning,afternoon,evening"
+    expect send("sue", "HISTORY e1") == "OK 0 unresolved morning,afternoon,evening"
 
-    expect send("ann", "REPORT elm1 no_answer 2030-05-02 evening")
+    expect send("ann", "REPORT e1 no_answer 2030-05-02 evening")
       == "OK unresolved morning,afternoon"
-    expect send("ann", "REPORT elm1 no_answer 2030-05-03 evening") == "ERR repeated_day_part"
-    expect send("ann", "REPORT elm1 refused 2030-05-01 afternoon") == "OK unresolved morning"
-    expect send("ann", "REPORT elm1 no_answer 2030-05-03 morning") == "OK proxy"
-    expect send("ann", "REPORT elm1 interviewed 2030-05-04 morning") == "ERR settled"
-    expect send("ann", "REPORT elm2 interviewed 2030-05-03 morning") == "OK resolved"
+    expect send("ann", "REPORT e1 no_answer 2030-05-03 evening") == "ERR repeated_day_part"
+    expect send("ann", "REPORT e1 refused 2030-05-01 afternoon") == "OK unresolved morning"
+    expect send("ann", "REPORT e1 no_answer 2030-05-03 morning") == "OK proxy"
+    expect send("ann", "REPORT e1 interviewed 2030-05-04 morning") == "ERR settled"
+    expect send("ann", "REPORT e2 interviewed 2030-05-03 morning") == "OK resolved"
 
-    expect send("sue", "HISTORY elm1") == """
+    expect send("sue", "HISTORY e1") == """
       OK 3 proxy
       no_answer 2030-05-02 evening ann
       refused 2030-05-01 afternoon ann
       no_answer 2030-05-03 morning ann
       """
-    expect send("sue", "CLUSTER elm")
-      == "OK 2 open ann\nelm1 proxy 1 elm St\nelm2 resolved 2 elm St"
-    expect send("sue", "HISTORY elm3") == "ERR no_such_address"
+    expect send("sue", "CLUSTER elm") == "OK 2 open ann\ne1 proxy 1 Elm St\ne2 resolved 2 Elm St"
+    expect send("sue", "HISTORY e3") == "ERR no_such_address"
     expect send("ann", "NEXT") == "OK 0 elm"
   })
 }
@@ -178,8 +171,8 @@ test "attempts are recorded in the address's history, each in a new day-part" {
 test "only the enumerator who has the cluster can report, and a repeated report counts once" {
   with_server(() => {
     sign_in(["sue", "ann", "bob"])
-    load_cluster("elm", 1)
-    report = "REPORT elm1 no_answer 2030-05-01 morning"
+    load("elm", 1)
+    report = "REPORT e1 no_answer 2030-05-01 morning"
     expect send("ann", report) == "ERR not_held"
 
     _ = send("ann", "NEXT")
@@ -188,8 +181,8 @@ test "only the enumerator who has the cluster can report, and a repeated report 
     }
 
     expect send("bob", report) == "ERR not_held"
-    expect send("ann", "REPORT oak1 vacant 2030-05-01 morning") == "ERR no_such_address"
-    expect send("sue", "HISTORY elm1")
+    expect send("ann", "REPORT o1 vacant 2030-05-01 morning") == "ERR no_such_address"
+    expect send("sue", "HISTORY e1")
       == "OK 1 unresolved afternoon,evening\nno_answer 2030-05-01 morning ann"
   })
 }
@@ -197,11 +190,11 @@ test "only the enumerator who has the cluster can report, and a repeated report 
 test "a cluster that comes back is queued last, with only its unresolved addresses" {
   with_server(() => {
     sign_in(["sue", "ann", "bob"])
-    load_cluster("elm", 3)
-    load_cluster("oak", 1)
+    load("elm", 3)
+    load("oak", 1)
     _ = send("ann", "NEXT")
-    _ = send("ann", "REPORT elm1 vacant 2030-05-01 afternoon")
-    _ = send("ann", "REPORT elm2 no_answer 2030-05-01 afternoon")
+    _ = send("ann", "REPORT e1 vacant 2030-05-01 afternoon")
+    _ = send("ann", "REPORT e2 no_answer 2030-05-01 afternoon")
     expect send("bob", "RETURN elm") == "ERR not_held"
     expect send("ann", "RETURN elm") == "OK queued"
     expect send("ann", "RETURN elm") == "ERR not_held"
@@ -209,26 +202,26 @@ test "a cluster that comes back is queued last, with only its unresolved address
 
     expect send("ann", "NEXT").starts_with("OK 1 oak\n")
     expect send("bob", "NEXT")
-      == "OK 2 elm\nelm2 evening,morning 2 elm St\nelm3 morning,afternoon,evening 3 elm St"
+      == "OK 2 elm\ne2 evening,morning 2 Elm St\ne3 morning,afternoon,evening 3 Elm St"
   })
 }
 
 test "an address leaves the queue after three failed rounds, and its cluster closes" {
   with_server(() => {
     sign_in(["sue", "ann"])
-    load_cluster("elm", 1)
+    load("elm", 1)
     for (schedule, part, place) in [
       ("morning,afternoon,evening", "morning", "queued"),
       ("afternoon,evening", "afternoon", "queued"),
       ("evening", "evening", "closed"),
     ] {
-      expect send("ann", "NEXT") == "OK 1 elm\nelm1 {schedule} 1 elm St"
-      expect send("ann", "REPORT elm1 no_answer 2030-05-01 {part}").starts_with("OK ")
+      expect send("ann", "NEXT") == "OK 1 elm\ne1 {schedule} 1 Elm St"
+      expect send("ann", "REPORT e1 no_answer 2030-05-01 {part}").starts_with("OK ")
       expect send("ann", "RETURN elm") == "OK {place}"
     }
 
-    expect send("sue", "CLUSTER elm") == "OK 1 closed\nelm1 proxy 1 elm St"
-    load_cluster("oak", 1)
+    expect send("sue", "CLUSTER elm") == "OK 1 closed\ne1 proxy 1 Elm St"
+    load("oak", 1)
     expect send("ann", "NEXT").starts_with("OK 1 oak\n")
   })
 }
@@ -236,18 +229,17 @@ test "an address leaves the queue after three failed rounds, and its cluster clo
 test "a supervisor recalls a cluster from a lost handheld, which can't take it from its next holder" {
   with_server(() => {
     sign_in(["sue", "ann", "bob"])
-    load_cluster("elm", 1)
+    load("elm", 1)
     _ = send("ann", "NEXT")
-    _ = send("ann", "REPORT elm1 refused 2030-05-01 morning")
+    _ = send("ann", "REPORT e1 refused 2030-05-01 morning")
     expect send("sue", "RECALL elm ann") == "OK queued"
-    expect send("bob", "NEXT") == "OK 1 elm\nelm1 afternoon,evening 1 elm St"
+    expect send("bob", "NEXT") == "OK 1 elm\ne1 afternoon,evening 1 Elm St"
 
     expect send("sue", "RECALL elm ann") == "ERR not_held"
-    expect send("ann", "REPORT elm1 refused 2030-05-01 morning")
-      == "OK unresolved afternoon,evening"
-    expect send("ann", "REPORT elm1 vacant 2030-05-01 evening") == "OK resolved"
+    expect send("ann", "REPORT e1 refused 2030-05-01 morning") == "OK unresolved afternoon,evening"
+    expect send("ann", "REPORT e1 vacant 2030-05-01 evening") == "OK resolved"
     expect send("ann", "RETURN elm") == "OK recalled"
-    expect send("sue", "CLUSTER elm") == "OK 1 open bob\nelm1 resolved 1 elm St"
+    expect send("sue", "CLUSTER elm") == "OK 1 open bob\ne1 resolved 1 Elm St"
   })
 }
 
@@ -260,13 +252,13 @@ test "handhelds wait for as long as it takes, and are served in the order that t
     wait(3h)
     reconnect(["sue"])
     expect waiting_names() == ["cy", "ann", "bob"]
-    load_cluster("elm", 1)
-    expect receive("cy") == "OK 1 elm\nelm1 morning,afternoon,evening 1 elm St"
+    load("elm", 1)
+    expect receive("cy") == untried_handout("elm", 1)
 
     // Cy can't take it straight back, past those who were waiting.
-    expect send("cy", "REPORT elm1 refused 2030-05-01 evening\nRETURN elm\nNEXT")
+    expect send("cy", "REPORT e1 refused 2030-05-01 evening\nRETURN elm\nNEXT")
       == "OK unresolved morning,afternoon\nOK queued"
-    expect receive("ann") == "OK 1 elm\nelm1 morning,afternoon 1 elm St"
+    expect receive("ann") == "OK 1 elm\ne1 morning,afternoon 1 Elm St"
     expect waiting_names() == ["bob", "cy"]
   })
 }
@@ -278,7 +270,7 @@ test "a handheld that hangs up leaves the line, and is given nothing" {
     close("ann")
     wait(1s)
     expect waiting_names() == ["bob"]
-    load_cluster("elm", 1)
+    load("elm", 1)
     expect receive("bob").starts_with("OK 1 elm\n")
   })
 }
@@ -301,7 +293,7 @@ test "a hang-up is noticed behind as many bytes of reports as README.md allows" 
     close("bob")
     wait(1s)
     expect send("sue", "WAITING") == "OK 0"
-    load_oak()
+    load("oak", 1)
     expect send("sue", "CLUSTER oak").starts_with("OK 1 queued\n")
   })
 }
@@ -313,7 +305,7 @@ test "when clusters come free together, a newcomer still doesn't pass those in l
     replies = simulate(
       only: [],
       () => tasks.all(
-        () => send("sue", "LOAD elm 1\ne1 1 Elm St\nLOAD oak 1\no1 1 Oak St"),
+        () => send("sue", "{load_request("elm", 1)}\n{load_request("oak", 1)}"),
         () => send("cy", "NEXT"),
       ),
     )
@@ -345,7 +337,7 @@ test "a handheld that signs in again replaces its old connection, in the line to
     expect write_bytes("ann", "", 1s).is_closed()
     expect waiting_names() == ["bob", "ann"]
 
-    for cluster in ["elm", "oak"] { load_cluster(cluster, 1) }
+    for cluster in ["elm", "oak"] { load(cluster, 1) }
     expect receive("bob").starts_with("OK 1 elm\n")
     expect receive("ann again").starts_with("OK 1 oak\n")
   })
@@ -358,11 +350,11 @@ test "a handheld that reconnects just as a cluster comes free gets that cluster"
     (_, reply) = simulate(
       only: [],
       () => tasks.all(
-        () => send("sue", "LOAD elm 1\ne1 1 Elm St"),
+        () => send("sue", load_request("elm", 1)),
         () => send("ann again", "HELLO {token_of("ann")}\nNEXT"),
       ),
     )
-    expect reply == "OK enumerator ann\nOK 1 elm\ne1 morning,afternoon,evening 1 Elm St"
+    expect reply == "OK enumerator ann\n{untried_handout("elm", 1)}"
     expect waiting_names().is_empty()
   })
 }
@@ -370,13 +362,13 @@ test "a handheld that reconnects just as a cluster comes free gets that cluster"
 test "each role is refused the other's requests" {
   with_server(() => {
     sign_in(["sue", "ann"])
-    load_cluster("elm", 1)
+    load("elm", 1)
     _ = send("ann", "NEXT")
-    for request in ["CLUSTER elm", "HISTORY elm1", "WAITING", "DUE", "RECALL elm ann"] {
+    for request in ["CLUSTER elm", "HISTORY e1", "WAITING", "DUE", "RECALL elm ann"] {
       expect send("ann", request) == "ERR forbidden"
     }
 
-    for request in ["NEXT", "NEXT evening", "REPORT elm1 vacant 2030-05-01 morning", "RETURN elm"] {
+    for request in ["NEXT", "NEXT evening", "REPORT e1 vacant 2030-05-01 morning", "RETURN elm"] {
       expect send("sue", request) == "ERR forbidden"
     }
   })
@@ -385,17 +377,17 @@ test "each role is refused the other's requests" {
 test "histories, open clusters and the queue's order all come back after a restart" {
   with_server(() => {
     sign_in(["sue", "ann", "bob", "cy"])
-    for cluster in ["elm", "oak", "ash"] { load_cluster(cluster, 1) }
+    for cluster in ["elm", "oak", "ash"] { load(cluster, 1) }
     for name in ["ann", "bob"] { _ = send(name, "NEXT") }
-    _ = send("ann", "REPORT elm1 refused 2030-05-01 evening")
+    _ = send("ann", "REPORT e1 refused 2030-05-01 evening")
     expect send("ann", "RETURN elm") == "OK queued"
 
     restart(each(Ending.all))
     reconnect(["sue", "ann", "bob", "cy"])
-    expect send("sue", "HISTORY elm1")
+    expect send("sue", "HISTORY e1")
       == "OK 1 unresolved morning,afternoon\nrefused 2030-05-01 evening ann"
     expect send("cy", "NEXT").starts_with("OK 1 ash\n")
-    expect send("ann", "NEXT") == "OK 1 elm\nelm1 morning,afternoon 1 elm St"
+    expect send("ann", "NEXT") == "OK 1 elm\ne1 morning,afternoon 1 Elm St"
     expect send("bob", "NEXT").starts_with("OK 1 oak\n")
   })
 }
@@ -403,7 +395,7 @@ test "histories, open clusters and the queue's order all come back after a resta
 test "a cluster isn't handed out unless that can be saved" {
   with_server(() => {
     sign_in(["sue", "ann", "bob"])
-    load_cluster("elm", 1)
+    load("elm", 1)
     set_disk_fault(:full)
     reply = write_bytes("ann", "NEXT\n", 30s)
     expect reply.bytes() == "ERR unavailable\n" and reply.is_closed()
@@ -419,27 +411,27 @@ test "a cluster isn't handed out unless that can be saved" {
 test "whatever fails, a confirmed attempt is kept, and a retry doesn't count it twice" {
   with_server(() => {
     sign_in(["sue", "ann"])
-    load_cluster("elm", 1)
+    load("elm", 1)
     _ = send("ann", "NEXT")
-    report = "REPORT elm1 no_answer 2030-05-01 morning"
+    report = "REPORT e1 no_answer 2030-05-01 morning"
     history = "OK 1 unresolved afternoon,evening\nno_answer 2030-05-01 morning ann"
     reply = simulate(() => send("ann", report))
 
     reconnect(["sue", "ann"])
-    if reply.starts_with("OK") { expect send("sue", "HISTORY elm1") == history }
+    if reply.starts_with("OK") { expect send("sue", "HISTORY e1") == history }
     expect send("ann", report) == "OK unresolved afternoon,evening"
 
     power_loss()
     start([])
     reconnect(["sue"])
-    expect send("sue", "HISTORY elm1") == history
+    expect send("sue", "HISTORY e1") == history
   })
 }
 
 test "whatever fails as a cluster changes hands, exactly one enumerator ends up with it" {
   with_server(() => {
     sign_in(["sue", "ann", "bob", "cy"])
-    load_cluster("elm", 1)
+    load("elm", 1)
     handout = send("ann", "NEXT")
     for name in ["bob", "cy"] { expect send(name, "NEXT") == "" }
     (returned, to_bob, to_cy) =
@@ -462,13 +454,12 @@ test "whatever fails, a load is all or nothing, and a confirmed one reaches the 
   with_server(() => {
     sign_in(["sue", "ann"])
     expect send("ann", "NEXT") == ""
-    reply = simulate(() => send("sue", load_elm))
+    reply = simulate(() => send("sue", load_request("elm", 2)))
 
     reconnect(["sue", "ann"])
     if reply == "OK" { expect send("sue", "CLUSTER elm").starts_with("OK 2 ") }
-    expect send("sue", load_elm) == "OK"
-    expect send("ann", "NEXT")
-      == "OK 2 elm\ne1 morning,afternoon,evening 1 Elm St\ne2 morning,afternoon,evening 2 Elm St"
+    load("elm", 2)
+    expect send("ann", "NEXT") == untried_handout("elm", 2)
   })
 }
 
@@ -477,7 +468,7 @@ test "the line keeps its order while syncs fail, and moves again once they work"
     sign_in(["sue", "ann", "bob"])
     for name in ["bob", "ann"] { expect send(name, "NEXT") == "" }
     set_disk_fault(:error)
-    expect send("sue", "LOAD elm 1\ne1 1 Elm St") == ""
+    expect send("sue", load_request("elm", 1)) == ""
     wait(2m)
 
     set_disk_fault(:ok)
@@ -493,23 +484,23 @@ test "a request that's cut off isn't run, even if what arrived would be one" {
     sign_in(["sue", "ann"])
     _ = write_bytes("sue", each("LOAD oak 2\no1 1 Oak St\n", "LOAD oak 1\no1 1 Oak"), 1s)
     reconnect(["sue"])
-    load_cluster("elm", 1)
+    load("elm", 1)
     _ = send("ann", "NEXT")
     _ = write_bytes("ann", "RETURN elm", 1s)
     close("ann")
     wait(1s)
     expect send("sue", "CLUSTER oak\nHISTORY o1\nCLUSTER elm")
-      == "ERR no_such_cluster\nERR no_such_address\nOK 1 open ann\nelm1 unresolved 1 elm St"
+      == "ERR no_such_cluster\nERR no_such_address\nOK 1 open ann\ne1 unresolved 1 Elm St"
   })
 }
 
 test "requests that were left on a replaced connection aren't run" {
   with_server(() => {
     sign_in(["sue", "ann"])
-    load_cluster("elm", 1)
+    load("elm", 1)
     _ = send("ann", "NEXT")
     set_disk_fault(:slow(5s))
-    expect send("ann", "REPORT elm1 refused 2030-05-01 morning\nRETURN elm") == ""
+    expect send("ann", "REPORT e1 refused 2030-05-01 morning\nRETURN elm") == ""
     expect send("ann again", "HELLO {token_of("ann")}") == "OK enumerator ann"
     set_disk_fault(:ok)
     wait(10s)
@@ -520,11 +511,11 @@ test "requests that were left on a replaced connection aren't run" {
 test "a handheld that stops reading doesn't hold up the line" {
   with_server(() => {
     sign_in(["sue", "ann", "bob"])
-    load_cluster("elm", 100)
+    load("elm", 100)
     _ = write_bytes("ann", "NEXT\n".repeat(200), 0s)
     wait(1s)
     expect send("bob", "NEXT") == ""
-    load_cluster("oak", 1)
+    load("oak", 1)
     expect receive("bob").starts_with("OK 1 oak\n")
   })
 }
@@ -532,13 +523,13 @@ test "a handheld that stops reading doesn't hold up the line" {
 test "the earliest and latest days are recorded as reported, and read back" {
   with_server(() => {
     sign_in(["sue", "ann"])
-    load_cluster("elm", 1)
+    load("elm", 1)
     _ = send("ann", "NEXT")
-    _ = send("ann", "REPORT elm1 refused 9999-12-31 morning")
-    _ = send("ann", "REPORT elm1 refused 0000-01-01 evening")
+    _ = send("ann", "REPORT e1 refused 9999-12-31 morning")
+    _ = send("ann", "REPORT e1 refused 0000-01-01 evening")
     restart(each(Ending.all))
     reconnect(["sue"])
-    expect send("sue", "HISTORY elm1")
+    expect send("sue", "HISTORY e1")
       == "OK 2 unresolved afternoon\nrefused 9999-12-31 morning ann\nrefused 0000-01-01 evening ann"
   })
 }
@@ -600,7 +591,7 @@ test "visits that are reported after a recall are kept, and left out of the next
 
 test "a queued cluster that late reports finish leaves the queue, and the rest keep their order" {
   with_elm_open_to_ann(() => {
-    expect send("sue", "LOAD oak 1\no1 1 Oak St\nRECALL elm ann\nLOAD ash 1\na1 1 Ash St")
+    expect send("sue", "{load_request("oak", 1)}\nRECALL elm ann\n{load_request("ash", 1)}")
       == "OK\nOK queued\nOK"
     expect send("ann", "REPORT e1 interviewed 2030-05-01 morning") == "OK resolved"
     expect send("ann", "REPORT e2 vacant 2030-05-01 morning") == "OK resolved"
@@ -644,7 +635,7 @@ test "only the enumerator it was recalled from reports late, and only until they
 
 test "late reports last through other recalls and a restart, for several enumerators" {
   with_elm_open_to_ann(() => {
-    expect send("sue", "LOAD oak 1\no1 1 Oak St\nRECALL elm ann") == "OK\nOK queued"
+    expect send("sue", "{load_request("oak", 1)}\nRECALL elm ann") == "OK\nOK queued"
     for (name, cluster) in [("ann", "oak"), ("bob", "elm")] {
       expect send(name, "NEXT").lines()[0].ends_with(" {cluster}")
       expect send("sue", "RECALL {cluster} {name}") == "OK queued"
@@ -711,7 +702,7 @@ test "a finished cluster closes when it's recalled, and takes late reports until
 
 test "returning a recalled cluster leaves the enumerator's new one open" {
   with_elm_open_to_ann(() => {
-    expect send("sue", "LOAD oak 1\no1 1 Oak St\nRECALL elm ann") == "OK\nOK queued"
+    expect send("sue", "{load_request("oak", 1)}\nRECALL elm ann") == "OK\nOK queued"
     oak = send("ann", "NEXT")
     expect oak.starts_with("OK 1 oak\n")
     expect send("ann", "RETURN elm") == "OK recalled"
@@ -742,25 +733,17 @@ test "whatever fails, a confirmed recall allows late reports, and a confirmed on
 
 // ## Shifts
 
-fn load_oak() { expect send("sue", "LOAD oak 1\no1 1 Oak St") == "OK" }
-
-fn load_ash() { expect send("sue", "LOAD ash 1\na1 1 Ash St") == "OK" }
-
-const all_of_oak = "OK 1 oak\no1 morning,afternoon,evening 1 Oak St"
-
-const all_of_ash = "OK 1 ash\na1 morning,afternoon,evening 1 Ash St"
-
 test "a cluster from the middle of the queue stays its holder's, and the rest keep their places" {
   with_elm_tried(() => {
-    load_oak()
-    load_ash()
-    expect send("bob", "NEXT morning") == all_of_oak
+    load("oak", 1)
+    load("ash", 1)
+    expect send("bob", "NEXT morning") == untried_handout("oak", 1)
 
     restart(each(Ending.all))
     reconnect(everyone)
     expect send("sue", "CLUSTER oak").starts_with("OK 1 open bob\n")
     expect send("cy", "NEXT") == tried_elm_handout
-    expect send("ann", "NEXT evening") == all_of_ash
+    expect send("ann", "NEXT evening") == untried_handout("ash", 1)
   })
 }
 
@@ -784,8 +767,8 @@ test "a cluster goes to the longest waiter that it fits, and those passed over k
 
     expect send("bob", "RETURN elm") == "OK queued"
     expect receive("cy") == tried_elm_handout
-    load_oak()
-    expect receive("ann") == all_of_oak
+    load("oak", 1)
+    expect receive("ann") == untried_handout("oak", 1)
     expect waiting_reply() == "OK 1\ndee since"
   })
 }
@@ -807,14 +790,14 @@ test "a wait ends with no_work at its limit, and the connection can ask again" {
     }
 
     expect send("sue", "WAITING") == "OK 0"
-    load_oak()
+    load("oak", 1)
     expect send("sue", "CLUSTER oak").starts_with("OK 1 queued\n")
-    expect send("bob", "NEXT morning 0") == all_of_oak
+    expect send("bob", "NEXT morning 0") == untried_handout("oak", 1)
 
     expect send("cy", "NEXT morning 60") == ""
-    load_ash()
+    load("ash", 1)
     expect send("sue", "WAITING") == "OK 0"
-    expect receive("cy") == all_of_ash
+    expect receive("cy") == untried_handout("ash", 1)
   })
 }
 
@@ -845,8 +828,8 @@ test "a late report can end a cluster's fit, and it keeps its place for other sh
   with_elm_tried(() => {
     expect send("bob", "NEXT afternoon").starts_with("OK 1 elm\n")
     expect send("sue", "RECALL elm bob") == "OK queued"
-    load_oak()
-    load_ash()
+    load("oak", 1)
+    load("ash", 1)
     expect send("bob", "REPORT e1 refused 2030-05-01 afternoon") == "OK unresolved evening"
     due = "OK 3\nmorning 2 2\nafternoon 2 2\nevening 3 4"
     expect send("sue", "DUE") == due
@@ -854,7 +837,7 @@ test "a late report can end a cluster's fit, and it keeps its place for other sh
     restart(each(Ending.all))
     reconnect(everyone)
     expect send("sue", "DUE") == due
-    expect send("cy", "NEXT afternoon") == all_of_oak
+    expect send("cy", "NEXT afternoon") == untried_handout("oak", 1)
     expect send("ann", "NEXT evening") == "OK 2 elm\ne1 evening 1 Elm St\ne2 evening 2 Elm St"
   })
 }
@@ -888,7 +871,7 @@ test "a malformed NEXT closes the connection, and takes nothing" {
 
 test "a supervisor sees how much queued work fits each day-part" {
   with_elm_tried(() => {
-    load_oak()
+    load("oak", 1)
     expect send("sue", "DUE") == "OK 3\nmorning 1 1\nafternoon 2 2\nevening 2 3"
     expect send("bob", "NEXT evening") == tried_elm_handout
     expect send("sue", "DUE") == "OK 3\nmorning 1 1\nafternoon 1 1\nevening 1 1"
@@ -947,11 +930,11 @@ test "a booking that makes a cluster fit a waiting handheld sends it out at once
 test "bookings and their cluster's place in the queue come back after a restart" {
   with_elm_loaded(() => {
     for address in ["e1", "e2"] { book(address, "evening") }
-    load_oak()
-    load_ash()
+    load("oak", 1)
+    load("ash", 1)
     restart(each(Ending.all))
     reconnect(["bob"])
-    expect send("bob", "NEXT afternoon") == all_of_oak
+    expect send("bob", "NEXT afternoon") == untried_handout("oak", 1)
 
     restart(:stopped)
     reconnect(["ann"])
@@ -1044,29 +1027,27 @@ test "a booking outlasts its holder's failures, until its day-part is tried or i
 
 // ## Repeated loads
 
-const load_elm = "LOAD elm 2\ne1 1 Elm St\ne2 2 Elm St"
-
 test "a load that's repeated gets OK, and queues nothing more" {
   with_elm_loaded(() => {
-    load_oak()
-    expect send("sue", load_elm) == "OK"
+    load("oak", 1)
+    load("elm", 2)
     expect send("sue", "DUE") == "OK 3\nmorning 2 3\nafternoon 2 3\nevening 2 3"
     expect send("ann", "NEXT").starts_with("OK 2 elm\n")
-    expect send("bob", "NEXT") == all_of_oak
+    expect send("bob", "NEXT") == untried_handout("oak", 1)
     expect send("cy", "NEXT morning 0") == "ERR no_work"
   })
 }
 
 test "any other load under a cluster's ID is refused, however often it's sent" {
   with_elm_loaded(() => {
-    for load in [
+    for request in [
       "LOAD elm 1\ne1 1 Elm St",
       "LOAD elm 3\ne1 1 Elm St\ne2 2 Elm St\ne3 3 Elm St",
       "LOAD elm 2\ne2 2 Elm St\ne1 1 Elm St",
       "LOAD elm 2\ne1 1 Elm St\ne2 2 Elm Street",
       "LOAD elm 2\ne1 1 Elm St\ne1 1 Elm St",
     ] {
-      for _ in 0..2 { expect send("sue", load) == "ERR cluster_exists" }
+      for _ in 0..2 { expect send("sue", request) == "ERR cluster_exists" }
     }
 
     expect send("sue", "HISTORY e3") == "ERR no_such_address"
@@ -1090,7 +1071,7 @@ test "a repeated load leaves a cluster where it is, with its reports and booking
   with_elm_open_to_ann(() => {
     expect send("ann", "REPORT e1 interviewed 2030-05-01 morning") == "OK resolved"
     book("e2", "evening")
-    expect send("sue", load_elm) == "OK"
+    load("elm", 2)
     expect send("sue", "CLUSTER elm").starts_with("OK 2 open ann\n")
     expect send("sue", "HISTORY e2") == "OK 0 unresolved evening"
     expect send("ann", "REPORT e2 vacant 2030-05-01 evening\nRETURN elm")
@@ -1098,7 +1079,7 @@ test "a repeated load leaves a cluster where it is, with its reports and booking
 
     restart(each(Ending.all))
     reconnect(["sue"])
-    expect send("sue", load_elm) == "OK"
+    load("elm", 2)
     expect send("sue", "CLUSTER elm").starts_with("OK 2 closed\n")
   })
 }
@@ -1109,7 +1090,7 @@ test "a supervisor finds the cluster that went to a silent handheld, and recalls
   with_server(() => {
     sign_in(everyone)
     expect send("ann", "NEXT") == ""
-    expect send("sue", load_elm) == "OK"
+    load("elm", 2)
     expect send("sue", "WAITING\nDUE") == "OK 0\nOK 3\nmorning 0 0\nafternoon 0 0\nevening 0 0"
     expect send("sue", "OPEN") == "OK 1\nann elm"
     expect send("sue", "RECALL elm ann\nOPEN") == "OK queued\nOK 0"
@@ -1119,9 +1100,9 @@ test "a supervisor finds the cluster that went to a silent handheld, and recalls
 test "OPEN lists the open clusters by their holders' names, and only for a supervisor" {
   with_elm_loaded(() => {
     expect send("sue", "OPEN") == "OK 0"
-    load_oak()
+    load("oak", 1)
     expect send("bob", "NEXT").starts_with("OK 2 elm\n")
-    expect send("ann", "NEXT") == all_of_oak
+    expect send("ann", "NEXT") == untried_handout("oak", 1)
     expect send("sue", "OPEN") == "OK 2\nann oak\nbob elm"
     expect send("ann", "OPEN") == "ERR forbidden"
     reply = write_bytes("sue", "OPEN ann\n", 1s)
@@ -1147,13 +1128,13 @@ test "OPEN puts names with digits and punctuation in byte order" {
 
 test "OPEN lists a cluster that has nothing left to visit, and whose holder has no token" {
   with_elm_loaded(() => {
-    load_oak()
+    load("oak", 1)
     expect send("bob", "NEXT").starts_with("OK 2 elm\n")
     for address in ["e1", "e2"] {
       expect send("bob", "REPORT {address} vacant 2030-05-01 morning") == "OK resolved"
     }
 
-    expect send("ann", "NEXT") == all_of_oak
+    expect send("ann", "NEXT") == untried_handout("oak", 1)
     expect send("sue", "RECALL oak ann") == "OK queued"
 
     send_sigterm()
@@ -1177,9 +1158,9 @@ test "handhelds that ask at once are served in the order that the supervisor is 
     })
 
     expect line.sorted() == ["ann", "bob", "cy"]
-    for at, name in line {
-      load_cluster("c{at}", 1)
-      expect receive(name).starts_with("OK 1 c{at}\n")
+    for at, cluster in ["ash", "elm", "oak"] {
+      load(cluster, 1)
+      expect receive(line[at]).starts_with("OK 1 {cluster}\n")
     }
   })
 }
@@ -1187,11 +1168,11 @@ test "handhelds that ask at once are served in the order that the supervisor is 
 test "handhelds that ask while the disk is slow keep the order in which they asked" {
   with_server(() => {
     sign_in(["sue", "ann", "bob", "cy", "dee"])
-    load_cluster("elm", 1)
+    load("elm", 1)
     _ = send("dee", "NEXT")
     set_disk_fault(:slow(5s))
     simulate(only: [], () => {
-      expect send("dee", "REPORT elm1 refused 2030-05-01 morning") == ""
+      expect send("dee", "REPORT e1 refused 2030-05-01 morning") == ""
       for name in ["cy", "ann", "bob"] { expect send(name, "NEXT") == "" }
       wait(10s)
     })
@@ -1205,12 +1186,12 @@ test "a handheld that hangs up while the disk is slow doesn't take the next one'
   with_server(() => {
     sign_in(["sue", "ann", "bob"])
     set_disk_fault(:slow(8s))
-    expect send("sue", "LOAD elm 1\ne1 1 Elm St") == ""
+    expect send("sue", load_request("elm", 1)) == ""
     for name in ["ann", "bob"] { expect send(name, "NEXT") == "" }
     close("ann")
     set_disk_fault(:ok)
     wait(10s)
-    expect receive("bob") == "OK 1 elm\ne1 morning,afternoon,evening 1 Elm St"
+    expect receive("bob") == untried_handout("elm", 1)
   })
 }
 
@@ -1229,8 +1210,8 @@ test "wherever a slow disk holds up NEXT, only handhelds that stay get clusters"
     }
 
     set_disk_fault(:slow(20s))
-    clusters = List.filled_by(handhelds.size, at => "c{at}")
-    expect send("sue", clusters.map(id => "LOAD {id} 1\n{id}1 1 Elm St").join("\n")) == ""
+    clusters = ["ash", "fir", "oak", "yew"]
+    expect send("sue", clusters.map(id => load_request(id, 1)).join("\n")) == ""
     for at, name in handhelds {
       match plans[at].asking {
         :already_in_line => {}
@@ -1267,7 +1248,7 @@ test "each handheld in line is served as soon as there's a cluster for it" {
   with_server(() => {
     sign_in(["sue", "ann", "bob"])
     for name in ["ann", "bob"] { expect send(name, "NEXT") == "" }
-    expect send("sue", "LOAD elm 1\ne1 1 Elm St\nLOAD oak 1\no1 1 Oak St") == "OK\nOK"
+    expect send("sue", "{load_request("elm", 1)}\n{load_request("oak", 1)}") == "OK\nOK"
 
     // A waiter that nobody woke would only look again after a second.
     expect send("sue", "WAITING") == "OK 0"
@@ -1277,13 +1258,13 @@ test "each handheld in line is served as soon as there's a cluster for it" {
 test "a report that races a recall is kept, whichever comes first" {
   with_server(() => {
     sign_in(["sue", "ann", "bob"])
-    load_cluster("elm", 1)
+    load("elm", 1)
     _ = send("ann", "NEXT")
     expect send("bob", "NEXT") == ""
     (reported, recalled) = simulate(
       only: [],
       () => tasks.all(
-        () => send("ann", "REPORT elm1 refused 2030-05-01 morning"),
+        () => send("ann", "REPORT e1 refused 2030-05-01 morning"),
         () => send("sue", "RECALL elm ann"),
       ),
     )
@@ -1291,8 +1272,8 @@ test "a report that races a recall is kept, whichever comes first" {
     expect reported == "OK unresolved afternoon,evening"
 
     // Bob's handout may have gone out before the report arrived.
-    handout = "OK 1 elm\nelm1 afternoon,evening 1 elm St"
-    expect [handout, "OK 1 elm\nelm1 morning,afternoon,evening 1 elm St"].has(receive("bob"))
+    handout = "OK 1 elm\ne1 afternoon,evening 1 Elm St"
+    expect [handout, untried_handout("elm", 1)].has(receive("bob"))
     expect send("bob", "NEXT") == handout
   })
 }
@@ -1334,7 +1315,7 @@ test "a handheld whose cluster is finished just as its turn comes keeps its plac
     set_disk_fault(:ok)
     expect (receive("sue"), receive("ann"), receive("bob")) == ("OK queued", "OK resolved", "")
     expect waiting_names() == ["bob", "cy"]
-    load_cluster("oak", 1)
+    load("oak", 1)
     expect receive("bob").starts_with("OK 1 oak\n")
   })
 }
@@ -1342,7 +1323,7 @@ test "a handheld whose cluster is finished just as its turn comes keeps its plac
 test "a NEXT that races a cluster's last late report is never given an empty cluster" {
   with_elm_open_to_ann(() => {
     expect send("ann", "REPORT e2 vacant 2030-05-01 morning") == "OK resolved"
-    expect send("sue", "RECALL elm ann\nLOAD oak 1\no1 1 Oak St") == "OK queued\nOK"
+    expect send("sue", "RECALL elm ann\n{load_request("oak", 1)}") == "OK queued\nOK"
     (reported, handout) = simulate(
       only: [],
       () => tasks.all(
@@ -1353,7 +1334,7 @@ test "a NEXT that races a cluster's last late report is never given an empty clu
     expect reported == "OK resolved"
     outcomes: List<(Text, Text)> = [
       ("OK 1 elm\ne1 morning,afternoon,evening 1 Elm St", "OK 2 open bob"),
-      ("OK 1 oak\no1 morning,afternoon,evening 1 Oak St", "OK 2 closed"),
+      (untried_handout("oak", 1), "OK 2 closed"),
     ]
     expect outcomes.has((handout, send("sue", "CLUSTER elm").lines()[0]))
   })
@@ -1371,12 +1352,13 @@ test "a handheld whose turn came for one cluster doesn't take another from an ea
     simulate(only: [], () => {
       expect send("sue", "RECALL elm dee") == ""
       expect send("dee", "REPORT e1 refused 2030-05-01 afternoon") == ""
-      expect send("sue again", "LOAD oak 1\no1 1 Oak St") == ""
+      expect send("sue again", load_request("oak", 1)) == ""
       wait(30s)
     })
 
     set_disk_fault(:ok)
-    expect (receive("ann"), receive("bob"), receive("sue")) == (all_of_oak, "", "OK queued")
+    expect (receive("ann"), receive("bob"), receive("sue"))
+      == (untried_handout("oak", 1), "", "OK queued")
     expect waiting_names() == ["bob"]
   })
 }
@@ -1388,11 +1370,11 @@ test "a handheld that won't wait gets just what earlier ones leave, however slow
     expect send("sue again", "HELLO {token_of("sue")}") == "OK supervisor sue"
 
     set_disk_fault(:slow(each(1500ms, 5s)))
-    expect send("sue", "LOAD oak 1\no1 1 Oak St") == ""
+    expect send("sue", load_request("oak", 1)) == ""
     simulate(only: [], () => {
-      _ = write_bytes("sue again", "LOAD ash 1\na1 1 Ash St\n", 0s)
+      _ = write_bytes("sue again", "{load_request("ash", 1)}\n", 0s)
       if has_spare {
-        _ = write_bytes("sue again", "LOAD fir 1\nf1 1 Fir St\n", 0s)
+        _ = write_bytes("sue again", "{load_request("fir", 1)}\n", 0s)
       }
 
       wait(2s)
@@ -1401,7 +1383,8 @@ test "a handheld that won't wait gets just what earlier ones leave, however slow
     })
 
     set_disk_fault(:ok)
-    expect (receive("ann"), receive("bob")) == (all_of_oak, all_of_ash)
+    expect (receive("ann"), receive("bob"))
+      == (untried_handout("oak", 1), untried_handout("ash", 1))
     expect receive("cy").lines()[0] == if has_spare { "OK 1 fir" } else { "ERR no_work" }
   })
 }
@@ -1412,14 +1395,14 @@ test "a handheld that won't wait isn't turned away before the line has heard of 
     simulate(only: [], () => {
       // The line's look at the queue waits for the first command, and doesn't see the load.
       expect send("dee", "RETURN elm") == ""
-      expect send("sue", "LOAD oak 1\no1 1 Oak St") == ""
+      expect send("sue", load_request("oak", 1)) == ""
       expect send("bob", "NEXT morning 0") == ""
       expect send("cy", "RETURN elm") == ""
       wait(30s)
     })
 
     set_disk_fault(:ok)
-    expect receive("bob") == all_of_oak
+    expect receive("bob") == untried_handout("oak", 1)
   })
 }
 
@@ -1427,9 +1410,9 @@ test "a handheld whose time runs out while its handout is being saved gets that 
   with_elm_tried(() => {
     expect send("bob", "NEXT morning 8") == ""
     set_disk_fault(:slow(5s))
-    expect send("sue", "LOAD oak 1\no1 1 Oak St") == ""
+    expect send("sue", load_request("oak", 1)) == ""
     wait(20s)
-    expect receive("bob") == all_of_oak
+    expect receive("bob") == untried_handout("oak", 1)
   })
 }
 
@@ -1453,12 +1436,15 @@ test "when a load races the end of a wait, no_work means that the cluster is sti
         () => timed("bob", "NEXT morning 1", 10s).0,
         () => {
           _ = tasks.sleep(delay)
-          load_oak()
+          load("oak", 1)
         },
       ),
     )
 
-    outcomes: List<(Text, Text)> = [(all_of_oak, "OK 1 open bob"), ("ERR no_work", "OK 1 queued")]
+    outcomes: List<(Text, Text)> = [
+      (untried_handout("oak", 1), "OK 1 open bob"),
+      ("ERR no_work", "OK 1 queued"),
+    ]
     expect outcomes.has((reply, send("sue", "CLUSTER oak").lines()[0]))
     expect send("sue", "WAITING") == "OK 0"
   })
@@ -1466,10 +1452,11 @@ test "when a load races the end of a wait, no_work means that the cluster is sti
 
 test "handhelds that ask at once and won't wait share out all that fits, and the rest are told" {
   with_elm_tried(() => {
-    load_oak()
-    load_ash()
+    load("oak", 1)
+    load("ash", 1)
     replies = simulate(only: [], () => tasks.map(handhelds, name => send(name, "NEXT morning 0")))
-    expect replies.sorted() == ["ERR no_work", "ERR no_work", all_of_ash, all_of_oak]
+    expect replies.sorted()
+      == ["ERR no_work", "ERR no_work", untried_handout("ash", 1), untried_handout("oak", 1)]
     for at, name in handhelds { expect send(name, "NEXT morning 0") == replies[at] }
   })
 }
@@ -1478,13 +1465,19 @@ test "a handheld isn't told no_work while its old connection is given a cluster"
   with_elm_tried(() => {
     expect send("bob", "NEXT morning") == ""
     delay = each(0ms, 2ms, 4ms, 6ms)
-    (_, reply) = simulate(only: [], () => tasks.all(load_oak, () => {
-      _ = tasks.sleep(delay)
-      send("bob again", "HELLO {token_of("bob")}\nNEXT morning 0")
-    }))
+    (_, reply) = simulate(
+      only: [],
+      () => tasks.all(
+        () => load("oak", 1),
+        () => {
+          _ = tasks.sleep(delay)
+          send("bob again", "HELLO {token_of("bob")}\nNEXT morning 0")
+        },
+      ),
+    )
 
     outcomes: List<(Text, Text)> = [
-      ("OK enumerator bob\n{all_of_oak}", "OK 1 open bob"),
+      ("OK enumerator bob\n{untried_handout("oak", 1)}", "OK 1 open bob"),
       ("OK enumerator bob\nERR no_work", "OK 1 queued"),
     ]
     expect outcomes.has((reply, send("sue", "CLUSTER oak").lines()[0]))
@@ -1493,13 +1486,13 @@ test "a handheld isn't told no_work while its old connection is given a cluster"
 
 test "whatever fails, a confirmed handout is kept, and no_work leaves a handheld with nothing" {
   with_elm_tried(() => {
-    load_oak()
+    load("oak", 1)
     (to_bob, to_cy) = simulate(() => (send("bob", "NEXT morning 0"), send("cy", "NEXT morning 0")))
 
     reconnect(["sue"])
     place = Text(send("sue", "CLUSTER oak").lines()[0])
     for (name, reply) in [("bob", to_bob), ("cy", to_cy)] {
-      if reply == all_of_oak { expect place == "OK 1 open {name}" }
+      if reply == untried_handout("oak", 1) { expect place == "OK 1 open {name}" }
       if reply == "ERR no_work" { expect place != "OK 1 open {name}" }
     }
 
@@ -1510,7 +1503,7 @@ test "whatever fails, a confirmed handout is kept, and no_work leaves a handheld
 test "a cluster that's returned and recalled at once goes out again only once" {
   with_server(() => {
     sign_in(["sue", "ann", "bob", "cy"])
-    load_cluster("elm", 1)
+    load("elm", 1)
     handout = send("ann", "NEXT")
     for name in ["bob", "cy"] { expect send(name, "NEXT") == "" }
     (returned, recalled) = simulate(
@@ -1607,14 +1600,14 @@ test "a booking that races a failure in another day-part stands, whichever comes
 test "a NEXT that races a booking gets its cluster as it was, or passes it over" {
   with_elm_loaded(() => {
     book("e2", "evening")
-    load_oak()
+    load("oak", 1)
     (_, handout) = simulate(
       only: [],
       () => tasks.all(() => book("e1", "evening"), () => send("bob", "NEXT morning")),
     )
     outcomes: List<(Text, Text)> = [
       ("OK 1 elm\ne1 morning,afternoon,evening 1 Elm St", "OK 2 open bob"),
-      (all_of_oak, "OK 2 queued"),
+      (untried_handout("oak", 1), "OK 2 queued"),
     ]
     expect outcomes.has((handout, send("sue", "CLUSTER elm").lines()[0]))
   })

@@ -34,7 +34,7 @@ pub fn with_server(scenario: fn()) {
 pub fn with_elm_loaded(scenario: fn()) {
   with_server(() => {
     sign_in(everyone)
-    expect send("sue", "LOAD elm 2\ne1 1 Elm St\ne2 2 Elm St") == "OK"
+    load("elm", 2)
     scenario()
   })
 }
@@ -87,7 +87,30 @@ pub fn reconnect(people: [Str]) {
   sign_in(people)
 }
 
+// ## Clusters
+
+// A cluster's addresses are named after it, so elm has `e1 1 Elm St`, `e2 2 Elm St` and so on. In
+// one scene, give each cluster a different first letter.
+fn addresses_of(cluster: Str, size: Size) -> List<(Text, Text)> {
+  (initial, rest) = (cluster[..1], cluster[1..])
+  List.filled_by(size, at => ("{initial}{at + 1}", "{at + 1} {initial.upper_ascii()}{rest} St"))
+}
+
+pub fn load_request(cluster: Str, size: Size) -> Text {
+  lines = addresses_of(cluster, size).map(((id, street)) => "{id} {street}")
+  "LOAD {cluster} {size}\n{lines.join("\n")}"
+}
+
+// The reply that hands out such a cluster, if it has had no attempt or booking.
+pub fn untried_handout(cluster: Str, size: Size) -> Text {
+  schedule = "morning,afternoon,evening"
+  lines = addresses_of(cluster, size).map(((id, street)) => "{id} {schedule} {street}")
+  "OK {size} {cluster}\n{lines.join("\n")}"
+}
+
 // ## What Sue does
+
+pub fn load(cluster: Str, size: Size) { expect send("sue", load_request(cluster, size)) == "OK" }
 
 pub fn book(address: Str, part: Str) {
   expect send("sue", "BOOK {address} {part}") == "OK unresolved {part}"
