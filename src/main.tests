@@ -9,9 +9,9 @@ import ./clusters { NewAddress }
 import ./model { any_attempt, any_shift }
 import ./names { AddressId, ClusterId, Enumerator, Id }
 import ./scenes/helpers {
-  Ending, book, load, load_request, untried_handout, everyone, handhelds, receive, reconnect,
-  restart, roster_of, send, sign_in, token_of, tried_elm_handout, waiting_names, waiting_reply,
-  with_elm_loaded, with_elm_open_to_ann, with_elm_tried, with_server,
+  Ending, book, expect_bad_request, load, load_request, untried_handout, everyone, handhelds,
+  receive, reconnect, restart, roster_of, send, sign_in, token_of, tried_elm_handout, waiting_names,
+  waiting_reply, with_elm_loaded, with_elm_open_to_ann, with_elm_tried, with_server,
 }
 import ./server_model { Asker, ServerModel, joined, street_of }
 
@@ -63,8 +63,7 @@ test "a malformed request closes the connection, and what follows it isn't run" 
     ]
     for request in malformed {
       sign_in(["sue"])
-      reply = write_bytes("sue", "{request}\n{load_request("oak", 1)}\n", 1s)
-      expect reply.bytes() == "ERR bad_request\n" and reply.is_closed()
+      expect_bad_request("sue", "{request}\n{load_request("oak", 1)}")
       close("sue")
     }
 
@@ -95,8 +94,7 @@ test "a token decides who the caller is, and nothing runs without one" {
 test "a second HELLO closes its connection, and doesn't sign in the token's owner" {
   with_elm_open_to_ann(() => {
     expect send("bob", "NEXT evening,morning,afternoon") == ""
-    reply = write_bytes("ann", "HELLO {token_of("bob")}\n", 1s)
-    expect reply.bytes() == "ERR bad_request\n" and reply.is_closed()
+    expect_bad_request("ann", "HELLO {token_of("bob")}")
     expect waiting_reply() == "OK 1\nbob since morning,afternoon,evening"
     expect send("sue", "OPEN") == "OK 1\nann elm"
   })
@@ -538,8 +536,7 @@ test "February 29 is a day only in a leap year" {
   with_elm_open_to_ann(() => {
     expect send("ann", "REPORT e1 no_answer 2032-02-29 morning")
       == "OK unresolved afternoon,evening"
-    reply = write_bytes("ann", "REPORT e2 no_answer 2030-02-29 morning\n", 1s)
-    expect reply.bytes() == "ERR bad_request\n" and reply.is_closed()
+    expect_bad_request("ann", "REPORT e2 no_answer 2030-02-29 morning")
     expect send("sue", "HISTORY e1")
       == "OK 1 unresolved afternoon,evening\nno_answer 2032-02-29 morning ann"
     expect send("sue", "HISTORY e2") == "OK 0 unresolved morning,afternoon,evening"
@@ -549,8 +546,7 @@ test "February 29 is a day only in a leap year" {
 test "a street that isn't UTF-8 is refused" {
   with_server(() => {
     sign_in(["sue"])
-    reply = write_bytes("sue", concat(["LOAD elm 1\ne1 1 Ca", [0xf1], "on Rd\n"]), 1s)
-    expect reply.bytes() == "ERR bad_request\n" and reply.is_closed()
+    expect_bad_request("sue", concat(["LOAD elm 1\ne1 1 Ca", [0xf1], "on Rd"]))
   })
 }
 
@@ -859,8 +855,7 @@ test "a malformed NEXT closes the connection, and takes nothing" {
       "evening 99999999999999999999",
       "evening 60 60",
     ] {
-      reply = write_bytes("bob", "NEXT {words}\n", 1s)
-      expect reply.bytes() == "ERR bad_request\n" and reply.is_closed()
+      expect_bad_request("bob", "NEXT {words}")
       reconnect(["bob"])
     }
 
@@ -949,8 +944,7 @@ test "a BOOK that's refused or malformed changes nothing" {
     expect send("sue", "BOOK e9 evening") == "ERR no_such_address"
     expect send("ann", "BOOK e2 evening") == "ERR forbidden"
     for words in ["e2", "e2 night", "e2 afternoon,evening", "e2 evening now"] {
-      reply = write_bytes("sue", "BOOK {words}\n", 1s)
-      expect reply.bytes() == "ERR bad_request\n" and reply.is_closed()
+      expect_bad_request("sue", "BOOK {words}")
       reconnect(["sue"])
     }
 
@@ -1105,8 +1099,7 @@ test "OPEN lists the open clusters by their holders' names, and only for a super
     expect send("ann", "NEXT") == untried_handout("oak", 1)
     expect send("sue", "OPEN") == "OK 2\nann oak\nbob elm"
     expect send("ann", "OPEN") == "ERR forbidden"
-    reply = write_bytes("sue", "OPEN ann\n", 1s)
-    expect reply.bytes() == "ERR bad_request\n" and reply.is_closed()
+    expect_bad_request("sue", "OPEN ann")
   })
 }
 

@@ -75,6 +75,12 @@ pub fn receive(connection: Str) -> Text {
   write_bytes(connection, "", 1s).bytes().utf8_lossy().trim_end()
 }
 
+// Sends a request, and expects that it gets bad_request and nothing more, and ends the connection.
+pub fn expect_bad_request(connection: Str, request: [u8]) {
+  reply = write_bytes(connection, concat([request, "\n"]), 1s)
+  expect reply.bytes() == "ERR bad_request\n" and reply.is_closed()
+}
+
 // Signs each person in, on a connection with their name.
 pub fn sign_in(people: [Str]) {
   for name in people {
