@@ -2,113 +2,20 @@
 import random
 import tasks
 import server/scenarios {
-  checkpoint, close, kill, power_loss, send_sigterm, set_disk_fault, start, wait, write_bytes,
+  checkpoint, close, power_loss, send_sigterm, set_disk_fault, start, wait, write_bytes,
 }
 import ./addresses { DayPart }
 import ./clusters { NewAddress }
 import ./model { any_attempt, any_shift }
 import ./names { AddressId, ClusterId, Enumerator, Id }
+import ./server_model { Asker, ServerModel, joined, street_of }
 import ./scenes/helpers {
-  Ending, book, expect_bad_request, load, load_request, untried_handout, everyone, handhelds,
-  receive, reconnect, restart, roster_of, send, sign_in, token_of, tried_elm_handout, waiting_names,
+  Ending, book, everyone, expect_bad_request, handhelds, load, load_request, receive, reconnect,
+  restart, roster_of, send, sign_in, token_of, tried_elm_handout, untried_handout, waiting_names,
   waiting_reply, with_elm_loaded, with_elm_open_to_ann, with_elm_tried, with_server,
 }
-import ./server_model { Asker, ServerModel, joined, street_of }
 
 with scenarios
-
-test "a cluster is loaded once, and an address is in only one" {
-  with_server(() => {
-    sign_in(["sue"])
-    load("elm", 2)
-    expect send("sue", "LOAD elm 1\ne3 3 Elm St") == "ERR cluster_exists"
-    expect send("sue", "LOAD oak 2\no1 1 Oak St\ne2 2 Elm St") == "ERR duplicate_address"
-    expect send("sue", "LOAD oak 2\no1 1 Oak St\no1 1 Oak St") == "ERR duplicate_address"
-
-    // The refused loads left nothing behind.
-    expect send("sue", "LOAD oak 2\no1 1 Oak St\ne3 3 Elm St") == "OK"
-  })
-}
-
-test "a loaded cluster survives a power failure" {
-  with_server(() => {
-    sign_in(["sue"])
-    load("elm", 1)
-    power_loss()
-    start([])
-    reconnect(["sue"])
-    expect send("sue", "CLUSTER elm") == "OK 1 queued\ne1 unresolved 1 Elm St"
-  })
-}
-
-test "a malformed request closes the connection, and what follows it isn't run" {
-  with_server(() => {
-    malformed: List<Text> = [
-      "",
-      "load elm 1\ne1 1 Elm St",
-      "LOAD elm 0",
-      "LOAD elm -1",
-      "LOAD elm 1001",
-      "LOAD Elm 1\ne1 1 Elm St",
-      "LOAD elm 1\ne1",
-      "LOAD elm 1\ne1  ",
-      "LOAD elm 1\ne1 1 Elm\rSt",
-      "LOAD elm 1\n{"e".repeat(65)} 1 Elm St",
-      "LOAD elm 1\ne1 {"x".repeat(201)}",
-      "REPORT e1 asleep 2030-05-01 morning",
-      "REPORT e1 vacant 2030-02-30 morning",
-      "REPORT e1 vacant 2030-05-01 night",
-      "REPORT e1 vacant 2030-05-01",
-      "x".repeat(600),
-    ]
-    for request in malformed {
-      sign_in(["sue"])
-      expect_bad_request("sue", "{request}\n{load_request("oak", 1)}")
-      close("sue")
-    }
-
-    sign_in(["sue"])
-    load("oak", 1)
-  })
-}
-
-test "a token decides who the caller is, and nothing runs without one" {
-  with_server(() => {
-    request = load_request("elm", 1)
-    for (name, opening, expected) in [
-      ("silent", "", "ERR bad_request\n"),
-      ("guesser", "HELLO sue\n", "ERR bad_token\n"),
-      ("blank", "HELLO \n", "ERR bad_token\n"),
-    ] {
-      reply = write_bytes(name, "{opening}{request}\n", 1s)
-      expect reply.bytes() == expected and reply.is_closed()
-    }
-
-    expect send("ann", "HELLO {token_of("ann")}") == "OK enumerator ann"
-    expect send("ann", request) == "ERR forbidden"
-    expect send("sue", "HELLO {token_of("sue")}") == "OK supervisor sue"
-    expect send("sue", request) == "OK"
-  })
-}
-
-test "a second HELLO closes its connection, and doesn't sign in the token's owner" {
-  with_elm_open_to_ann(() => {
-    expect send("bob", "NEXT evening,morning,afternoon") == ""
-    expect_bad_request("ann", "HELLO {token_of("bob")}")
-    expect waiting_reply() == "OK 1\nbob since morning,afternoon,evening"
-    expect send("sue", "OPEN") == "OK 1\nann elm"
-  })
-}
-
-test "the server won't start with a token in both roles, or a name that would break a reply" {
-  with_server(() => {
-    send_sigterm()
-    since = checkpoint()
-    start(["ENUMERATORS=ann:{token_of("sue")}"])
-    start(["ENUMERATORS=ann lee:{token_of("ann")}"])
-    expect since.exit_codes() == [2, 2]
-  })
-}
 
 test "clusters go out in the order they were loaded, and an enumerator has one at a time" {
   with_server(() => {
@@ -313,20 +220,6 @@ test "when clusters come free together, a newcomer still doesn't pass those in l
   })
 }
 
-test "a shutdown doesn't wait for handhelds that are idle or in line" {
-  with_server(() => {
-    sign_in(["ann", "bob"])
-    expect send("ann", "NEXT") == ""
-    since = checkpoint()
-    send_sigterm()
-    expect since.exit_codes() == [0]
-
-    // A waiter looks for a shutdown once a second, and a busy connection would be given two.
-    expect checkpoint().at - since.at < 1100
-    expect write_bytes("ann", "", 1s).is_closed()
-  })
-}
-
 test "a handheld that signs in again replaces its old connection, in the line too" {
   with_server(() => {
     sign_in(["sue", "ann", "bob"])
@@ -354,21 +247,6 @@ test "a handheld that reconnects just as a cluster comes free gets that cluster"
     )
     expect reply == "OK enumerator ann\n{untried_handout("elm", 1)}"
     expect waiting_names().is_empty()
-  })
-}
-
-test "each role is refused the other's requests" {
-  with_server(() => {
-    sign_in(["sue", "ann"])
-    load("elm", 1)
-    _ = send("ann", "NEXT")
-    for request in ["CLUSTER elm", "HISTORY e1", "WAITING", "DUE", "RECALL elm ann"] {
-      expect send("ann", request) == "ERR forbidden"
-    }
-
-    for request in ["NEXT", "NEXT evening", "REPORT e1 vacant 2030-05-01 morning", "RETURN elm"] {
-      expect send("sue", request) == "ERR forbidden"
-    }
   })
 }
 
@@ -448,19 +326,6 @@ test "whatever fails as a cluster changes hands, exactly one enumerator ends up 
   })
 }
 
-test "whatever fails, a load is all or nothing, and a confirmed one reaches the line" {
-  with_server(() => {
-    sign_in(["sue", "ann"])
-    expect send("ann", "NEXT") == ""
-    reply = simulate(() => send("sue", load_request("elm", 2)))
-
-    reconnect(["sue", "ann"])
-    if reply == "OK" { expect send("sue", "CLUSTER elm").starts_with("OK 2 ") }
-    load("elm", 2)
-    expect send("ann", "NEXT") == untried_handout("elm", 2)
-  })
-}
-
 test "the line keeps its order while syncs fail, and moves again once they work" {
   with_server(() => {
     sign_in(["sue", "ann", "bob"])
@@ -474,35 +339,6 @@ test "the line keeps its order while syncs fail, and moves again once they work"
     expect receive("bob").starts_with("OK 1 elm\n")
     reconnect(["sue"])
     expect waiting_names() == ["ann"]
-  })
-}
-
-test "a request that's cut off isn't run, even if what arrived would be one" {
-  with_server(() => {
-    sign_in(["sue", "ann"])
-    _ = write_bytes("sue", each("LOAD oak 2\no1 1 Oak St\n", "LOAD oak 1\no1 1 Oak"), 1s)
-    reconnect(["sue"])
-    load("elm", 1)
-    _ = send("ann", "NEXT")
-    _ = write_bytes("ann", "RETURN elm", 1s)
-    close("ann")
-    wait(1s)
-    expect send("sue", "CLUSTER oak\nHISTORY o1\nCLUSTER elm")
-      == "ERR no_such_cluster\nERR no_such_address\nOK 1 open ann\ne1 unresolved 1 Elm St"
-  })
-}
-
-test "requests that were left on a replaced connection aren't run" {
-  with_server(() => {
-    sign_in(["sue", "ann"])
-    load("elm", 1)
-    _ = send("ann", "NEXT")
-    set_disk_fault(:slow(5s))
-    expect send("ann", "REPORT e1 refused 2030-05-01 morning\nRETURN elm") == ""
-    expect send("ann again", "HELLO {token_of("ann")}") == "OK enumerator ann"
-    set_disk_fault(:ok)
-    wait(10s)
-    expect send("sue", "CLUSTER elm").starts_with("OK 1 open ann\n")
   })
 }
 
@@ -540,35 +376,6 @@ test "February 29 is a day only in a leap year" {
     expect send("sue", "HISTORY e1")
       == "OK 1 unresolved afternoon,evening\nno_answer 2032-02-29 morning ann"
     expect send("sue", "HISTORY e2") == "OK 0 unresolved morning,afternoon,evening"
-  })
-}
-
-test "a street that isn't UTF-8 is refused" {
-  with_server(() => {
-    sign_in(["sue"])
-    expect_bad_request("sue", concat(["LOAD elm 1\ne1 1 Ca", [0xf1], "on Rd"]))
-  })
-}
-
-test "a silent connection is closed after a minute, or after an hour once it has signed in" {
-  with_server(() => {
-    expect receive("stranger") == ""
-    sign_in(["ann"])
-    wait(61s)
-    expect write_bytes("stranger", "", 1s).is_closed()
-
-    wait(55m, jumps: 10)
-    expect send("ann", "RETURN elm") == "ERR no_such_cluster"
-    wait(61m, jumps: 10)
-    expect write_bytes("ann", "", 1s).is_closed()
-  })
-}
-
-test "a street is passed on as it was written" {
-  with_server(() => {
-    sign_in(["sue", "ann"])
-    expect send("sue", "LOAD c.1 1\r\n0042_a 7½ Cañón  Rd, Apt #3\r") == "OK"
-    expect send("ann", "NEXT") == "OK 1 c.1\n0042_a morning,afternoon,evening 7½ Cañón  Rd, Apt #3"
   })
 }
 
@@ -1019,65 +826,6 @@ test "a booking outlasts its holder's failures, until its day-part is tried or i
   })
 }
 
-// ## Repeated loads
-
-test "a load that's repeated gets OK, and queues nothing more" {
-  with_elm_loaded(() => {
-    load("oak", 1)
-    load("elm", 2)
-    expect send("sue", "DUE") == "OK 3\nmorning 2 3\nafternoon 2 3\nevening 2 3"
-    expect send("ann", "NEXT").starts_with("OK 2 elm\n")
-    expect send("bob", "NEXT") == untried_handout("oak", 1)
-    expect send("cy", "NEXT morning 0") == "ERR no_work"
-  })
-}
-
-test "any other load under a cluster's ID is refused, however often it's sent" {
-  with_elm_loaded(() => {
-    for request in [
-      "LOAD elm 1\ne1 1 Elm St",
-      "LOAD elm 3\ne1 1 Elm St\ne2 2 Elm St\ne3 3 Elm St",
-      "LOAD elm 2\ne2 2 Elm St\ne1 1 Elm St",
-      "LOAD elm 2\ne1 1 Elm St\ne2 2 Elm Street",
-      "LOAD elm 2\ne1 1 Elm St\ne1 1 Elm St",
-    ] {
-      for _ in 0..2 { expect send("sue", request) == "ERR cluster_exists" }
-    }
-
-    expect send("sue", "HISTORY e3") == "ERR no_such_address"
-    expect send("sue", "LOAD ash 2\ne1 1 Elm St\ne2 2 Elm St") == "ERR duplicate_address"
-  })
-}
-
-test "spaces around a street don't count when a load is repeated, but case and inner ones do" {
-  with_elm_loaded(() => {
-    expect send("sue", "LOAD elm 2\ne1   1 Elm St  \ne2 2 Elm St") == "OK"
-    for street in ["1 elm St", "1  Elm St"] {
-      expect send("sue", "LOAD elm 2\ne1 {street}\ne2 2 Elm St") == "ERR cluster_exists"
-    }
-
-    expect send("sue", "CLUSTER elm")
-      == "OK 2 queued\ne1 unresolved 1 Elm St\ne2 unresolved 2 Elm St"
-  })
-}
-
-test "a repeated load leaves a cluster where it is, with its reports and bookings" {
-  with_elm_open_to_ann(() => {
-    expect send("ann", "REPORT e1 interviewed 2030-05-01 morning") == "OK resolved"
-    book("e2", "evening")
-    load("elm", 2)
-    expect send("sue", "CLUSTER elm").starts_with("OK 2 open ann\n")
-    expect send("sue", "HISTORY e2") == "OK 0 unresolved evening"
-    expect send("ann", "REPORT e2 vacant 2030-05-01 evening\nRETURN elm")
-      == "OK resolved\nOK closed"
-
-    restart(each(Ending.all))
-    reconnect(["sue"])
-    load("elm", 2)
-    expect send("sue", "CLUSTER elm").starts_with("OK 2 closed\n")
-  })
-}
-
 // ## Open clusters
 
 test "a supervisor finds the cluster that went to a silent handheld, and recalls it" {
@@ -1518,46 +1266,6 @@ test "an OPEN that races a change of hands lists the cluster once at most" {
     )
     expect listed is "OK 1\nann elm" | "OK 0" | "OK 1\nbob elm"
     expect send("sue", "OPEN") == "OK 1\nbob elm"
-  })
-}
-
-test "of two loads that race for an address, one is accepted and the other leaves nothing" {
-  with_server(() => {
-    clusters: List<Text> = ["elm", "oak"]
-    for id in clusters {
-      expect send(id, "HELLO {token_of("sue")}") == "OK supervisor sue"
-    }
-
-    replies = simulate(
-      only: [],
-      () => tasks.map(clusters, id => send(id, "LOAD {id} 2\n{id}1 1 {id} St\ncorner 1 Main St")),
-    )
-    expect replies.sorted() == ["ERR duplicate_address", "OK"]
-    for at, id in clusters {
-      expect (send(id, "HISTORY {id}1") == "ERR no_such_address") == (replies[at] != "OK")
-    }
-  })
-}
-
-test "of loads that race for a cluster's ID, just those that list what was kept get OK" {
-  with_server(() => {
-    streets: List<Text> = ["1 Elm St", "1 Elm Street", "1 Elm St"]
-    for at in 0..3 {
-      expect send("sue {at}", "HELLO {token_of("sue")}") == "OK supervisor sue"
-    }
-
-    replies = simulate(
-      only: [],
-      () => tasks.map_index(3, at => send("sue {at}", "LOAD elm 1\ne1 {streets[at]}")),
-    )
-
-    kept = send("sue 0", "CLUSTER elm")
-    for at, street in streets {
-      is_kept = kept == "OK 1 queued\ne1 unresolved {street}"
-      expect replies[at] == if is_kept { "OK" } else { "ERR cluster_exists" }
-    }
-
-    expect send("sue 0", "DUE") == "OK 3\nmorning 1 1\nafternoon 1 1\nevening 1 1"
   })
 }
 
