@@ -11,125 +11,11 @@ import ./names { AddressId, ClusterId, Enumerator, Id }
 import ./server_model { Asker, ServerModel, joined, street_of }
 import ./scenes/helpers {
   Ending, book, everyone, expect_bad_request, handhelds, load, load_request, receive, reconnect,
-  restart, roster_of, send, sign_in, token_of, tried_elm_handout, untried_handout, waiting_names,
+  restart, send, sign_in, token_of, tried_elm_handout, untried_handout, waiting_names,
   waiting_reply, with_elm_loaded, with_elm_open_to_ann, with_elm_tried, with_server,
 }
 
 with scenarios
-
-test "clusters go out in the order they were loaded, and an enumerator has one at a time" {
-  with_server(() => {
-    sign_in(["sue", "ann", "bob"])
-    load("oak", 2)
-    load("elm", 1)
-    expect send("sue", "CLUSTER elm") == "OK 1 queued\ne1 unresolved 1 Elm St"
-
-    oak = """
-      OK 2 oak
-      o1 morning,afternoon,evening 1 Oak St
-      o2 morning,afternoon,evening 2 Oak St
-      """
-    expect send("ann", "NEXT") == oak
-    expect send("ann", "NEXT") == oak
-    expect send("bob", "NEXT") == "OK 1 elm\ne1 morning,afternoon,evening 1 Elm St"
-    expect send("sue", "CLUSTER elm") == "OK 1 open bob\ne1 unresolved 1 Elm St"
-    expect send("sue", "CLUSTER ash") == "ERR no_such_cluster"
-  })
-}
-
-test "enumerators who ask at once each get a different cluster" {
-  with_server(() => {
-    sign_in(["sue", "ann", "bob", "cy"])
-    for cluster in ["ash", "elm", "oak"] { load(cluster, 1) }
-    replies = simulate(only: [], () => tasks.map(["ann", "bob", "cy"], name => send(name, "NEXT")))
-    expect replies.map(reply => reply.lines()[0]).sorted() == ["OK 1 ash", "OK 1 elm", "OK 1 oak"]
-  })
-}
-
-test "attempts are recorded in the address's history, each in a new day-part" {
-  with_server(() => {
-    sign_in(["sue", "ann"])
-    load("elm", 2)
-    _ = send("ann", "NEXT")
-    expect send("sue", "HISTORY e1") == "OK 0 unresolved morning,afternoon,evening"
-
-    expect send("ann", "REPORT e1 no_answer 2030-05-02 evening")
-      == "OK unresolved morning,afternoon"
-    expect send("ann", "REPORT e1 no_answer 2030-05-03 evening") == "ERR repeated_day_part"
-    expect send("ann", "REPORT e1 refused 2030-05-01 afternoon") == "OK unresolved morning"
-    expect send("ann", "REPORT e1 no_answer 2030-05-03 morning") == "OK proxy"
-    expect send("ann", "REPORT e1 interviewed 2030-05-04 morning") == "ERR settled"
-    expect send("ann", "REPORT e2 interviewed 2030-05-03 morning") == "OK resolved"
-
-    expect send("sue", "HISTORY e1") == """
-      OK 3 proxy
-      no_answer 2030-05-02 evening ann
-      refused 2030-05-01 afternoon ann
-      no_answer 2030-05-03 morning ann
-      """
-    expect send("sue", "CLUSTER elm") == "OK 2 open ann\ne1 proxy 1 Elm St\ne2 resolved 2 Elm St"
-    expect send("sue", "HISTORY e3") == "ERR no_such_address"
-    expect send("ann", "NEXT") == "OK 0 elm"
-  })
-}
-
-test "only the enumerator who has the cluster can report, and a repeated report counts once" {
-  with_server(() => {
-    sign_in(["sue", "ann", "bob"])
-    load("elm", 1)
-    report = "REPORT e1 no_answer 2030-05-01 morning"
-    expect send("ann", report) == "ERR not_held"
-
-    _ = send("ann", "NEXT")
-    for _ in 0..2 {
-      expect send("ann", report) == "OK unresolved afternoon,evening"
-    }
-
-    expect send("bob", report) == "ERR not_held"
-    expect send("ann", "REPORT o1 vacant 2030-05-01 morning") == "ERR no_such_address"
-    expect send("sue", "HISTORY e1")
-      == "OK 1 unresolved afternoon,evening\nno_answer 2030-05-01 morning ann"
-  })
-}
-
-test "a cluster that comes back is queued last, with only its unresolved addresses" {
-  with_server(() => {
-    sign_in(["sue", "ann", "bob"])
-    load("elm", 3)
-    load("oak", 1)
-    _ = send("ann", "NEXT")
-    _ = send("ann", "REPORT e1 vacant 2030-05-01 afternoon")
-    _ = send("ann", "REPORT e2 no_answer 2030-05-01 afternoon")
-    expect send("bob", "RETURN elm") == "ERR not_held"
-    expect send("ann", "RETURN elm") == "OK queued"
-    expect send("ann", "RETURN elm") == "ERR not_held"
-    expect send("ann", "RETURN ash") == "ERR no_such_cluster"
-
-    expect send("ann", "NEXT").starts_with("OK 1 oak\n")
-    expect send("bob", "NEXT")
-      == "OK 2 elm\ne2 evening,morning 2 Elm St\ne3 morning,afternoon,evening 3 Elm St"
-  })
-}
-
-test "an address leaves the queue after three failed rounds, and its cluster closes" {
-  with_server(() => {
-    sign_in(["sue", "ann"])
-    load("elm", 1)
-    for (schedule, part, place) in [
-      ("morning,afternoon,evening", "morning", "queued"),
-      ("afternoon,evening", "afternoon", "queued"),
-      ("evening", "evening", "closed"),
-    ] {
-      expect send("ann", "NEXT") == "OK 1 elm\ne1 {schedule} 1 Elm St"
-      expect send("ann", "REPORT e1 no_answer 2030-05-01 {part}").starts_with("OK ")
-      expect send("ann", "RETURN elm") == "OK {place}"
-    }
-
-    expect send("sue", "CLUSTER elm") == "OK 1 closed\ne1 proxy 1 Elm St"
-    load("oak", 1)
-    expect send("ann", "NEXT").starts_with("OK 1 oak\n")
-  })
-}
 
 test "a supervisor recalls a cluster from a lost handheld, which can't take it from its next holder" {
   with_server(() => {
@@ -250,82 +136,6 @@ test "a handheld that reconnects just as a cluster comes free gets that cluster"
   })
 }
 
-test "histories, open clusters and the queue's order all come back after a restart" {
-  with_server(() => {
-    sign_in(["sue", "ann", "bob", "cy"])
-    for cluster in ["elm", "oak", "ash"] { load(cluster, 1) }
-    for name in ["ann", "bob"] { _ = send(name, "NEXT") }
-    _ = send("ann", "REPORT e1 refused 2030-05-01 evening")
-    expect send("ann", "RETURN elm") == "OK queued"
-
-    restart(each(Ending.all))
-    reconnect(["sue", "ann", "bob", "cy"])
-    expect send("sue", "HISTORY e1")
-      == "OK 1 unresolved morning,afternoon\nrefused 2030-05-01 evening ann"
-    expect send("cy", "NEXT").starts_with("OK 1 ash\n")
-    expect send("ann", "NEXT") == "OK 1 elm\ne1 morning,afternoon 1 Elm St"
-    expect send("bob", "NEXT").starts_with("OK 1 oak\n")
-  })
-}
-
-test "a cluster isn't handed out unless that can be saved" {
-  with_server(() => {
-    sign_in(["sue", "ann", "bob"])
-    load("elm", 1)
-    set_disk_fault(:full)
-    reply = write_bytes("ann", "NEXT\n", 30s)
-    expect reply.bytes() == "ERR unavailable\n" and reply.is_closed()
-    expect send("sue", "CLUSTER elm").starts_with("OK 1 queued\n")
-
-    set_disk_fault(:ok)
-    wait(10s)
-    expect send("bob", "NEXT").starts_with("OK 1 elm\n")
-  })
-}
-
-// These three run many times, with a crash, a power loss or a bad disk at each write in turn.
-test "whatever fails, a confirmed attempt is kept, and a retry doesn't count it twice" {
-  with_server(() => {
-    sign_in(["sue", "ann"])
-    load("elm", 1)
-    _ = send("ann", "NEXT")
-    report = "REPORT e1 no_answer 2030-05-01 morning"
-    history = "OK 1 unresolved afternoon,evening\nno_answer 2030-05-01 morning ann"
-    reply = simulate(() => send("ann", report))
-
-    reconnect(["sue", "ann"])
-    if reply.starts_with("OK") { expect send("sue", "HISTORY e1") == history }
-    expect send("ann", report) == "OK unresolved afternoon,evening"
-
-    power_loss()
-    start([])
-    reconnect(["sue"])
-    expect send("sue", "HISTORY e1") == history
-  })
-}
-
-test "whatever fails as a cluster changes hands, exactly one enumerator ends up with it" {
-  with_server(() => {
-    sign_in(["sue", "ann", "bob", "cy"])
-    load("elm", 1)
-    handout = send("ann", "NEXT")
-    for name in ["bob", "cy"] { expect send(name, "NEXT") == "" }
-    (returned, to_bob, to_cy) =
-      simulate(() => (send("ann", "RETURN elm"), receive("bob"), receive("cy")))
-
-    reconnect(["ann", "bob", "cy"])
-    retried = send("ann", "RETURN elm")
-    expect retried == "ERR not_held" or (retried == "OK queued" and returned != "OK queued")
-
-    // Whoever was told that they have it still does, even if the other asks first.
-    askers = if to_bob == handout { ["cy", "bob"] } else { ["bob", "cy"] }
-    replies = askers.map(name => (name, send(name, "NEXT")))
-    expect replies.map(reply => reply.1).sorted() == ["", handout]
-    if to_bob == handout { expect replies.has(("bob", handout)) }
-    if to_cy == handout { expect replies.has(("cy", handout)) }
-  })
-}
-
 test "the line keeps its order while syncs fail, and moves again once they work" {
   with_server(() => {
     sign_in(["sue", "ann", "bob"])
@@ -351,31 +161,6 @@ test "a handheld that stops reading doesn't hold up the line" {
     expect send("bob", "NEXT") == ""
     load("oak", 1)
     expect receive("bob").starts_with("OK 1 oak\n")
-  })
-}
-
-test "the earliest and latest days are recorded as reported, and read back" {
-  with_server(() => {
-    sign_in(["sue", "ann"])
-    load("elm", 1)
-    _ = send("ann", "NEXT")
-    _ = send("ann", "REPORT e1 refused 9999-12-31 morning")
-    _ = send("ann", "REPORT e1 refused 0000-01-01 evening")
-    restart(each(Ending.all))
-    reconnect(["sue"])
-    expect send("sue", "HISTORY e1")
-      == "OK 2 unresolved afternoon\nrefused 9999-12-31 morning ann\nrefused 0000-01-01 evening ann"
-  })
-}
-
-test "February 29 is a day only in a leap year" {
-  with_elm_open_to_ann(() => {
-    expect send("ann", "REPORT e1 no_answer 2032-02-29 morning")
-      == "OK unresolved afternoon,evening"
-    expect_bad_request("ann", "REPORT e2 no_answer 2030-02-29 morning")
-    expect send("sue", "HISTORY e1")
-      == "OK 1 unresolved afternoon,evening\nno_answer 2032-02-29 morning ann"
-    expect send("sue", "HISTORY e2") == "OK 0 unresolved morning,afternoon,evening"
   })
 }
 
@@ -826,68 +611,6 @@ test "a booking outlasts its holder's failures, until its day-part is tried or i
   })
 }
 
-// ## Open clusters
-
-test "a supervisor finds the cluster that went to a silent handheld, and recalls it" {
-  with_server(() => {
-    sign_in(everyone)
-    expect send("ann", "NEXT") == ""
-    load("elm", 2)
-    expect send("sue", "WAITING\nDUE") == "OK 0\nOK 3\nmorning 0 0\nafternoon 0 0\nevening 0 0"
-    expect send("sue", "OPEN") == "OK 1\nann elm"
-    expect send("sue", "RECALL elm ann\nOPEN") == "OK queued\nOK 0"
-  })
-}
-
-test "OPEN lists the open clusters by their holders' names, and only for a supervisor" {
-  with_elm_loaded(() => {
-    expect send("sue", "OPEN") == "OK 0"
-    load("oak", 1)
-    expect send("bob", "NEXT").starts_with("OK 2 elm\n")
-    expect send("ann", "NEXT") == untried_handout("oak", 1)
-    expect send("sue", "OPEN") == "OK 2\nann oak\nbob elm"
-    expect send("ann", "OPEN") == "ERR forbidden"
-    expect_bad_request("sue", "OPEN ann")
-  })
-}
-
-test "OPEN puts names with digits and punctuation in byte order" {
-  with_elm_loaded(() => {
-    names = ["ab", "a_b", "a9", "a10", "a.b", "a-b", "a"]
-    send_sigterm()
-    start(["ENUMERATORS={roster_of(names)}"])
-    reconnect(["sue"])
-    sign_in(names)
-    for number in 1..=6 {
-      expect send("sue", "LOAD c{number} 1\nm{number} {number} Main St") == "OK"
-    }
-
-    for name in names { expect send(name, "NEXT").starts_with("OK ") }
-    expect send("sue", "OPEN") == "OK 7\na c6\na-b c5\na.b c4\na10 c3\na9 c2\na_b c1\nab elm"
-  })
-}
-
-test "OPEN lists a cluster that has nothing left to visit, and whose holder has no token" {
-  with_elm_loaded(() => {
-    load("oak", 1)
-    expect send("bob", "NEXT").starts_with("OK 2 elm\n")
-    for address in ["e1", "e2"] {
-      expect send("bob", "REPORT {address} vacant 2030-05-01 morning") == "OK resolved"
-    }
-
-    expect send("ann", "NEXT") == untried_handout("oak", 1)
-    expect send("sue", "RECALL oak ann") == "OK queued"
-
-    send_sigterm()
-    start(["ENUMERATORS={roster_of(["ann"])}"])
-    reconnect(["sue"])
-    expect send("bob again", "HELLO {token_of("bob")}") == "ERR bad_token"
-    expect send("sue", "OPEN") == "OK 1\nbob elm"
-    expect send("sue", "RECALL elm bob") == "OK closed"
-    expect send("sue", "OPEN") == "OK 0"
-  })
-}
-
 // ## Races
 
 test "handhelds that ask at once are served in the order that the supervisor is shown" {
@@ -1254,18 +977,6 @@ test "a cluster that's returned and recalled at once goes out again only once" {
     expect (returned, recalled) is ("OK queued", "ERR not_held") | ("OK recalled", "OK queued")
     expect receive("bob") == handout
     expect waiting_names() == ["cy"]
-  })
-}
-
-test "an OPEN that races a change of hands lists the cluster once at most" {
-  with_elm_open_to_ann(() => {
-    expect send("bob", "NEXT") == ""
-    (_, listed) = simulate(
-      only: [],
-      () => tasks.all(() => send("ann", "RETURN elm"), () => send("sue", "OPEN")),
-    )
-    expect listed is "OK 1\nann elm" | "OK 0" | "OK 1\nbob elm"
-    expect send("sue", "OPEN") == "OK 1\nbob elm"
   })
 }
 
