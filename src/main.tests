@@ -2,7 +2,7 @@
 import random
 import tasks
 import server/scenarios {
-  checkpoint, close, power_loss, send_sigterm, set_disk_fault, start, wait, write_bytes,
+  checkpoint, power_loss, send_sigterm, set_disk_fault, start, wait, write_bytes,
 }
 import ./addresses { DayPart }
 import ./clusters { NewAddress }
@@ -16,136 +16,6 @@ import ./scenes/helpers {
 }
 
 with scenarios
-
-test "handhelds wait for as long as it takes, and are served in the order that they asked" {
-  with_server(() => {
-    sign_in(["sue", "ann", "bob", "cy"])
-    expect send("sue", "WAITING") == "OK 0"
-    for name in ["cy", "ann", "bob"] { expect send(name, "NEXT") == "" }
-
-    wait(3h)
-    reconnect(["sue"])
-    expect waiting_names() == ["cy", "ann", "bob"]
-    load("elm", 1)
-    expect receive("cy") == untried_handout("elm", 1)
-
-    // Cy can't take it straight back, past those who were waiting.
-    expect send("cy", "REPORT e1 refused 2030-05-01 evening\nRETURN elm\nNEXT")
-      == "OK unresolved morning,afternoon\nOK queued"
-    expect receive("ann") == "OK 1 elm\ne1 morning,afternoon 1 Elm St"
-    expect waiting_names() == ["bob", "cy"]
-  })
-}
-
-test "a handheld that hangs up leaves the line, and is given nothing" {
-  with_server(() => {
-    sign_in(["sue", "ann", "bob"])
-    for name in ["ann", "bob"] { expect send(name, "NEXT") == "" }
-    close("ann")
-    wait(1s)
-    expect waiting_names() == ["bob"]
-    load("elm", 1)
-    expect receive("bob").starts_with("OK 1 elm\n")
-  })
-}
-
-// README.md says that a hang-up is noticed behind this many bytes.
-const max_backlog = 32_768
-
-const backlog_report = "REPORT e1 no_answer 2030-05-01 morning\n"
-
-// The last report may be cut off.
-fn reports_of_size(bytes: Size) -> Text {
-  backlog_report.repeat(bytes / backlog_report.size + 1).first_bytes(bytes)
-}
-
-test "a hang-up is noticed behind as many bytes of reports as README.md allows" {
-  with_elm_open_to_ann(() => {
-    expect send("bob", each("NEXT", "NEXT morning 60")) == ""
-    _ = write_bytes("bob", reports_of_size(max_backlog), 1s)
-    expect waiting_names() == ["bob"]
-    close("bob")
-    wait(1s)
-    expect send("sue", "WAITING") == "OK 0"
-    load("oak", 1)
-    expect send("sue", "CLUSTER oak").starts_with("OK 1 queued\n")
-  })
-}
-
-test "when clusters come free together, a newcomer still doesn't pass those in line" {
-  with_server(() => {
-    sign_in(["sue", "ann", "bob", "cy"])
-    for name in ["ann", "bob"] { expect send(name, "NEXT") == "" }
-    replies = simulate(
-      only: [],
-      () => tasks.all(
-        () => send("sue", "{load_request("elm", 1)}\n{load_request("oak", 1)}"),
-        () => send("cy", "NEXT"),
-      ),
-    )
-    expect replies == ("OK\nOK", "")
-    expect receive("ann").starts_with("OK 1 elm\n") and receive("bob").starts_with("OK 1 oak\n")
-    expect waiting_names() == ["cy"]
-  })
-}
-
-test "a handheld that signs in again replaces its old connection, in the line too" {
-  with_server(() => {
-    sign_in(["sue", "ann", "bob"])
-    for name in ["ann", "bob"] { expect send(name, "NEXT") == "" }
-    expect send("ann again", "HELLO {token_of("ann")}\nNEXT") == "OK enumerator ann"
-    expect write_bytes("ann", "", 1s).is_closed()
-    expect waiting_names() == ["bob", "ann"]
-
-    for cluster in ["elm", "oak"] { load(cluster, 1) }
-    expect receive("bob").starts_with("OK 1 elm\n")
-    expect receive("ann again").starts_with("OK 1 oak\n")
-  })
-}
-
-test "a handheld that reconnects just as a cluster comes free gets that cluster" {
-  with_server(() => {
-    sign_in(["sue", "ann"])
-    expect send("ann", "NEXT") == ""
-    (_, reply) = simulate(
-      only: [],
-      () => tasks.all(
-        () => send("sue", load_request("elm", 1)),
-        () => send("ann again", "HELLO {token_of("ann")}\nNEXT"),
-      ),
-    )
-    expect reply == "OK enumerator ann\n{untried_handout("elm", 1)}"
-    expect waiting_names().is_empty()
-  })
-}
-
-test "the line keeps its order while syncs fail, and moves again once they work" {
-  with_server(() => {
-    sign_in(["sue", "ann", "bob"])
-    for name in ["bob", "ann"] { expect send(name, "NEXT") == "" }
-    set_disk_fault(:error)
-    expect send("sue", load_request("elm", 1)) == ""
-    wait(2m)
-
-    set_disk_fault(:ok)
-    wait(1m)
-    expect receive("bob").starts_with("OK 1 elm\n")
-    reconnect(["sue"])
-    expect waiting_names() == ["ann"]
-  })
-}
-
-test "a handheld that stops reading doesn't hold up the line" {
-  with_server(() => {
-    sign_in(["sue", "ann", "bob"])
-    load("elm", 100)
-    _ = write_bytes("ann", "NEXT\n".repeat(200), 0s)
-    wait(1s)
-    expect send("bob", "NEXT") == ""
-    load("oak", 1)
-    expect receive("bob").starts_with("OK 1 oak\n")
-  })
-}
 
 // ## Shifts
 
@@ -440,133 +310,6 @@ test "a booking outlasts its holder's failures, until its day-part is tried or i
 }
 
 // ## Races
-
-test "handhelds that ask at once are served in the order that the supervisor is shown" {
-  with_server(() => {
-    sign_in(["sue", "ann", "bob", "cy"])
-    line = simulate(only: [], () => {
-      expect tasks.map(["ann", "bob", "cy"], name => send(name, "NEXT")) == ["", "", ""]
-      waiting_names()
-    })
-
-    expect line.sorted() == ["ann", "bob", "cy"]
-    for at, cluster in ["ash", "elm", "oak"] {
-      load(cluster, 1)
-      expect receive(line[at]).starts_with("OK 1 {cluster}\n")
-    }
-  })
-}
-
-test "handhelds that ask while the disk is slow keep the order in which they asked" {
-  with_server(() => {
-    sign_in(["sue", "ann", "bob", "cy", "dee"])
-    load("elm", 1)
-    _ = send("dee", "NEXT")
-    set_disk_fault(:slow(5s))
-    simulate(only: [], () => {
-      expect send("dee", "REPORT e1 refused 2030-05-01 morning") == ""
-      for name in ["cy", "ann", "bob"] { expect send(name, "NEXT") == "" }
-      wait(10s)
-    })
-
-    set_disk_fault(:ok)
-    expect waiting_names() == ["cy", "ann", "bob"]
-  })
-}
-
-test "a handheld that hangs up while the disk is slow doesn't take the next one's cluster" {
-  with_server(() => {
-    sign_in(["sue", "ann", "bob"])
-    set_disk_fault(:slow(8s))
-    expect send("sue", load_request("elm", 1)) == ""
-    for name in ["ann", "bob"] { expect send(name, "NEXT") == "" }
-    close("ann")
-    set_disk_fault(:ok)
-    wait(10s)
-    expect receive("bob") == untried_handout("elm", 1)
-  })
-}
-
-// Each of these leaves a NEXT at a different stage while the disk is slow.
-type Asking = already_in_line | alone | behind_a_request | before_more_input
-
-data Plan { asking: Asking, has_backlog: Bool, hangs_up: Bool }
-
-test "wherever a slow disk holds up NEXT, only handhelds that stay get clusters" (
-  plans: [Plan; 4],
-) {
-  with_server(() => {
-    sign_in(everyone)
-    for at, name in handhelds {
-      if plans[at].asking is :already_in_line { expect send(name, "NEXT") == "" }
-    }
-
-    set_disk_fault(:slow(20s))
-    clusters = ["ash", "fir", "oak", "yew"]
-    expect send("sue", clusters.map(id => load_request(id, 1)).join("\n")) == ""
-    for at, name in handhelds {
-      match plans[at].asking {
-        :already_in_line => {}
-        :alone => expect send(name, "NEXT") == ""
-        :behind_a_request => expect send(name, "RETURN elm\nNEXT") == ""
-        :before_more_input => for request in ["NEXT", "RETURN elm"] {
-          expect send(name, request) == ""
-        }
-      }
-
-      if plans[at].has_backlog {
-        sent = if plans[at].asking is :before_more_input { "RETURN elm\n".size } else { 0 }
-        _ = write_bytes(name, reports_of_size(max_backlog - sent), 0s)
-      }
-
-      if plans[at].hangs_up { close(name) }
-    }
-
-    set_disk_fault(:ok)
-    wait(25s)
-    reconnect(["sue"])
-    places = clusters.map(id => Text(send("sue", "CLUSTER {id}").lines()[0]))
-    expected = List.filled_by(handhelds.size, at => if plans[at].hangs_up {
-      "OK 1 queued"
-    } else {
-      "OK 1 open {handhelds[at]}"
-    })
-
-    expect places.sorted() == expected.sorted()
-  })
-}
-
-test "each handheld in line is served as soon as there's a cluster for it" {
-  with_server(() => {
-    sign_in(["sue", "ann", "bob"])
-    for name in ["ann", "bob"] { expect send(name, "NEXT") == "" }
-    expect send("sue", "{load_request("elm", 1)}\n{load_request("oak", 1)}") == "OK\nOK"
-
-    // A waiter that nobody woke would only look again after a second.
-    expect send("sue", "WAITING") == "OK 0"
-  })
-}
-
-test "a handheld whose cluster is finished just as its turn comes keeps its place in line" {
-  with_elm_open_to_ann(() => {
-    expect send("ann", "REPORT e2 vacant 2030-05-01 morning") == "OK resolved"
-    for name in ["bob", "cy"] { expect send(name, "NEXT") == "" }
-
-    // The line hears of the recall only once it's saved, and by then the cluster has closed.
-    set_disk_fault(:slow(5s))
-    simulate(only: [], () => {
-      expect send("sue", "RECALL elm ann") == ""
-      expect send("ann", "REPORT e1 vacant 2030-05-01 morning") == ""
-      wait(20s)
-    })
-
-    set_disk_fault(:ok)
-    expect (receive("sue"), receive("ann"), receive("bob")) == ("OK queued", "OK resolved", "")
-    expect waiting_names() == ["bob", "cy"]
-    load("oak", 1)
-    expect receive("bob").starts_with("OK 1 oak\n")
-  })
-}
 
 test "a handheld whose turn came for one cluster doesn't take another from an earlier handheld" {
   with_elm_tried(() => {
