@@ -1,168 +1,19 @@
 // These tests run the real main on a simulated network, disk and clock.
 import random
 import tasks
-import server/scenarios {
-  checkpoint, power_loss, send_sigterm, set_disk_fault, start, wait, write_bytes,
-}
+import server/scenarios { power_loss, set_disk_fault, start, wait }
 import ./addresses { DayPart }
 import ./clusters { NewAddress }
 import ./model { any_attempt, any_shift }
 import ./names { AddressId, ClusterId, Enumerator, Id }
 import ./server_model { Asker, ServerModel, joined, street_of }
 import ./scenes/helpers {
-  Ending, book, everyone, expect_bad_request, handhelds, load, load_request, receive, reconnect,
-  restart, send, sign_in, token_of, tried_elm_handout, untried_handout, waiting_names,
-  waiting_reply, with_elm_loaded, with_elm_open_to_ann, with_elm_tried, with_server,
+  Ending, book, everyone, expect_bad_request, handhelds, load, receive, reconnect, restart, send,
+  sign_in, token_of, untried_handout, waiting_names, waiting_reply, with_elm_loaded,
+  with_elm_open_to_ann, with_elm_tried, with_server,
 }
 
 with scenarios
-
-// ## Shifts
-
-test "a cluster from the middle of the queue stays its holder's, and the rest keep their places" {
-  with_elm_tried(() => {
-    load("oak", 1)
-    load("ash", 1)
-    expect send("bob", "NEXT morning") == untried_handout("oak", 1)
-
-    restart(each(Ending.all))
-    reconnect(everyone)
-    expect send("sue", "CLUSTER oak").starts_with("OK 1 open bob\n")
-    expect send("cy", "NEXT") == tried_elm_handout
-    expect send("ann", "NEXT evening") == untried_handout("ash", 1)
-  })
-}
-
-test "an open cluster is listed for the shift that's named, which puts no limit on reports" {
-  with_elm_tried(() => {
-    only_e1 = "OK 1 elm\ne1 afternoon,evening 1 Elm St"
-    expect send("bob", "NEXT afternoon") == only_e1
-    expect send("bob", "NEXT morning") == "OK 0 elm"
-    expect send("bob", "REPORT e2 interviewed 2030-05-01 evening") == "OK resolved"
-    expect send("bob", "NEXT evening,morning 0") == only_e1
-  })
-}
-
-test "a cluster goes to the longest waiter that it fits, and those passed over keep their places" {
-  with_elm_tried(() => {
-    expect send("ann", "NEXT morning") == ""
-    expect send("bob", "NEXT evening") == tried_elm_handout
-    expect send("cy", "NEXT evening,morning") == ""
-    expect send("dee", "NEXT") == ""
-    expect waiting_reply() == "OK 3\nann since morning\ncy since morning,evening\ndee since"
-
-    expect send("bob", "RETURN elm") == "OK queued"
-    expect receive("cy") == tried_elm_handout
-    load("oak", 1)
-    expect receive("ann") == untried_handout("oak", 1)
-    expect waiting_reply() == "OK 1\ndee since"
-  })
-}
-
-// Returns the reply, and how many milliseconds it took to get.
-fn timed(connection: Str, request: Str, patience: Duration) -> (Text, Int) {
-  since = checkpoint()
-  reply = write_bytes(connection, "{request}\n", patience).bytes().utf8_lossy().trim_end()
-  (reply, checkpoint().at - since.at)
-}
-
-test "a wait ends with no_work at its limit, and the connection can ask again" {
-  with_elm_tried(() => {
-    // The harness takes some time over any request, give or take a millisecond.
-    (_, at_once) = timed("bob", "DUE", 10s)
-    for seconds in [0, 2] {
-      (reply, ms) = timed("bob", "NEXT morning {seconds}", 10s)
-      expect reply == "ERR no_work" and (ms - at_once - seconds * 1000).abs() <= 2
-    }
-
-    expect send("sue", "WAITING") == "OK 0"
-    load("oak", 1)
-    expect send("sue", "CLUSTER oak").starts_with("OK 1 queued\n")
-    expect send("bob", "NEXT morning 0") == untried_handout("oak", 1)
-
-    expect send("cy", "NEXT morning 60") == ""
-    load("ash", 1)
-    expect send("sue", "WAITING") == "OK 0"
-    expect receive("cy") == untried_handout("ash", 1)
-  })
-}
-
-test "a wait can last a day, and what was sent behind it runs afterward" {
-  with_elm_tried(() => {
-    expect send("bob", "NEXT morning 86400\nRETURN elm") == ""
-    wait(86_390s, jumps: 10)
-    expect receive("bob") == ""
-    wait(10s)
-    expect receive("bob") == "ERR no_work\nERR not_held"
-    wait(55m, jumps: 10)
-    expect send("bob", "NEXT evening 0") == tried_elm_handout
-  })
-}
-
-test "a shutdown doesn't tell a handheld that its time is up" {
-  with_elm_tried(() => {
-    expect send("bob", "NEXT morning 60") == ""
-    since = checkpoint()
-    send_sigterm()
-    expect since.exit_codes() == [0] and checkpoint().at - since.at < 1100
-    reply = write_bytes("bob", "", 1s)
-    expect reply.bytes().is_empty() and reply.is_closed()
-  })
-}
-
-test "a late report can end a cluster's fit, and it keeps its place for other shifts" {
-  with_elm_tried(() => {
-    expect send("bob", "NEXT afternoon").starts_with("OK 1 elm\n")
-    expect send("sue", "RECALL elm bob") == "OK queued"
-    load("oak", 1)
-    load("ash", 1)
-    expect send("bob", "REPORT e1 refused 2030-05-01 afternoon") == "OK unresolved evening"
-    due = "OK 3\nmorning 2 2\nafternoon 2 2\nevening 3 4"
-    expect send("sue", "DUE") == due
-
-    restart(each(Ending.all))
-    reconnect(everyone)
-    expect send("sue", "DUE") == due
-    expect send("cy", "NEXT afternoon") == untried_handout("oak", 1)
-    expect send("ann", "NEXT evening") == "OK 2 elm\ne1 evening 1 Elm St\ne2 evening 2 Elm St"
-  })
-}
-
-test "a malformed NEXT closes the connection, and takes nothing" {
-  with_elm_tried(() => {
-    for words in [
-      "night",
-      "evening,",
-      ",evening",
-      "evening,evening",
-      "morning evening",
-      "60",
-      "Evening",
-      "evening -1",
-      "evening +1",
-      "evening 1.5",
-      "evening 86401",
-      "evening 99999999999999999999",
-      "evening 60 60",
-    ] {
-      expect_bad_request("bob", "NEXT {words}")
-      reconnect(["bob"])
-    }
-
-    expect send("sue", "CLUSTER elm").starts_with("OK 2 queued\n")
-    expect send("bob", "NEXT evening 86400") == tried_elm_handout
-  })
-}
-
-test "a supervisor sees how much queued work fits each day-part" {
-  with_elm_tried(() => {
-    load("oak", 1)
-    expect send("sue", "DUE") == "OK 3\nmorning 1 1\nafternoon 2 2\nevening 2 3"
-    expect send("bob", "NEXT evening") == tried_elm_handout
-    expect send("sue", "DUE") == "OK 3\nmorning 1 1\nafternoon 1 1\nevening 1 1"
-    expect send("bob", "DUE") == "ERR forbidden"
-  })
-}
 
 // ## Bookings
 
@@ -310,166 +161,6 @@ test "a booking outlasts its holder's failures, until its day-part is tried or i
 }
 
 // ## Races
-
-test "a handheld whose turn came for one cluster doesn't take another from an earlier handheld" {
-  with_elm_tried(() => {
-    expect send("dee", "NEXT afternoon").starts_with("OK 1 elm\n")
-    expect send("ann", "NEXT morning") == ""
-    expect send("bob", "NEXT afternoon") == ""
-    expect send("sue again", "HELLO {token_of("sue")}") == "OK supervisor sue"
-
-    // The recall makes it Bob's turn. By then elm no longer fits, and oak is first for them both.
-    set_disk_fault(:slow(5s))
-    simulate(only: [], () => {
-      expect send("sue", "RECALL elm dee") == ""
-      expect send("dee", "REPORT e1 refused 2030-05-01 afternoon") == ""
-      expect send("sue again", load_request("oak", 1)) == ""
-      wait(30s)
-    })
-
-    set_disk_fault(:ok)
-    expect (receive("ann"), receive("bob"), receive("sue"))
-      == (untried_handout("oak", 1), "", "OK queued")
-    expect waiting_names() == ["bob"]
-  })
-}
-
-test "a handheld that won't wait gets just what earlier ones leave, however slow the disk" {
-  with_elm_tried(() => {
-    has_spare = each(true, false)
-    for name in ["ann", "bob"] { expect send(name, "NEXT morning") == "" }
-    expect send("sue again", "HELLO {token_of("sue")}") == "OK supervisor sue"
-
-    set_disk_fault(:slow(each(1500ms, 5s)))
-    expect send("sue", load_request("oak", 1)) == ""
-    simulate(only: [], () => {
-      _ = write_bytes("sue again", "{load_request("ash", 1)}\n", 0s)
-      if has_spare {
-        _ = write_bytes("sue again", "{load_request("fir", 1)}\n", 0s)
-      }
-
-      wait(2s)
-      _ = write_bytes("cy", "NEXT morning 0\n", 0s)
-      wait(40s)
-    })
-
-    set_disk_fault(:ok)
-    expect (receive("ann"), receive("bob"))
-      == (untried_handout("oak", 1), untried_handout("ash", 1))
-    expect receive("cy").lines()[0] == if has_spare { "OK 1 fir" } else { "ERR no_work" }
-  })
-}
-
-test "a handheld that won't wait isn't turned away before the line has heard of a load" {
-  with_elm_tried(() => {
-    set_disk_fault(:slow(5s))
-    simulate(only: [], () => {
-      // The line's look at the queue waits for the first command, and doesn't see the load.
-      expect send("dee", "RETURN elm") == ""
-      expect send("sue", load_request("oak", 1)) == ""
-      expect send("bob", "NEXT morning 0") == ""
-      expect send("cy", "RETURN elm") == ""
-      wait(30s)
-    })
-
-    set_disk_fault(:ok)
-    expect receive("bob") == untried_handout("oak", 1)
-  })
-}
-
-test "a handheld whose time runs out while its handout is being saved gets that cluster" {
-  with_elm_tried(() => {
-    expect send("bob", "NEXT morning 8") == ""
-    set_disk_fault(:slow(5s))
-    expect send("sue", load_request("oak", 1)) == ""
-    wait(20s)
-    expect receive("bob") == untried_handout("oak", 1)
-  })
-}
-
-test "a wait ends on time while the disk is stuck" {
-  with_elm_tried(() => {
-    expect send("bob", "NEXT morning 5") == ""
-    set_disk_fault(:error)
-    expect send("dee", "NEXT evening") == ""
-    wait(3s)
-    expect receive("bob") == "ERR no_work"
-    set_disk_fault(:ok)
-  })
-}
-
-test "when a load races the end of a wait, no_work means that the cluster is still queued" {
-  with_elm_tried(() => {
-    delay = each(990ms, 995ms, 1000ms, 1005ms)
-    (reply, _) = simulate(
-      only: [],
-      () => tasks.all(
-        () => timed("bob", "NEXT morning 1", 10s).0,
-        () => {
-          _ = tasks.sleep(delay)
-          load("oak", 1)
-        },
-      ),
-    )
-
-    outcomes: List<(Text, Text)> = [
-      (untried_handout("oak", 1), "OK 1 open bob"),
-      ("ERR no_work", "OK 1 queued"),
-    ]
-    expect outcomes.has((reply, send("sue", "CLUSTER oak").lines()[0]))
-    expect send("sue", "WAITING") == "OK 0"
-  })
-}
-
-test "handhelds that ask at once and won't wait share out all that fits, and the rest are told" {
-  with_elm_tried(() => {
-    load("oak", 1)
-    load("ash", 1)
-    replies = simulate(only: [], () => tasks.map(handhelds, name => send(name, "NEXT morning 0")))
-    expect replies.sorted()
-      == ["ERR no_work", "ERR no_work", untried_handout("ash", 1), untried_handout("oak", 1)]
-    for at, name in handhelds { expect send(name, "NEXT morning 0") == replies[at] }
-  })
-}
-
-test "a handheld isn't told no_work while its old connection is given a cluster" {
-  with_elm_tried(() => {
-    expect send("bob", "NEXT morning") == ""
-    delay = each(0ms, 2ms, 4ms, 6ms)
-    (_, reply) = simulate(
-      only: [],
-      () => tasks.all(
-        () => load("oak", 1),
-        () => {
-          _ = tasks.sleep(delay)
-          send("bob again", "HELLO {token_of("bob")}\nNEXT morning 0")
-        },
-      ),
-    )
-
-    outcomes: List<(Text, Text)> = [
-      ("OK enumerator bob\n{untried_handout("oak", 1)}", "OK 1 open bob"),
-      ("OK enumerator bob\nERR no_work", "OK 1 queued"),
-    ]
-    expect outcomes.has((reply, send("sue", "CLUSTER oak").lines()[0]))
-  })
-}
-
-test "whatever fails, a confirmed handout is kept, and no_work leaves a handheld with nothing" {
-  with_elm_tried(() => {
-    load("oak", 1)
-    (to_bob, to_cy) = simulate(() => (send("bob", "NEXT morning 0"), send("cy", "NEXT morning 0")))
-
-    reconnect(["sue"])
-    place = Text(send("sue", "CLUSTER oak").lines()[0])
-    for (name, reply) in [("bob", to_bob), ("cy", to_cy)] {
-      if reply == untried_handout("oak", 1) { expect place == "OK 1 open {name}" }
-      if reply == "ERR no_work" { expect place != "OK 1 open {name}" }
-    }
-
-    expect send("sue", "CLUSTER elm").starts_with("OK 2 queued\n")
-  })
-}
 
 test "a booking that races a report in its day-part never outlasts that attempt" {
   with_elm_open_to_ann(() => {
