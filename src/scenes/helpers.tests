@@ -1,5 +1,8 @@
 // What the scenes in this folder share. Each runs the real main on a simulated network, disk and
-// clock. A helper that only one file needs is at the top of that file.
+// clock. A helper that only one file needs is in that file, above its first use.
+//
+// A scene that says "whatever fails" runs many times, with a crash, a power loss or a bad disk at
+// each write in turn.
 import time
 import server/scenarios { close, kill, power_loss, send_sigterm, start, write_bytes }
 import ../main

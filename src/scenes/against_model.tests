@@ -1,19 +1,17 @@
-// These tests run the real main on a simulated network, disk and clock.
+// Takes random steps on the whole server, and compares each reply with the slow model's.
 import random
 import server/scenarios
-import ./addresses { DayPart }
-import ./clusters { NewAddress }
-import ./model { any_attempt, any_shift }
-import ./names { AddressId, ClusterId, Enumerator, Id }
-import ./server_model { Asker, ServerModel, joined, street_of }
-import ./scenes/helpers {
+import ../addresses { DayPart }
+import ../clusters { NewAddress }
+import ../model { any_attempt, any_shift }
+import ../names { AddressId, ClusterId, Enumerator, Id }
+import ../server_model { Asker, ServerModel, joined, street_of }
+import ./helpers {
   Ending, everyone, handhelds, receive, reconnect, restart, send, sign_in, waiting_reply,
   with_server,
 }
 
 with scenarios
-
-// ## The whole server against the slow model
 
 const cluster_ids: List<ClusterId> = List.filled_by(6, number => ClusterId("c{number}"))
 
