@@ -1,11 +1,10 @@
-import codec
 import time
 import ./clusters { NewAddress }
+import ./saved_bytes { decoded }
 
 // If it were read as a recall, reports that the log has as refused would be accepted on replay.
 test "a return or a recall that an earlier build logged is read as a return" {
-  logged = codec.from_base64("ws2gQ2VsbUNhbm4=") else panic("not base64")
-  expect bytes.try_decode<Command>(logged) == :give_back(ClusterId("elm"), Enumerator("ann"))
+  expect decoded<Command>("ws2gQ2VsbUNhbm4=") == :give_back(ClusterId("elm"), Enumerator("ann"))
 }
 
 test "a handout that an earlier build logged is replayed for the whole day" {
@@ -21,8 +20,7 @@ test "a handout that an earlier build logged is replayed for the whole day" {
 
   _ = office.give_back(elm, ann)
 
-  logged = codec.from_base64("wYMdQ2Fubg==") else panic("not base64")
-  _ = apply(edit office, bytes.try_decode<Command>(logged) else panic("unreadable command"))
+  _ = apply(edit office, decoded<Command>("wYMdQ2Fubg=="))
   expect office.cluster(elm)?.place == :open(ann)
 }
 
@@ -33,8 +31,7 @@ test "a report that an earlier build logged ends a booking, unless it was refuse
   _ = office.book(e1, :evening)
 
   // This is ann's report of no answer at e1 in the morning.
-  logged = codec.from_base64("wlAtQmUxhGxKCIG/mLLFwBD9wCkvQ2FubhkTVg==") else panic("not base64")
-  report = bytes.try_decode<Command>(logged) else panic("unreadable command")
+  report = decoded<Command>("wlAtQmUxhGxKCIG/mLLFwBD9wCkvQ2FubhkTVg==")
   expect apply(edit office, report) fails :not_held
   expect office.address(e1)?.schedule() == [:evening]
 
@@ -51,8 +48,7 @@ test "a report that an earlier build logged ends a booking, unless it was refuse
 
 // The log has which commands were refused, and the server won't start if a replay disagrees.
 test "a load that an earlier build logged is still refused if it's a repeat" {
-  logged = codec.from_base64("wu6/Q2VsbaEC2F1bckJlMUgxIEVsbSBTdA==") else panic("not base64")
-  load = bytes.try_decode<Command>(logged) else panic("unreadable command")
+  load = decoded<Command>("wu6/Q2VsbaEC2F1bckJlMUgxIEVsbSBTdA==")
   var office = Office.new()
   expect apply(edit office, load) is :loaded
   expect apply(edit office, load) fails :cluster_exists

@@ -1,11 +1,11 @@
 // Compares the office with the slow model.
-import codec
 import random
 import sim
 import tasks
 import ./clusters { NewAddress }
 import ./model { Model, any_attempt, any_shift }
 import ./names { Id }
+import ./saved_bytes { decoded, unpacked }
 import ./shifts { parts_where, whole_day }
 
 fn refusal_of(change: fn() fails Refusal) -> Refusal? {
@@ -135,10 +135,7 @@ const earlier_rows: List<Text> = [
 
 test "rows that were saved before there were late reports are still read" {
   var office = Office.new()
-  for row in earlier_rows {
-    saved = codec.from_base64(row) else panic("not base64")
-    office.restore(bytes.try_decode<SavedCluster>(saved) else panic("unreadable row"))
-  }
+  for row in earlier_rows { office.restore(decoded<SavedCluster>(row)) }
 
   expect office.queue.values().map(id => "{id}") == ["ash", "elm"]
   expect office.open_handout(Enumerator("bob"), whole_day)?.cluster == ClusterId("oak")
@@ -153,8 +150,7 @@ const row_before_bookings = """
   """
 
 test "a row that was saved before there were bookings is still read" {
-  saved = codec.from_base64(row_before_bookings.replace("\n", "")) else panic("not base64")
-  office = restored([bytes.try_decode<SavedCluster>(saved) else panic("unreadable row")])
+  office = restored([decoded<SavedCluster>(row_before_bookings)])
   expect office.address(AddressId("e1"))?.schedule() == [:evening, :morning]
   expect office.address(AddressId("e2"))?.schedule() == [:morning, :afternoon, :evening]
 }
@@ -168,7 +164,7 @@ const whole_snapshot = """
   """
 
 test "an office that was saved whole is still read" {
-  saved = codec.from_base64(whole_snapshot.replace("\n", "")) else panic("not base64")
+  saved = unpacked(whole_snapshot)
   var office = Office.new()
   expect office.restore_whole(saved)
   expect office.queue.values().map(id => "{id}") == ["c3", "c4", "c0"]
@@ -181,7 +177,7 @@ test "an office that was saved whole is still read" {
 }
 
 test "a whole snapshot that breaks the office's rules is refused" {
-  saved = codec.from_base64(whole_snapshot.replace("\n", "")) else panic("not base64")
+  saved = unpacked(whole_snapshot)
   (from, to) = each(
     ("Bc3Bc4Bc0", "Bc3Bc9Bc0"),  // The queue has a cluster that doesn't exist,
     ("Bc3Bc4Bc0", "Bc3Bc3Bc0"),  // or one twice,
