@@ -144,8 +144,6 @@ pub fn Address.record(edit self, attempt: Attempt) {
   if attempt.outcome.resolves or @booking == attempt.part { @booking = none }
 }
 
-pub fn Address.end_booking(edit self) { @booking = none }
-
 // Whether the booking that `earlier` had still stands, unless its day-part has been tried or the
 // address is resolved.
 pub spec fn Address.honors_booking_of(self, earlier: Address) -> Bool {
@@ -164,3 +162,7 @@ pub fn Address.book(edit self, part: DayPart) {
   @check_attempt_in(part)
   @booking = part
 }
+
+// ## Only for replaying an earlier build's log (see legacy/commands.stet)
+
+pub fn Address.legacy_end_booking(edit self) { @booking = none }

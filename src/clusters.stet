@@ -249,8 +249,10 @@ pub fn Cluster.book(edit self, id: AddressId, part: DayPart) {
   address.book(part)
 }
 
-pub fn Cluster.end_booking(edit self, id: AddressId) {
+// ## Only for replaying an earlier build's log (see legacy/commands.stet)
+
+pub fn Cluster.legacy_end_booking(edit self, id: AddressId) {
   proved require @addresses.has(id)
 
-  @addresses[id].end_booking()
+  @addresses[id].legacy_end_booking()
 }

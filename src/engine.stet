@@ -1,4 +1,6 @@
 // Runs commands on the office one at a time, and saves each before it's answered.
+part legacy/commands
+
 import bytes { Bytes }
 import error
 import server/state_machine
@@ -8,23 +10,34 @@ import ./clusters { Cluster, NewAddresses, Place }
 import ./names { AddressId, ClusterId, Enumerator }
 import ./office { Handout, Office, OpenCluster, Returned }
 import ./refusal { Refusal }
-import ./shifts { DayParts, no_parts, whole_day }
+import ./shifts { DayParts }
 
-// A logged command has to be replayed with the result that it had, so a change of rules takes a new
-// case. Only earlier builds logged `load`, `hand_out` and `report`.
+// A logged command has to be replayed with the result that it had. So when its rule changes, the
+// old case becomes a `legacy_` one, and the new rule takes a name that has never been used.
 type Command =
-  | load(cluster: ClusterId, listed: NewAddresses)
-  | hand_out(to: Enumerator)
-  | report(address: AddressId, attempt: Attempt)
+  | load_cluster(cluster: ClusterId, listed: NewAddresses)
+  | hand_out_cluster(to: Enumerator, shift: DayParts, ahead: DayParts)
+  | report_attempt(address: AddressId, attempt: Attempt)
   | give_back(cluster: ClusterId, from: Enumerator)
   | recall(cluster: ClusterId, from: Enumerator)
-  | hand_out_for_shift(to: Enumerator, shift: DayParts, ahead: DayParts)
   | book(address: AddressId, part: DayPart)
-  | report_honoring_booking(address: AddressId, attempt: Attempt)
-  | load_or_confirm(cluster: ClusterId, listed: NewAddresses)
+  | legacy_load(cluster: ClusterId, listed: NewAddresses)
+  | legacy_hand_out(to: Enumerator)
+  | legacy_report(address: AddressId, attempt: Attempt)
 
-// Earlier builds logged recalls as take_back too, and took no reports after them.
-Command is Bytes { give_back as "take_back" }
+// These are the names in the log, which can never change.
+Command is Bytes {
+  load_cluster as "load_or_confirm"
+  hand_out_cluster as "hand_out_for_shift"
+  report_attempt as "report_honoring_booking"
+
+  // Earlier builds logged recalls under this name too, and took no reports after them.
+  give_back as "take_back"
+
+  legacy_load as "load"
+  legacy_hand_out as "hand_out"
+  legacy_report as "report"
+}
 
 type Answer =
   | loaded
@@ -60,30 +73,26 @@ fn apply(edit office: Office, command: Command) -> Answer {
   claim if fails { identical(office, old office) }
 
   // Only a report from an earlier build's log ends a booking before its time.
-  claim before Office.end_booking(_, ended) { command is :report(id, _) and id == ended }
+  claim before Office.legacy_end_booking(_, ended) {
+    command is :legacy_report(id, _) and id == ended
+  }
 
   match command {
-    :load(cluster, _) if office.cluster(cluster) is not none => fail Refusal.cluster_exists
-    :load(cluster, listed) | :load_or_confirm(cluster, listed) => {
+    :load_cluster(cluster, listed) => {
       office.load(cluster, listed)
       :loaded
     }
-    :hand_out(name) => :handed_out(office.hand_out(name, whole_day, no_parts))
-    :hand_out_for_shift(name, shift, ahead) => :handed_out(office.hand_out(name, shift, ahead))
-    :report(id, attempt) => :reported(replay_earlier_report(edit office, id, attempt))
-    :report_honoring_booking(id, attempt) => :reported(office.report(id, attempt))
+    :hand_out_cluster(name, shift, ahead) => :handed_out(office.hand_out(name, shift, ahead))
+    :report_attempt(id, attempt) => :reported(office.report(id, attempt))
     :give_back(id, from) => :returned(office.give_back(id, from))
     :recall(id, from) => :recalled(office.recall(id, from))
     :book(id, part) => :booked(office.book(id, part))
-  }
-}
 
-// Earlier builds ended a booking at any new attempt. It has to stay ended, or the handouts that
-// follow in their log could go to other enumerators than the ones who were told of them.
-fn replay_earlier_report(edit office: Office, id: AddressId, attempt: Attempt) -> Address {
-  is_repeat = office.address(id) is some(address) and address.attempts.has(attempt)
-  updated = office.report(id, attempt)
-  if is_repeat { updated } else { office.end_booking(id) }
+    // These only come from an earlier build's log.
+    :legacy_load(cluster, listed) => legacy_load(edit office, cluster, listed)
+    :legacy_hand_out(name) => legacy_hand_out(edit office, name)
+    :legacy_report(id, attempt) => legacy_report(edit office, id, attempt)
+  }
 }
 
 fn find(office: Office, query: Query) -> Found {
@@ -107,11 +116,11 @@ pub fn run(folder: Path, serve: concurrent fn() fails error.Error) {
 // ## Office's methods, as a connection calls them
 
 pub fn load(cluster: ClusterId, listed: NewAddresses) {
-  :loaded = state_machine.execute(Engine, :load_or_confirm(cluster, listed)) else mismatched()
+  :loaded = state_machine.execute(Engine, :load_cluster(cluster, listed)) else mismatched()
 }
 
 pub fn hand_out(name: Enumerator, shift: DayParts, ahead: DayParts) -> Handout? {
-  answer = state_machine.execute(Engine, :hand_out_for_shift(name, shift, ahead)) catch Refusal(_) {
+  answer = state_machine.execute(Engine, :hand_out_cluster(name, shift, ahead)) catch Refusal(_) {
     mismatched()
   }
 
@@ -120,8 +129,7 @@ pub fn hand_out(name: Enumerator, shift: DayParts, ahead: DayParts) -> Handout? 
 }
 
 pub fn report(id: AddressId, attempt: Attempt) -> Address {
-  answer = state_machine.execute(Engine, :report_honoring_booking(id, attempt))
-  :reported(updated) = answer else mismatched()
+  :reported(updated) = state_machine.execute(Engine, :report_attempt(id, attempt)) else mismatched()
   updated
 }
 

@@ -74,13 +74,18 @@ pub type Office {
   }
 
   // Only a load adds an address, and only a report or a booking changes one.
-  claim every method except [load, report, book, end_booking, put_back, restore, restore_whole] {
-    @keeps_addresses(old self)
-  }
+  claim every method except [
+    load,
+    report,
+    book,
+    legacy_end_booking,
+    put_back,
+    restore,
+    restore_whole,
+  ] { @keeps_addresses(old self) }
 
   // A booking stands until its day-part is tried, its address is resolved, or another replaces it.
-  // end_booking only replays what an earlier build did.
-  claim every method except [book, end_booking, put_back, restore, restore_whole] {
+  claim every method except [book, legacy_end_booking, put_back, restore, restore_whole] {
     every id: AddressId {
       if (old self).address(id) is some(was) {
         @address(id) is some(now) and now.honors_booking_of(was)
@@ -544,7 +549,7 @@ pub fn Office.book(edit self, id: AddressId, part: DayPart) -> Address {
 
 // Ends any booking, as earlier builds did at each new attempt, and returns the address as it now
 // stands.
-pub fn Office.end_booking(edit self, id: AddressId) -> Address {
+pub fn Office.legacy_end_booking(edit self, id: AddressId) -> Address {
   proved require @address(id) is not none
 
   claim @address(id) == result and result.booking is none
@@ -553,7 +558,7 @@ pub fn Office.end_booking(edit self, id: AddressId) -> Address {
   claim identical(@queue, old @queue) and identical(@held_by, old @held_by)
 
   edit cluster = @clusters[@cluster_of[id]]
-  cluster.end_booking(id)
+  cluster.legacy_end_booking(id)
   if cluster.place is :queued(ticket) { @backlogs.update(ticket, cluster) }
   cluster.addresses[id]
 }
