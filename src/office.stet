@@ -1,8 +1,8 @@
 // All that the field office knows. The engine doesn't undo a refused command, so each method makes
 // all of its checks before its first edit.
-import bytes { Bytes }
+part office/snapshots, legacy/records
+
 import sorted { SortedMap }
-import server/state_machine
 import ./addresses { Address, Attempt, DayPart }
 import ./backlogs { Backlogs, Tally }
 import ./clusters { Cluster, NewAddresses, Place, Visit }
@@ -547,22 +547,6 @@ pub fn Office.book(edit self, id: AddressId, part: DayPart) -> Address {
   cluster.addresses.get(id) else panic("the booking was just made there")
 }
 
-// Ends any booking, as earlier builds did at each new attempt, and returns the address as it now
-// stands.
-pub fn Office.legacy_end_booking(edit self, id: AddressId) -> Address {
-  proved require @address(id) is not none
-
-  claim @address(id) == result and result.booking is none
-  claim result.attempts == (old self).address(id)?.attempts
-  claim every other: AddressId { other == id or @address(other) == (old self).address(other) }
-  claim identical(@queue, old @queue) and identical(@held_by, old @held_by)
-
-  edit cluster = @clusters[@cluster_of[id]]
-  cluster.legacy_end_booking(id)
-  if cluster.place is :queued(ticket) { @backlogs.update(ticket, cluster) }
-  cluster.addresses[id]
-}
-
 // It goes to the back of the queue if it has an address left to visit, and otherwise closes.
 spec fn Office.has_taken_back(self, earlier: Office, id: ClusterId, place: Place) -> Bool {
   @clusters.get(id)?.place == place
@@ -658,78 +642,5 @@ pub proof fn handouts_never_overlap(
     every mine in first.visits {
       every theirs in second.visits { mine.id != theirs.id }
     }
-  }
-}
-
-// ## Snapshots
-
-// The office is saved a cluster at a time, so that a snapshot doesn't need room for a second copy.
-pub data SavedCluster { id: ClusterId, cluster: Cluster }
-
-pub SavedCluster is Bytes
-
-// Earlier builds saved the office like this.
-data WholeOffice { clusters: Map<ClusterId, Cluster> = Map(), queue: Deque<ClusterId> = Deque() }
-
-WholeOffice is Bytes { removed = ["cluster_of", "first_ticket", "held_by"] }
-
-fn each_unqueued(all: Map<ClusterId, Cluster>, save: fn(take SavedCluster)) {
-  for id, cluster in all {
-    if cluster.place is not :queued(_) { save(SavedCluster { id, cluster }) }
-  }
-}
-
-// Returns false, and changes nothing, if the cluster clashes with those that were put back before.
-fn Office.put_back(edit self, row: SavedCluster) -> Bool {
-  if @clusters.has(row.id) { return false }
-  if row.cluster.addresses.any((id, _) => @cluster_of.has(id)) { return false }
-
-  match row.cluster.place {
-    :queued(ticket) => {
-      if @queue.last() is some(last) and ticket <= last.key { return false }
-      join_queue(edit @queue, ticket, row.id)
-    }
-    :open(name) => {
-      if @held_by.has(name) { return false }
-      @held_by[name] = row.id
-    }
-    :closed => {}
-  }
-
-  for id, _ in row.cluster.addresses {
-    invariant every done, _ in row.cluster.addresses {
-      _rest.has(done) or @cluster_of.get(done) == row.id
-    }
-
-    invariant every known, home in old @cluster_of { @cluster_of.get(known) == home }
-
-    @cluster_of[id] = row.id
-  }
-
-  @clusters[row.id] = row.cluster
-  if row.cluster.place is :queued(ticket) { @backlogs.update(ticket, row.cluster) }
-  true
-}
-
-pub Office is state_machine.InRows {
-  // The queued clusters come last, in the queue's order.
-  fn each_row(self, save: fn(take SavedCluster)) {
-    each_unqueued(@clusters, save)
-    for (_, id) in @queue.pairs() { save(SavedCluster { id, cluster: @clusters[id] }) }
-  }
-
-  fn restore(edit self, row: SavedCluster) {
-    if not @put_back(row) { panic("a snapshot's clusters keep the office's rules") }
-  }
-
-  fn restore_whole(edit self, saved: [u8]) -> Bool {
-    whole = bytes.try_decode<WholeOffice>(saved) else return false
-    if not whole.queue.all(id => whole.clusters.has(id)) { return false }
-    each_unqueued(whole.clusters, row => { _ = @put_back(row) })
-    for id in whole.queue {
-      _ = @put_back(SavedCluster { id, cluster: whole.clusters[id] })
-    }
-
-    @clusters.size == whole.clusters.size  // None clashed, or was missing from the queue.
   }
 }
