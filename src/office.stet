@@ -1,6 +1,6 @@
 // All that the field office knows. The engine doesn't undo a refused command, so each method makes
 // all of its checks before its first edit.
-part office/snapshots, legacy/records
+part office/queue, office/queue_proofs, office/snapshots, legacy/records
 
 import sorted { SortedMap }
 import ./addresses { Address, Attempt, DayPart }
@@ -108,51 +108,6 @@ spec fn Office.is_tally_of(self, tally: Tally, part: DayPart) -> Bool {
 }
 
 pub fn Office.new() -> Office { Office {} }
-
-// This overflows only once 2^56 tickets have been taken.
-fn ticket_after(ticket: Size) -> Size { ticket + 1 }
-
-fn Office.next_ticket(self) -> Size {
-  if @queue.last() is some(last) { ticket_after(last.key) } else { 0 }
-}
-
-// The clusters that are waiting to go out, with the next one first.
-pub spec fn Office.queue_order(self) -> [ClusterId] { @queue.entries().map(entry => entry.value) }
-
-fn join_queue(edit queue: SortedMap<Size, ClusterId>, ticket: Size, id: ClusterId) {
-  require queue.size < 1 << 48  // A SortedMap holds no more.
-  proved require queue.is_valid() and every entry in queue.entries() { entry.key < ticket }
-
-  claim never panics
-  claim queue.entries() == (old queue).entries() + [sorted.Entry { key: ticket, value: id }]
-  claim every other: Size {
-    queue.get(other) == if other == ticket { id } else { (old queue).get(other) }
-  }
-
-  prove sorted.count_below(queue.entries(), ticket) == queue.entries().size
-  _ = queue.put(ticket, id)
-}
-
-fn leave_queue(edit queue: SortedMap<Size, ClusterId>, ticket: Size) {
-  proved require queue.is_valid() and queue.has(ticket)
-  proved require every entry in queue.entries() {
-    (entry.key == ticket) == (entry.value == queue.get(ticket))
-  }
-
-  claim never panics
-  claim queue.entries() == (old queue).entries().filter(entry => entry.key != ticket)
-  claim queue.is_valid() and queue.size == (old queue).size - 1
-  claim every other: Size {
-    queue.get(other) == if other == ticket { none } else { (old queue).get(other) }
-  }
-
-  claim every entry in queue.entries() { entry.key != ticket and (old queue).entries().has(entry) }
-  claim (old queue).get(ticket) is some(id)
-    and queue.entries().map(entry => entry.value)
-      == (old queue).entries().map(entry => entry.value).filter(queued => queued != id)
-
-  _ = queue.remove(ticket)
-}
 
 pub spec fn Office.keeps_addresses(self, earlier: Office) -> Bool {
   every id: AddressId { @address(id) == earlier.address(id) }
@@ -346,73 +301,10 @@ pub fn Office.open_handout(self, name: Enumerator, shift: DayParts) -> Handout? 
   Handout { cluster: id, visits: cluster.visits(shift) }
 }
 
-spec fn Office.fits(self, id: ClusterId, shift: DayParts) -> Bool {
-  @clusters.get(id) is some(cluster) and cluster.fits(shift)
-}
-
 // The first cluster in the queue that fits the shift, unless that one is for an earlier handheld.
 spec fn Office.next_for(self, shift: DayParts, ahead: DayParts) -> ClusterId? {
   id = try @queue_order().first_where(queued => @fits(queued, shift))
   if @fits(id, ahead) { none } else { id }
-}
-
-// Returns the ticket of the first cluster in the queue that fits the shift.
-fn Office.first_fit(self, shift: DayParts) -> Size? {
-  claim if result is some(ticket) {
-    @queue.get(ticket) is some(id)
-      and @fits(id, shift)
-      and @queue_order().first_where(queued => @fits(queued, shift)) == id
-  } else {
-    @queue_order().first_where(queued => @fits(queued, shift)) is none
-  }
-
-  // The backlogs know which clusters fit, so they give the lowest ticket of those that do.
-  prove every entry in @queue.entries() {
-    @fits(entry.value, shift)
-      == ((shift.morning and @backlogs.work_at(entry.key, :morning) > 0)
-        or (shift.afternoon and @backlogs.work_at(entry.key, :afternoon) > 0)
-        or (shift.evening and @backlogs.work_at(entry.key, :evening) > 0))
-  }
-
-  first = @backlogs.first(shift)
-  prove every entry in @queue.entries() {
-    if @fits(entry.value, shift) { first is some(ticket) and ticket <= entry.key }
-  }
-
-  prove if first is some(ticket) { @queue.get(ticket) is some(id) and @fits(id, shift) }
-
-  // Tickets ascend along the queue, so no cluster in front of that one fits.
-  spec entries = @queue.entries()
-  prove sorted.is_ascending(entries) by {
-    unfold @queue.is_valid()
-    unfold @queue.entries()
-  }
-
-  prove every later in 0..entries.size {
-    every earlier in 0..later { entries[earlier].key < entries[later].key }
-  } by {
-    unfold sorted.is_ascending(entries)
-  }
-
-  prove if first is some(ticket) {
-    at = sorted.index_of(entries, ticket)
-    0 <= at < entries.size
-      and entries[at].key == ticket
-      and @queue.get(ticket) == entries[at].value
-      and (every earlier in 0..at { entries[earlier].key < ticket })
-  }
-
-  prove if first is some(ticket) {
-    at = sorted.index_of(entries, ticket)
-    @fits(@queue_order()[at], shift)
-      and every earlier in 0..at { not @fits(@queue_order()[earlier], shift) }
-  }
-
-  prove if first is some(ticket) {
-    @queue_order().find_where(queued => @fits(queued, shift)) == sorted.index_of(entries, ticket)
-  }
-
-  first
 }
 
 // Opens the first cluster in the queue that fits the shift. An enumerator who already has one gets
