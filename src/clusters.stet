@@ -181,8 +181,8 @@ fn has_work(addresses: Map<AddressId, Address>) -> Bool {
   addresses.any((_, address) => address.status() is :unresolved)
 }
 
-// Ends an enumerator's turn. The cluster takes `ticket` only if it still has work.
-pub fn Cluster.take_back(edit self, from: Enumerator, ticket: Size) {
+// Ends an enumerator's hold. The cluster takes `ticket` only if it has an unresolved address.
+pub fn Cluster.release(edit self, from: Enumerator, ticket: Size) {
   claim succeeds == (old @place == :open(from))
   claim if succeeds { @place == :queued(ticket) or @place == :closed }
   claim identical(@addresses, old @addresses)
@@ -196,7 +196,7 @@ pub fn Cluster.allow_late_reports(edit self, from: Enumerator) { @recalled_from.
 
 pub fn Cluster.end_late_reports(edit self, from: Enumerator) { @recalled_from.swap_remove(from) }
 
-spec fn Cluster.takes_reports_from(self, name: Enumerator) -> Bool {
+spec fn Cluster.is_unreturned(self, name: Enumerator) -> Bool {
   @place == :open(name) or @recalled_from.has(name)
 }
 
@@ -206,7 +206,7 @@ pub fn Cluster.record(edit self, id: AddressId, attempt: Attempt) {
   claim succeeds
     == ((old @addresses).get(id) is some(was)
       and (was.attempts.has(attempt)
-        or ((old self).takes_reports_from(attempt.by) and was.allows_attempt_in(attempt.part))))
+        or ((old self).is_unreturned(attempt.by) and was.allows_attempt_in(attempt.part))))
 
   claim if succeeds {
     (old @addresses).get(id) is some(was)

@@ -18,7 +18,7 @@ type Command =
   | load_cluster(cluster: ClusterId, listed: NewAddresses)
   | hand_out_cluster(to: Enumerator, shift: DayParts, ahead: DayParts)
   | report_attempt(address: AddressId, attempt: Attempt)
-  | give_back(cluster: ClusterId, from: Enumerator)
+  | return_cluster(cluster: ClusterId, from: Enumerator)
   | recall(cluster: ClusterId, from: Enumerator)
   | book(address: AddressId, part: DayPart)
   | legacy_load(cluster: ClusterId, listed: NewAddresses)
@@ -32,7 +32,7 @@ Command is Bytes {
   report_attempt as "report_honoring_booking"
 
   // Earlier builds logged recalls under this name too, and took no reports after them.
-  give_back as "take_back"
+  return_cluster as "take_back"
 
   legacy_load as "load"
   legacy_hand_out as "hand_out"
@@ -84,7 +84,7 @@ fn apply(edit office: Office, command: Command) -> Answer {
     }
     :hand_out_cluster(name, shift, ahead) => :handed_out(office.hand_out(name, shift, ahead))
     :report_attempt(id, attempt) => :reported(office.report(id, attempt))
-    :give_back(id, from) => :returned(office.give_back(id, from))
+    :return_cluster(id, from) => :returned(office.return_cluster(id, from))
     :recall(id, from) => :recalled(office.recall(id, from))
     :book(id, part) => :booked(office.book(id, part))
 
@@ -133,8 +133,8 @@ pub fn report(id: AddressId, attempt: Attempt) -> Address {
   updated
 }
 
-pub fn give_back(id: ClusterId, from: Enumerator) -> Returned {
-  :returned(returned) = state_machine.execute(Engine, :give_back(id, from)) else mismatched()
+pub fn return_cluster(id: ClusterId, from: Enumerator) -> Returned {
+  :returned(returned) = state_machine.execute(Engine, :return_cluster(id, from)) else mismatched()
   returned
 }
 

@@ -12,7 +12,7 @@ test "today's commands are logged under the names that existing logs have" {
     (:load_cluster(elm, listed), "wmpHQ2VsbaEC2F1bckJlMUgxIEVsbSBTdA=="),
     (:hand_out_cluster(ann, whole_day, no_parts), "w++4Q2FuboMz3pf3EP0BAQGDM96X9xD9AAAA"),
     (:report_attempt(e1, attempt), "wsx0QmUxhGxKCIG/mLLFwBD9wCkvQ2FubhkTVg=="),
-    (:give_back(elm, ann), "ws2gQ2VsbUNhbm4="),
+    (:return_cluster(elm, ann), "ws2gQ2VsbUNhbm4="),
     (:recall(elm, ann), "wjHnQ2VsbUNhbm4="),
     (:book(e1, :evening), "wqxLQmUxwJf3"),
   ]

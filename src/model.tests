@@ -98,7 +98,7 @@ pub fn Model.book(edit self, id: AddressId, part: DayPart) -> Refusal? {
   none
 }
 
-fn Model.take_back(edit self, id: ClusterId, from: Enumerator) -> Refusal? {
+fn Model.release(edit self, id: ClusterId, from: Enumerator) -> Refusal? {
   if not @members.any(member => member.1 == id) { return :no_such_cluster }
   if not @open.has((from, id)) { return :not_held }
   @open.retain(entry => entry.1 != id)
@@ -107,15 +107,15 @@ fn Model.take_back(edit self, id: ClusterId, from: Enumerator) -> Refusal? {
 }
 
 pub fn Model.recall(edit self, id: ClusterId, from: Enumerator) -> Refusal? {
-  refusal = @take_back(id, from)
+  refusal = @release(id, from)
   if refusal is none { @recalled.push((from, id)) }
   refusal
 }
 
-pub fn Model.give_back(edit self, id: ClusterId, from: Enumerator) -> Refusal? {
+pub fn Model.return_cluster(edit self, id: ClusterId, from: Enumerator) -> Refusal? {
   was_recalled = @recalled.has((from, id))
   @recalled.retain(entry => entry != (from, id))
-  refusal = @take_back(id, from)
+  refusal = @release(id, from)
   if was_recalled { none } else { refusal }
 }
 

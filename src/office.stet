@@ -79,13 +79,13 @@ pub type Office {
     report,
     book,
     legacy_end_booking,
-    put_back,
+    try_restore,
     restore,
     restore_whole,
   ] { @keeps_addresses(old self) }
 
   // A booking stands until its day-part is tried, its address is resolved, or another replaces it.
-  claim every method except [book, legacy_end_booking, put_back, restore, restore_whole] {
+  claim every method except [book, legacy_end_booking, try_restore, restore, restore_whole] {
     every id: AddressId {
       if (old self).address(id) is some(was) {
         @address(id) is some(now) and now.honors_booking_of(was)
@@ -93,8 +93,15 @@ pub type Office {
     }
   }
 
-  // Only a handout or a return changes who may report. take_back is private, and its callers count.
-  claim every method except [hand_out, give_back, take_back, put_back, restore, restore_whole] {
+  // Only a handout or a return changes who may report. release is private, and its callers count.
+  claim every method except [
+    hand_out,
+    return_cluster,
+    release,
+    try_restore,
+    restore,
+    restore_whole,
+  ] {
     every id: ClusterId {
       every name: Enumerator {
         @is_unreturned(id, name) == (old self).is_unreturned(id, name)
@@ -440,7 +447,7 @@ pub fn Office.book(edit self, id: AddressId, part: DayPart) -> Address {
 }
 
 // It goes to the back of the queue if it has an address left to visit, and otherwise closes.
-spec fn Office.has_taken_back(self, earlier: Office, id: ClusterId, place: Place) -> Bool {
+spec fn Office.has_released(self, earlier: Office, id: ClusterId, place: Place) -> Bool {
   @clusters.get(id)?.place == place
     and if @has_work_in(id) {
       place is :queued(_) and @queue_order() == earlier.queue_order() + [id]
@@ -449,11 +456,12 @@ spec fn Office.has_taken_back(self, earlier: Office, id: ClusterId, place: Place
     }
 }
 
-// Takes a cluster back from the enumerator who has it open, and returns where it went.
-fn Office.take_back(edit self, id: ClusterId, from: Enumerator) -> Place {
+// Ends an enumerator's hold on their open cluster, as both a recall and a return do, and returns
+// where it went.
+fn Office.release(edit self, id: ClusterId, from: Enumerator) -> Place {
   claim succeeds == ((old @held_by).get(from) == id)
   claim if succeeds {
-    @has_taken_back(old self, id, result) and not @held_by.has(from)
+    @has_released(old self, id, result) and not @held_by.has(from)
   }
 
   claim @keeps_other_holders(old self, from)
@@ -461,7 +469,7 @@ fn Office.take_back(edit self, id: ClusterId, from: Enumerator) -> Place {
 
   ticket = @next_ticket()
   edit cluster = @clusters.get(id) else fail Refusal.no_such_cluster
-  cluster.take_back(from, ticket)
+  cluster.release(from, ticket)
   place = cluster.place
   @held_by.swap_remove(from)
   if place is :queued(_) {
@@ -472,11 +480,11 @@ fn Office.take_back(edit self, id: ClusterId, from: Enumerator) -> Place {
   place
 }
 
-// Takes a cluster back from an enumerator who may still have visits to report.
+// Releases a cluster from an enumerator who may still have visits to report.
 pub fn Office.recall(edit self, id: ClusterId, from: Enumerator) -> Place {
   claim succeeds == ((old @held_by).get(from) == id)
   claim if succeeds {
-    @has_taken_back(old self, id, result) and not @held_by.has(from)
+    @has_released(old self, id, result) and not @held_by.has(from)
   }
 
   claim @keeps_other_holders(old self, from)
@@ -489,18 +497,18 @@ pub fn Office.recall(edit self, id: ClusterId, from: Enumerator) -> Place {
     }
   }
 
-  place = @take_back(id, from)
+  place = @release(id, from)
   edit cluster = @clusters.get(id) else panic("a cluster is never removed")
   cluster.allow_late_reports(from)
   place
 }
 
-// Ends the enumerator's reports on a cluster, and takes it back if they have it open.
-pub fn Office.give_back(edit self, id: ClusterId, from: Enumerator) -> Returned {
+// Ends the enumerator's reports on a cluster, and releases it if they have it open.
+pub fn Office.return_cluster(edit self, id: ClusterId, from: Enumerator) -> Returned {
   claim succeeds == (old self).is_unreturned(id, from)
   claim if succeeds {
     if (old @held_by).get(from) == id {
-      result is :moved(place) and @has_taken_back(old self, id, place) and not @held_by.has(from)
+      result is :moved(place) and @has_released(old self, id, place) and not @held_by.has(from)
     } else {
       result is :recalled and identical(@queue, old @queue) and identical(@held_by, old @held_by)
     }
@@ -516,7 +524,7 @@ pub fn Office.give_back(edit self, id: ClusterId, from: Enumerator) -> Returned 
     if cluster.place != :open(from) { return :recalled }
   }
 
-  :moved(@take_back(id, from))
+  :moved(@release(id, from))
 }
 
 // Two enumerators are never sent to the same address.

@@ -43,8 +43,8 @@ fn take_step(edit office: Office, edit model: Model, edit rng: random.Rng) {
         }
       }
     }
-    3 => expect refusal_of(() => { _ = office.give_back(cluster, name) })
-      == model.give_back(cluster, name)
+    3 => expect refusal_of(() => { _ = office.return_cluster(cluster, name) })
+      == model.return_cluster(cluster, name)
     4 => expect refusal_of(() => { _ = office.recall(cluster, name) })
       == model.recall(cluster, name)
     5 => {

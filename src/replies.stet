@@ -55,11 +55,11 @@ pub fn history(address: Address) -> Text {
   )
 }
 
-pub fn taken_back(place: Place) -> Text { "OK {place_words(place)}\n" }
+pub fn released(place: Place) -> Text { "OK {place_words(place)}\n" }
 
 pub fn returned(outcome: Returned) -> Text {
   match outcome {
-    :moved(place) => taken_back(place)
+    :moved(place) => released(place)
     :recalled => "OK recalled\n"
   }
 }

@@ -21,7 +21,7 @@ pub type Request =
   | open
   | next(shift: DayParts?, limit: Duration?)
   | report(address: AddressId, outcome: Outcome, day: time.Date, part: DayPart)
-  | give_back(ClusterId)
+  | return_cluster(ClusterId)
 
 // What arrived isn't a request, so there's no telling where the next one starts.
 pub data BadRequest {}
@@ -53,7 +53,7 @@ pub fn read(edit connection: listener.Connection) -> Request {
       time.Date.parse(day) else fail BadRequest {},
       parse_part(part),
     )
-    ["RETURN", cluster] => :give_back(ClusterId(parse_id(cluster)))
+    ["RETURN", cluster] => :return_cluster(ClusterId(parse_id(cluster)))
     else => fail BadRequest {}
   }
 }

@@ -92,9 +92,9 @@ pub fn ServerModel.recall(edit self, id: ClusterId, from: Enumerator) -> Text {
   "OK {@place(id)}"
 }
 
-pub fn ServerModel.give_back(edit self, id: ClusterId, from: Enumerator) -> Text {
+pub fn ServerModel.return_cluster(edit self, id: ClusterId, from: Enumerator) -> Text {
   was_open = @office.open.has((from, id))
-  if @office.give_back(id, from) is some(refusal) { return "ERR {refusal.name}" }
+  if @office.return_cluster(id, from) is some(refusal) { return "ERR {refusal.name}" }
   if was_open { "OK {@place(id)}" } else { "OK recalled" }
 }
 

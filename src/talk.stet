@@ -105,7 +105,7 @@ fn respond(edit connection: listener.Connection, caller: Caller, request: Reques
   claim before engine.open_handout(name, _) { caller == :enumerator(name) }
   claim before engine.hand_out(name, _, _) { caller == :enumerator(name) }
   claim before engine.report(_, attempt) { caller == :enumerator(attempt.by) }
-  claim before engine.give_back(_, from) { caller == :enumerator(from) }
+  claim before engine.return_cluster(_, from) { caller == :enumerator(from) }
 
   match (caller, request) {
     (:supervisor(_), :load(cluster, listed)) => {
@@ -119,9 +119,9 @@ fn respond(edit connection: listener.Connection, caller: Caller, request: Reques
     (:supervisor(_), :waiting) => replies.waiting(Line.waiting())
     (:supervisor(_), :due) => replies.due(engine.due())
     (:supervisor(_), :open) => replies.open_clusters(engine.open_clusters())
-    (:supervisor(_), :recall(id, name)) => replies.taken_back(engine.recall(id, name))
+    (:supervisor(_), :recall(id, name)) => replies.released(engine.recall(id, name))
     (:supervisor(_), :book(id, part)) => replies.status(engine.book(id, part))
-    (:enumerator(name), :give_back(id)) => replies.returned(engine.give_back(id, name))
+    (:enumerator(name), :return_cluster(id)) => replies.returned(engine.return_cluster(id, name))
     (:enumerator(name), :report(id, outcome, day, part)) =>
       replies.status(engine.report(id, Attempt { by: name, outcome, day, part }))
     (:enumerator(name), :next(shift, limit)) =>

@@ -6,7 +6,8 @@ import ../shifts { no_parts, whole_day }
 
 // If it were read as a recall, reports that the log has as refused would be accepted on replay.
 test "a return or a recall that an earlier build logged is read as a return" {
-  expect decoded<Command>("ws2gQ2VsbUNhbm4=") == :give_back(ClusterId("elm"), Enumerator("ann"))
+  expect decoded<Command>("ws2gQ2VsbUNhbm4=")
+    == :return_cluster(ClusterId("elm"), Enumerator("ann"))
 }
 
 test "a handout that an earlier build logged is replayed for the whole day" {
@@ -20,7 +21,7 @@ test "a handout that an earlier build logged is replayed for the whole day" {
     _ = office.report(e1, Attempt { by: ann, outcome: :no_answer, day, part: tried })
   }
 
-  _ = office.give_back(elm, ann)
+  _ = office.return_cluster(elm, ann)
 
   _ = apply(edit office, decoded<Command>("wYMdQ2Fubg=="))
   expect office.cluster(elm)?.place == :open(ann)

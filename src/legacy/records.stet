@@ -26,9 +26,9 @@ WholeOffice is Bytes { removed = ["cluster_of", "first_ticket", "held_by"] }
 fn legacy_restore(edit office: Office, saved: [u8]) -> Bool {
   whole = bytes.try_decode<WholeOffice>(saved) else return false
   if not whole.queue.all(id => whole.clusters.has(id)) { return false }
-  each_unqueued(whole.clusters, row => { _ = office.put_back(row) })
+  each_unqueued(whole.clusters, row => { _ = office.try_restore(row) })
   for id in whole.queue {
-    _ = office.put_back(SavedCluster { id, cluster: whole.clusters[id] })
+    _ = office.try_restore(SavedCluster { id, cluster: whole.clusters[id] })
   }
 
   office.clusters.size == whole.clusters.size  // None clashed, or was missing from the queue.

@@ -15,7 +15,7 @@ test "rows that were saved before there were late reports are still read" {
 
   expect office.queue.values().map(id => "{id}") == ["ash", "elm"]
   expect office.open_handout(Enumerator("bob"), whole_day)?.cluster == ClusterId("oak")
-  expect office.give_back(ClusterId("elm"), Enumerator("ann")) fails :not_held
+  expect office.return_cluster(ClusterId("elm"), Enumerator("ann")) fails :not_held
 }
 
 // A build without bookings wrote this, after ann had failed at e1 in the afternoon and elm was

@@ -15,8 +15,8 @@ fn each_unqueued(all: Map<ClusterId, Cluster>, save: fn(take SavedCluster)) {
   }
 }
 
-// Returns false, and changes nothing, if the cluster clashes with those that were put back before.
-fn Office.put_back(edit self, row: SavedCluster) -> Bool {
+// Returns false, and changes nothing, if the cluster clashes with those that were restored before.
+fn Office.try_restore(edit self, row: SavedCluster) -> Bool {
   if @clusters.has(row.id) { return false }
   if row.cluster.addresses.any((id, _) => @cluster_of.has(id)) { return false }
 
@@ -55,7 +55,7 @@ pub Office is state_machine.InRows {
   }
 
   fn restore(edit self, row: SavedCluster) {
-    if not @put_back(row) { panic("a snapshot's clusters keep the office's rules") }
+    if not @try_restore(row) { panic("a snapshot's clusters keep the office's rules") }
   }
 
   fn restore_whole(edit self, saved: [u8]) -> Bool { legacy_restore(edit self, saved) }

@@ -43,7 +43,7 @@ fn make_request(edit model: ServerModel, edit rng: random.Rng, name: Enumerator)
       expect send("{name}", "NEXT {joined(shift)} {seconds}".trim_end())
         == model.next(Asker { name, shift }, will_wait: seconds != "0")
     }
-    2 => expect send("{name}", "RETURN {cluster}") == model.give_back(cluster, name)
+    2 => expect send("{name}", "RETURN {cluster}") == model.return_cluster(cluster, name)
     else => {
       members = model.office.members.filter(member => member.1 == cluster).map(member => member.0)
       id = pick(edit rng, members + [pick(edit rng, address_ids)])
