@@ -67,12 +67,14 @@ pub spec fn Address.allows_attempt_in(self, part: DayPart) -> Bool {
   @status() is :unresolved and every attempt in @attempts { attempt.part != part }
 }
 
-pub spec fn Address.is_due_in(self, part: DayPart) -> Bool {
+// An address is due in the day-parts in which a handheld should be sent to it. Claims use the names
+// that end in _spec, which are kept apart from the code so that one slip can't change both.
+pub spec fn Address.is_due_in_spec(self, part: DayPart) -> Bool {
   @allows_attempt_in(part) and (@booking is none or @booking == part)
 }
 
-pub fn Address.can_visit(self, part: DayPart) -> Bool {
-  claim result == @is_due_in(part)
+pub fn Address.is_due_in(self, part: DayPart) -> Bool {
+  claim result == @is_due_in_spec(part)
 
   if @booking is some(booked) { return part == booked }
   not @has_tried(part) and @status() is :unresolved
@@ -92,7 +94,7 @@ pub fn Address.schedule(self) -> List<DayPart> {
   }
 
   // It has each day-part that's due, once, going round the day from the last attempt.
-  claim every part in DayPart.all { result.has(part) == @is_due_in(part) }
+  claim every part in DayPart.all { result.has(part) == @is_due_in_spec(part) }
   claim every at in 1..result.size { @parts_before(result[at - 1]) < @parts_before(result[at]) }
   claim if @booking is some(part) { result == [part] }
 

@@ -52,7 +52,7 @@ test "a booking is the whole schedule, until another replaces it" {
   for booked in [each(DayPart.all), each(DayPart.all)] {
     address.book(booked)
     expect address.schedule() == [booked]
-    expect DayPart.all.filter(part => address.can_visit(part)) == [booked]
+    expect DayPart.all.filter(part => address.is_due_in(part)) == [booked]
   }
 
   expect address.attempts.is_empty()

@@ -89,12 +89,13 @@ pub spec fn Cluster.continues(self, earlier: Cluster) -> Bool {
   }
 }
 
-pub spec fn is_due(visit: Visit, address: Address) -> Bool {
+// Whether the visit has the street and schedule of an unresolved address, and no tried day-part.
+pub spec fn Visit.describes(self, address: Address) -> Bool {
   address.status() is :unresolved
-    and visit.street == address.street
-    and visit.schedule == address.schedule()
-    and not visit.schedule.is_empty()
-    and every part in visit.schedule {
+    and @street == address.street
+    and @schedule == address.schedule()
+    and not @schedule.is_empty()
+    and every part in @schedule {
       every attempt in address.attempts { attempt.part != part }
     }
 }
@@ -105,22 +106,22 @@ pub spec fn lists_each_once(visits: [Visit]) -> Bool {
   }
 }
 
-pub spec fn is_due_during(address: Address, shift: DayParts) -> Bool {
-  (shift.morning and address.is_due_in(:morning))
-    or (shift.afternoon and address.is_due_in(:afternoon))
-    or (shift.evening and address.is_due_in(:evening))
+pub spec fn is_due_during_spec(address: Address, shift: DayParts) -> Bool {
+  (shift.morning and address.is_due_in_spec(:morning))
+    or (shift.afternoon and address.is_due_in_spec(:afternoon))
+    or (shift.evening and address.is_due_in_spec(:evening))
 }
 
-fn can_visit_during(address: Address, shift: DayParts) -> Bool {
-  claim result == is_due_during(address, shift)
+fn is_due_during(address: Address, shift: DayParts) -> Bool {
+  claim result == is_due_during_spec(address, shift)
 
-  shift.any(part => address.can_visit(part))
+  shift.any(part => address.is_due_in(part))
 }
 
 pub fn Cluster.fits(self, shift: DayParts) -> Bool {
-  claim result == any _, address in @addresses { is_due_during(address, shift) }
+  claim result == any _, address in @addresses { is_due_during_spec(address, shift) }
 
-  @addresses.any((_, address) => can_visit_during(address, shift))
+  @addresses.any((_, address) => is_due_during(address, shift))
 }
 
 pub fn Cluster.visits(self, shift: DayParts) -> List<Visit> {
@@ -128,12 +129,12 @@ pub fn Cluster.visits(self, shift: DayParts) -> List<Visit> {
   // was tried.
   claim every visit in result {
     @addresses.get(visit.id) is some(address)
-      and is_due(visit, address)
-      and is_due_during(address, shift)
+      and visit.describes(address)
+      and is_due_during_spec(address, shift)
   }
 
   claim every id, address in @addresses {
-    if is_due_during(address, shift) {
+    if is_due_during_spec(address, shift) {
       any visit in result { visit.id == id }
     }
   }
@@ -152,7 +153,7 @@ pub fn Cluster.visits(self, shift: DayParts) -> List<Visit> {
   for id, address in @addresses {
     invariant lists_each_once(visits) and every visit in visits { not _rest.has(visit.id) }
 
-    if can_visit_during(address, shift) {
+    if is_due_during(address, shift) {
       visits.push(Visit { id, street: address.street, schedule: address.schedule() })
     }
   }
@@ -164,20 +165,20 @@ pub fn Cluster.visits(self, shift: DayParts) -> List<Visit> {
 pub fn Cluster.queued_work(self, part: DayPart) -> Size {
   claim result
     == if @place is :queued(_) {
-      @addresses.values().count(address => address.is_due_in(part))
+      @addresses.values().count(address => address.is_due_in_spec(part))
     } else {
       0
     }
 
   claim (result > 0)
-    == (@place is :queued(_) and any _, address in @addresses { address.is_due_in(part) })
+    == (@place is :queued(_) and any _, address in @addresses { address.is_due_in_spec(part) })
 
-  if @place is :queued(_) { @addresses.count((_, address) => address.can_visit(part)) } else { 0 }
+  if @place is :queued(_) { @addresses.count((_, address) => address.is_due_in(part)) } else { 0 }
 }
 
 pub fn Cluster.open(edit self, by: Enumerator) { @place = :open(by) }
 
-fn has_work(addresses: Map<AddressId, Address>) -> Bool {
+fn has_unresolved(addresses: Map<AddressId, Address>) -> Bool {
   addresses.any((_, address) => address.status() is :unresolved)
 }
 
@@ -189,7 +190,7 @@ pub fn Cluster.release(edit self, from: Enumerator, ticket: Size) {
   claim if fails { identical(self, old self) }
 
   if @place != :open(from) { fail Refusal.not_held }
-  @place = if has_work(@addresses) { :queued(ticket) } else { :closed }
+  @place = if has_unresolved(@addresses) { :queued(ticket) } else { :closed }
 }
 
 pub fn Cluster.allow_late_reports(edit self, from: Enumerator) { @recalled_from.add(from) }
@@ -219,7 +220,12 @@ pub fn Cluster.record(edit self, id: AddressId, attempt: Attempt) {
   }
 
   claim @place
-    == if old @place is :queued(_) and not has_work(@addresses) { :closed } else { old @place }
+    == if old @place is :queued(_) and not has_unresolved(@addresses) {
+      :closed
+    } else {
+      old @place
+    }
+
   claim if fails { identical(self, old self) }
 
   edit address = @addresses.get(id) else fail Refusal.no_such_address
@@ -228,7 +234,7 @@ pub fn Cluster.record(edit self, id: AddressId, attempt: Attempt) {
   if address.attempts.has(attempt) { return }
   if @place != :open(attempt.by) and not @recalled_from.has(attempt.by) { fail Refusal.not_held }
   address.record(attempt)
-  if @place is :queued(_) and not has_work(@addresses) { @place = :closed }
+  if @place is :queued(_) and not has_unresolved(@addresses) { @place = :closed }
 }
 
 pub fn Cluster.book(edit self, id: AddressId, part: DayPart) {

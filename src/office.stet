@@ -268,18 +268,18 @@ pub fn Office.open_clusters(self) -> List<OpenCluster> {
     .sorted_by(row => row.holder.value[..])
 }
 
-spec fn Office.is_work_due(self, handout: Handout, shift: DayParts) -> Bool {
+spec fn Office.lists_only_due(self, handout: Handout, shift: DayParts) -> Bool {
   clusters.lists_each_once(handout.visits) and every visit in handout.visits {
     @cluster_of.get(visit.id) == handout.cluster
       and @address(visit.id) is some(address)
-      and clusters.is_due(visit, address)
-      and clusters.is_due_during(address, shift)
+      and visit.describes(address)
+      and clusters.is_due_during_spec(address, shift)
   }
 }
 
-spec fn Office.is_work_complete(self, handout: Handout, shift: DayParts) -> Bool {
+spec fn Office.lists_all_due(self, handout: Handout, shift: DayParts) -> Bool {
   @clusters.get(handout.cluster) is some(cluster) and every id, address in cluster.addresses {
-    if clusters.is_due_during(address, shift) {
+    if clusters.is_due_during_spec(address, shift) {
       any visit in handout.visits { visit.id == id }
     }
   }
@@ -298,7 +298,7 @@ spec fn Office.keeps_to_bookings(self, handout: Handout, shift: DayParts) -> Boo
 pub fn Office.open_handout(self, name: Enumerator, shift: DayParts) -> Handout? {
   claim result?.cluster == @held_by.get(name)
   claim if result is some(handout) {
-    @is_work_due(handout, shift) and @is_work_complete(handout, shift)
+    @lists_only_due(handout, shift) and @lists_all_due(handout, shift)
   }
 
   claim if result is some(handout) { @keeps_to_bookings(handout, shift) }
@@ -319,7 +319,7 @@ spec fn Office.next_for(self, shift: DayParts, ahead: DayParts) -> ClusterId? {
 // also fits `ahead`, the day-parts that earlier handhelds are waiting for.
 pub fn Office.hand_out(edit self, name: Enumerator, shift: DayParts, ahead: DayParts) -> Handout? {
   claim if result is some(handout) {
-    @is_work_due(handout, shift) and @is_work_complete(handout, shift)
+    @lists_only_due(handout, shift) and @lists_all_due(handout, shift)
   }
 
   claim if result is some(handout) { @keeps_to_bookings(handout, shift) }
@@ -366,7 +366,7 @@ pub spec fn Office.allows_report(self, id: AddressId, attempt: Attempt) -> Bool 
         and address.allows_attempt_in(attempt.part)))
 }
 
-spec fn Office.has_work_in(self, id: ClusterId) -> Bool {
+spec fn Office.has_unresolved_in(self, id: ClusterId) -> Bool {
   @clusters.get(id) is some(cluster)
     and any _, address in cluster.addresses { address.status() is :unresolved }
 }
@@ -387,7 +387,7 @@ pub fn Office.report(edit self, id: AddressId, attempt: Attempt) -> Address {
   }
 
   // Its cluster leaves the queue if that has nothing left to visit, and no other cluster moves.
-  claim if @cluster_of.get(id) is some(home) and not @has_work_in(home) {
+  claim if @cluster_of.get(id) is some(home) and not @has_unresolved_in(home) {
     @queue_order() == (old self).queue_order().filter(queued => queued != home)
   } else {
     identical(@queue, old @queue)
@@ -449,7 +449,7 @@ pub fn Office.book(edit self, id: AddressId, part: DayPart) -> Address {
 // It goes to the back of the queue if it has an address left to visit, and otherwise closes.
 spec fn Office.has_released(self, earlier: Office, id: ClusterId, place: Place) -> Bool {
   @clusters.get(id)?.place == place
-    and if @has_work_in(id) {
+    and if @has_unresolved_in(id) {
       place is :queued(_) and @queue_order() == earlier.queue_order() + [id]
     } else {
       place is :closed and @queue_order() == earlier.queue_order()
