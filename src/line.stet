@@ -1,5 +1,7 @@
 // The line of handhelds that are waiting for a cluster. It's made of open connections, so it isn't
 // saved.
+part line/time_limits
+
 import error
 import tasks
 import server/listener
@@ -23,27 +25,24 @@ pub shared port Line = WaitingLine {
   join,
   leave,
   waiting,
-  numbers_taken,
   parts_ahead_of,
+  answer_waiter,
+  peek_next_number,
+  update_view,
   run_out_of_time,
   should_give_up,
-  set_parts_with_work,
-  answer_waiter,
 }
 
 pub type WaitingLine {
   members: List<Member> = [],
   next_number: u64 = 0,
-  out_of_time: Map<u64, Member> = Map(),  // By number.
+  out_of_time: Set<u64> = Set(),  // The numbers of the members whose time is up.
 
   // Each member waits here at a key of its own, so that `members` alone decides whose turn it is.
   turns: waiters.Waiters = waiters.Waiters.new(),
 
   // This trails the office's queue. It only says when to try, and the office decides who gets what.
-  parts_with_work: DayParts = no_parts,
-
-  // Members with lower numbers joined before that was looked up, so it's no older than they are.
-  fresh_below: u64 = 0,
+  view: QueueView = QueueView { parts_with_work: no_parts, next_number: 0 },
 }
   // The members are in the order in which they joined, and no two share a number.
   claim every later in 0..@members.size {
@@ -56,15 +55,15 @@ pub fn new() -> WaitingLine { WaitingLine {} }
 fn key_of(number: u64) -> [u8; 8] { number.be_bytes() }
 
 // However a wait ends, even in a panic, this is dropped, and its handheld leaves the line.
-unique type Membership { number: u64 } cleanup Line.leave(number)
+unique type Membership { member: Member } cleanup Line.leave(member.number)
 
 fn WaitingLine.join(edit self, waiter: Waiter) -> Membership {
-  claim @members == old @members + [Member { number: result.number, waiter }]
+  claim @members == old @members + [result.member] and result.member.waiter == waiter
 
-  number = @next_number
+  member = Member { number: @next_number, waiter }
   @next_number += 1
-  @members.push(Member { number, waiter })
-  Membership { number }
+  @members.push(member)
+  Membership { member }
 }
 
 fn WaitingLine.leave(edit self, number: u64) {
@@ -77,14 +76,16 @@ fn WaitingLine.leave(edit self, number: u64) {
 
 fn WaitingLine.waiting(self) -> List<Waiter> { @members.map(member => member.waiter) }
 
-fn WaitingLine.numbers_taken(self) -> u64 { @next_number }
+fn WaitingLine.position_of(self, number: u64) -> Size {
+  @members.partition_point(member => member.number < number)
+}
 
 fn WaitingLine.has_work_for(self, member: Member) -> Bool {
   claim result == any part in DayPart.all {
-    @parts_with_work.has(part) and (member.waiter.named_shift?.has(part) else true)
+    @view.parts_with_work.has(part) and (member.waiter.named_shift?.has(part) else true)
   }
 
-  member.waiter.shift().overlaps(@parts_with_work)
+  member.waiter.shift().overlaps(@view.parts_with_work)
 }
 
 // Only one waiter is let through at a time: the first in line whom a queued cluster fits.
@@ -95,7 +96,7 @@ fn WaitingLine.whose_turn(self) -> u64? {
       and every member in @members { turn <= member.number or not @has_work_for(member) }
   }
 
-  if @parts_with_work == no_parts { return none }
+  if @view.parts_with_work == no_parts { return none }
   @members.first_where(member => @has_work_for(member))?.number
 }
 
@@ -107,47 +108,36 @@ fn WaitingLine.parts_ahead_of(self, number: u64) -> DayParts {
       == any member in @members { member.number < number and member.waiter.shift().has(part) }
   }
 
-  ahead = @members[..@members.partition_point(member => member.number < number)]
+  ahead = @members[..@position_of(number)]
   parts_where(part => ahead.any(member => member.waiter.shift().has(part)))
-}
-
-fn WaitingLine.run_out_of_time(edit self, member: Member) { @out_of_time[member.number] = member }
-
-fn WaitingLine.should_give_up(self, number: u64) -> Bool {
-  member = @out_of_time.get(number) else return false
-  number < @fresh_below and not @has_work_for(member)
 }
 
 fn WaitingLine.wake_next(edit self) {
   if @whose_turn() is some(number) { @turns.wake(key_of(number), 1) }
 }
 
-fn WaitingLine.set_parts_with_work(edit self, parts: DayParts, fresh_below: u64) {
-  @parts_with_work = parts
-  @fresh_below = fresh_below
+fn WaitingLine.update_view(edit self, view: QueueView) {
+  @view = view
   @wake_next()
-  for number, _ in @out_of_time {
-    if @should_give_up(number) { @turns.wake(key_of(number), 1) }
-  }
+  @wake_those_giving_up()
 }
 
 fn WaitingLine.answer_waiter(edit self, query: waiters.Query) -> waiters.Reply {
-  var ready = @out_of_time.keys().filter(number => @should_give_up(number))
+  var ready = @those_giving_up()
   if @whose_turn() is some(number) { ready.push(number) }
   @turns.answer(query, key => if ready.any(number => key == key_of(number)) { 1 } else { 0 })
 }
 
-// Tells the line which day-parts have work, at the start and after each command, until it's
-// canceled. Connections don't do that themselves, since one may end just after its command has run.
+// Gives the line a new view of the queue, at the start and after each command, until it's canceled.
+// Connections don't do that themselves, since one may end just after its command has run.
 pub fn follow_queue() {
   loop {
     end = state_machine.on_change().watch(change => {
-      fresh_below = Line.numbers_taken()
-      parts = engine.parts_with_work() catch _ {
+      view = look_at_queue() catch _ {
         return tasks.sleep(1s)  // The disk is failing, which the engine logs.
       }
 
-      Line.set_parts_with_work(parts, fresh_below)
+      Line.update_view(view)
       change.wait()
     })
 
@@ -179,18 +169,17 @@ pub fn wait_for_cluster(
   connection.flush()  // This comes first, or a handheld that isn't reading would hold up the line.
 
   // The look-up may wait for the disk, and a handheld that asks meanwhile mustn't pass this one.
-  waiter = Waiter { name, since: Clock.now(), named_shift }
-  membership = Line.join(waiter)
-  member = Member { number: membership.number, waiter }
-  if deadline is not none { state_machine.on_change().wake_all() }  // so follow_queue looks again
-  if engine.open_handout(name, waiter.shift()) is some(handout) { return handout }
+  membership = Line.join(Waiter { name, since: Clock.now(), named_shift })
+  member = membership.member
+  if deadline is not none { ask_for_new_view() }
+  if engine.open_handout(name, member.waiter.shift()) is some(handout) { return handout }
 
   if deadline is some(end) {
     timeout = max(end - Clock.monotonic(), 0s)
     if wait_for_turn(edit connection, member, timeout) is some(handout) { return handout }
 
-    // It stays while there's work that fits, which may turn out not to be for those ahead of it.
-    Line.run_out_of_time(member)
+    // It waits on, until it's served or should_give_up says so.
+    Line.run_out_of_time(member.number)
   }
 
   wait_for_turn(edit connection, member, forever) else fail listener.EndReason.draining
