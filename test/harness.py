@@ -3,6 +3,7 @@
 import os
 import socket
 import subprocess
+import time
 
 PORT = int(os.environ["PORT"])
 CLUSTER_SIZE = 1000
@@ -101,6 +102,27 @@ def server_cpu_seconds():
 def try_load(supervisor, cluster, size):
     addresses = [f"{address_id(cluster, index)} {STREET}" for index in range(size)]
     return supervisor.ask(f"LOAD {cluster_id(cluster)} {size}", *addresses)
+
+
+# Waits until the line has exactly that many handhelds, and returns their names.
+def wait_for_line(supervisor, length):
+    deadline = time.monotonic() + 30
+    while len(waiters := supervisor.ask_listing("WAITING")[1]) != length:
+        if time.monotonic() > deadline:
+            raise SystemExit(f"the line never had {length} handhelds")
+
+    return [waiter.split()[0] for waiter in waiters]
+
+
+# Has each handheld sign in and join an empty line, in order, and returns their connections.
+def line_up(supervisor, names, request="NEXT"):
+    handhelds = []
+    for count, name in enumerate(names, 1):
+        handhelds.append(Client(name))
+        handhelds[-1].send(request)
+        check(wait_for_line(supervisor, count), names[:count])
+
+    return handhelds
 
 
 # Runs a script's main, and shows the end of the server's log if it fails.

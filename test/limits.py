@@ -1,25 +1,16 @@
 #!/usr/bin/env python3
 # Runs the built server at the limits in README.md that depend on the operating system.
-import time
-
-from harness import Client, check, cluster_id, roster, run, start, stop, try_load
+from harness import (
+    Client, check, cluster_id, line_up, roster, run, start, stop, try_load, wait_for_line,
+)
 
 MAX_BACKLOG = 32_768
 MAX_ROSTER = 131_059
 REPORT = b"REPORT a1 no_answer 2030-05-01 morning\n"
 
 
-def wait_for_line(supervisor, length):
-    deadline = time.monotonic() + 30
-    while len(supervisor.ask_listing("WAITING")[1]) != length:
-        if time.monotonic() > deadline:
-            raise SystemExit(f"the line never had {length} handhelds")
-
-
 def wait_with_backlog(supervisor, name, backlog):
-    handheld = Client(name)
-    handheld.send("NEXT")
-    wait_for_line(supervisor, 1)
+    [handheld] = line_up(supervisor, [name])
     handheld.socket.sendall(backlog)
     return handheld
 

@@ -1,26 +1,11 @@
 #!/usr/bin/env python3
 # Runs the built server with a full office and a long line, through a kill and a shutdown.
-import time
-
 from harness import (
-    CLUSTER_SIZE, HANDHELDS, Client, address_id, check, cluster_id, kill, run, start, stop, try_load,
+    CLUSTER_SIZE, HANDHELDS, Client, address_id, check, cluster_id, kill, line_up, run, start, stop,
+    try_load,
 )
 
 CLUSTERS = 1000
-
-
-def line_up(supervisor):
-    handhelds = []
-    for name in HANDHELDS:
-        handhelds.append(Client(name))
-        handhelds[-1].send("NEXT")
-        deadline = time.monotonic() + 30
-        while len(supervisor.ask_listing("WAITING")[1]) < len(handhelds):
-            if time.monotonic() > deadline:
-                raise SystemExit(f"{name} never joined the line")
-
-    check([waiter.split()[0] for waiter in supervisor.ask_listing("WAITING")[1]], HANDHELDS)
-    return handhelds
 
 
 def load(supervisor, cluster):
@@ -86,7 +71,7 @@ def check_recovered(supervisor):
 
 def main():
     supervisor = start()
-    handhelds = line_up(supervisor)
+    handhelds = line_up(supervisor, HANDHELDS)
     for cluster, handheld in enumerate(handhelds):
         load(supervisor, cluster)
         details, visits = handheld.listing()

@@ -3,8 +3,8 @@
 import time
 
 from harness import (
-    HANDHELDS, STREET, Client, address_id, check, cluster_id, kill, run, server_cpu_seconds, start,
-    stop, try_load,
+    HANDHELDS, STREET, Client, address_id, check, cluster_id, kill, line_up, run,
+    server_cpu_seconds, start, stop, try_load, wait_for_line,
 )
 
 TRIED_CLUSTERS = 100_000
@@ -36,27 +36,10 @@ def queue_tried_clusters():
             check(handheld.line(), "OK queued")
 
 
-def wait_for_line(supervisor, length):
-    deadline = time.monotonic() + 30
-    while len(supervisor.ask_listing("WAITING")[1]) < length:
-        if time.monotonic() > deadline:
-            raise SystemExit("a handheld never joined the line")
-
-
-def line_up(supervisor):
-    handhelds = []
-    for name in WAITERS:
-        handhelds.append(Client(name))
-        handhelds[-1].send("NEXT morning 3600")
-        wait_for_line(supervisor, len(handhelds))
-
-    return handhelds
-
-
 # Has each waiter get a new cluster, finish it and wait again, five times over. Returns the server's
 # CPU time for that, since the other scripts share the disk and would upset the time on the clock.
 def time_rounds(supervisor, first_cluster):
-    handhelds = line_up(supervisor)
+    handhelds = line_up(supervisor, WAITERS, "NEXT morning 3600")
     began = server_cpu_seconds()
     for cluster, handheld in enumerate(handhelds * 5, first_cluster):
         check(try_load(supervisor, cluster, 1), "OK")
