@@ -55,15 +55,15 @@ pub fn new() -> WaitingLine { WaitingLine {} }
 fn key_of(number: u64) -> [u8; 8] { number.be_bytes() }
 
 // However a wait ends, even in a panic, this is dropped, and its handheld leaves the line.
-unique type Membership { member: Member } cleanup Line.leave(member.number)
+unique type Membership { number: u64 } cleanup Line.leave(number)
 
 fn WaitingLine.join(edit self, waiter: Waiter) -> Membership {
-  claim @members == old @members + [result.member] and result.member.waiter == waiter
+  claim @members == old @members + [Member { number: result.number, waiter }]
 
-  member = Member { number: @next_number, waiter }
+  number = @next_number
   @next_number += 1
-  @members.push(member)
-  Membership { member }
+  @members.push(Member { number, waiter })
+  Membership { number }
 }
 
 fn WaitingLine.leave(edit self, number: u64) {
@@ -169,26 +169,28 @@ pub fn wait_for_cluster(
   connection.flush()  // This comes first, or a handheld that isn't reading would hold up the line.
 
   // The look-up may wait for the disk, and a handheld that asks meanwhile mustn't pass this one.
-  membership = Line.join(Waiter { name, since: Clock.now(), named_shift })
-  member = membership.member
+  waiter = Waiter { name, since: Clock.now(), named_shift }
+  membership = Line.join(waiter)
+  number = membership.number
   if deadline is not none { ask_for_new_view() }
-  if engine.open_handout(name, member.waiter.shift()) is some(handout) { return handout }
+  if engine.open_handout(name, waiter.shift()) is some(handout) { return handout }
 
   if deadline is some(end) {
     timeout = max(end - Clock.monotonic(), 0s)
-    if wait_for_turn(edit connection, member, timeout) is some(handout) { return handout }
+    if wait_for_turn(edit connection, number, waiter, timeout) is some(handout) { return handout }
 
     // It waits on, until it's served or should_give_up says so.
-    Line.run_out_of_time(member.number)
+    Line.run_out_of_time(number)
   }
 
-  wait_for_turn(edit connection, member, forever) else fail listener.EndReason.draining
+  wait_for_turn(edit connection, number, waiter, forever) else fail listener.EndReason.draining
 }
 
 // Returns none if `timeout` passes first.
 fn wait_for_turn(
   edit connection: listener.Connection,
-  member: Member,
+  number: u64,
+  waiter: Waiter,
   timeout: Duration,
 ) -> Handout? {
   // It may have hung up by now, which wait_in_queue won't notice if it's already this one's turn.
@@ -196,11 +198,11 @@ fn wait_for_turn(
 
   turn = waiters.wait_in_queue(
     edit connection,
-    [key_of(member.number)],
+    [key_of(number)],
     timeout,
     waiters.WaitOptions {},
     query => Line.answer_waiter(query),
-    _ => take_turn(member),
+    _ => take_turn(number, waiter),
   )
 
   match turn {
@@ -216,19 +218,19 @@ fn has_hung_up(edit connection: listener.Connection) -> Bool {
 }
 
 // Returns none if the queue turns out to have nothing for the member, which then keeps its place.
-fn take_turn(member: Member) -> Turn? {
+fn take_turn(number: u64, waiter: Waiter) -> Turn? {
   // The office is always told what earlier handhelds are waiting for.
   claim before engine.hand_out(_, _, kept) {
-    last Line.parts_ahead_of(number) returned parts and number == member.number and parts == kept
+    last Line.parts_ahead_of(asked) returned parts and asked == number and parts == kept
   }
 
   // A handheld never gives up at a turn at which it asks for a cluster.
   claim if result is some(:no_work) { engine.hand_out never called }
 
-  if Line.should_give_up(member.number) { return :no_work }
+  if Line.should_give_up(number) { return :no_work }
 
-  ahead = Line.parts_ahead_of(member.number)
-  handout = engine.hand_out(member.waiter.name, member.waiter.shift(), ahead) catch failure {
+  ahead = Line.parts_ahead_of(number)
+  handout = engine.hand_out(waiter.name, waiter.shift(), ahead) catch failure {
     return :failed(failure)
   }
 
