@@ -65,6 +65,7 @@ pub fn Cluster.new(listed: NewAddresses, ticket: Size) -> Cluster {
 
   var addresses = Map<AddressId, Address>()
   for at, entry in listed {
+    // So an ID that's already there was listed twice.
     invariant every id, _ in addresses {
       any earlier in 0..at { listed[earlier].id == id }
     }
