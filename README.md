@@ -1,46 +1,48 @@
 # Enumerator follow-up clusters
 
-A TCP server for a census field office. Supervisors load nonresponding addresses in clusters, and enumerators' handhelds wait in line for one that fits their shift. Repeat visits rotate across morning, afternoon and evening, and an address that has failed in all three is marked for proxy follow-up.
+This is a TCP server that helps a census field office revisit the households that didn't respond. Supervisors load addresses in clusters. Enumerators' handhelds wait in line for a cluster, report each visit, and return the cluster when they're done. A visit at the same hour tends to fail again, so repeat visits rotate across three **day-parts**: `morning`, `afternoon` and `evening`. An address that has failed in all three is marked for proxy follow-up.
 
 ## Running it
+
+Build the server, give each person a name and a token, and start it. It keeps its records in the folder `data`, and stops on SIGTERM.
 
     stet build
     export SUPERVISORS=sue:sue-0123456789abcdef
     export ENUMERATORS=ann:ann-0123456789abcdef,bob:bob-0123456789abcdef
     tmp/main --listen 127.0.0.1:9000 --data data
 
-Outside a demo, make each token from 16 random bytes. The server has no TLS, so put it behind a VPN or a TLS proxy. It stops on SIGTERM. After a crash, start the same build once before you upgrade. Copy the data too, since an earlier build may refuse what a later one has saved.
+Any plain TCP client can connect, such as `nc 127.0.0.1 9000`. This example needs only bash, in a second terminal. Sue loads a cluster, and Ann takes it, reports two visits, returns it and asks for more.
 
-**There's room for about 3,000 enumerators.** Linux limits the value of `ENUMERATORS`, and that of `SUPERVISORS`, to 131,059 bytes, if its pages are the usual 4 KB. Each person takes the length of their name and their token, and two bytes more. So 3,360 fit with 10-character names and 27-character tokens, and 2,978 with 32-character tokens. With more, the server can't be launched: "Argument list too long".
+    talk() (  # Connects, sends each argument as a line, and prints the replies for a second.
+      exec 3<>/dev/tcp/127.0.0.1/9000
+      printf '%s\n' "$@" >&3
+      timeout 1 cat <&3
+    )
+    talk 'HELLO sue-0123456789abcdef' 'LOAD elm 2' 'e1 1 Elm St' 'e2 2 Elm St'
+    talk 'HELLO ann-0123456789abcdef' 'NEXT' \
+      'REPORT e1 no_answer 2030-05-01 afternoon' \
+      'REPORT e2 interviewed 2030-05-01 afternoon' \
+      'RETURN elm' 'NEXT'
 
-Here are two connections, with `>` before what the client sends:
+It prints these replies. The cluster comes back with only `e1`, which is next due in the evening.
 
-    > HELLO sue-0123456789abcdef
     OK supervisor sue
-    > LOAD elm 2
-    > e1 1 Elm St
-    > e2 2 Elm St
     OK
-
-    > HELLO ann-0123456789abcdef
     OK enumerator ann
-    > NEXT
     OK 2 elm
     e1 morning,afternoon,evening 1 Elm St
     e2 morning,afternoon,evening 2 Elm St
-    > REPORT e1 no_answer 2030-05-01 afternoon
     OK unresolved evening,morning
-    > REPORT e2 interviewed 2030-05-01 afternoon
     OK resolved
-    > RETURN elm
     OK queued
-    > NEXT
     OK 1 elm
     e1 evening,morning 1 Elm St
 
+Outside a demo, make each token from 16 random bytes. The server has no TLS, so put it behind a VPN or a TLS proxy. After a crash, start the same build once before you upgrade. Copy the data too, since an earlier build may refuse what a later one has saved.
+
 ## The protocol
 
-Requests and replies are lines of UTF-8. A connection begins with `HELLO token`. In a reply that has a count `n`, that many lines follow.
+Requests and replies are lines of UTF-8, and a connection's requests run in order. A connection begins with `HELLO token`, which gets `OK supervisor name` or `OK enumerator name`. In a reply that has a count `n`, that many lines follow.
 
 | Who | Request | Reply | Each line that follows |
 |-|-|-|-|
@@ -52,102 +54,94 @@ Requests and replies are lines of UTF-8. A connection begins with `HELLO token`.
 | Supervisor | `OPEN`, for the clusters that enumerators have | `OK n` | `name cluster`, in byte order of the names |
 | Supervisor | `RECALL cluster name`, for a lost handheld | `OK queued`, or `OK closed` if no address is left to visit | |
 | Supervisor | `BOOK address day-part`, for when the household is home | `OK unresolved day-part` | |
-| Enumerator | `NEXT`, `NEXT shift` or `NEXT shift seconds`, which waits until a cluster fits | `OK n cluster`, or `ERR no_work` once the seconds are up | `address schedule street` |
+| Enumerator | `NEXT`, `NEXT shift` or `NEXT shift seconds`, which waits until a cluster fits | `OK n cluster` | `address schedule street` |
 | Enumerator | `REPORT address outcome day day-part` | `OK status`, and a schedule if unresolved | |
 | Enumerator | `RETURN cluster` | `OK queued`, `OK closed` if no address is left to visit, or `OK recalled` if it had been recalled | |
 
-- A **schedule** is the day-parts that are still to be tried, with the next one first, or the booked day-part alone.
 - A **status** is `unresolved`, `resolved` or `proxy`.
-- The **outcomes** `interviewed` and `vacant` resolve an address. `no_answer` and `refused` are failed attempts.
-- A **day** is written YYYY-MM-DD. IDs and names are 1 to 64 of `a-z`, `0-9`, `-`, `_` and `.`, and a street has up to 200 bytes, with no tabs, other control characters or marks of text direction.
-- A cluster is **open** from its handout until it's returned or recalled. `OPEN` lists it even if it has nothing left to visit, or its holder no longer has a token.
-- A cluster has 1 to 1,000 addresses, and the office up to a million. With the longest IDs and streets, a full office needs 3 GB of memory, and a snapshot holds up replies for some seconds.
+- The **outcomes** `interviewed` and `vacant` resolve an address. `no_answer` and `refused` are failed attempts. A **day** is written YYYY-MM-DD.
+- A **schedule** is the untried day-parts, going round the day from the last attempt, or from the morning if there's none. A booked address has just its booked day-part.
+- A cluster is **open** from its handout until it's returned or recalled, even if it has nothing left to visit, or its holder no longer has a token.
+- A cluster joins the back of the **queue** when it's first loaded, and whenever it's recalled or its holder returns it with an unresolved address, even if nothing was tried.
 
-A refused request gets `ERR` and a word from src/refusal.stet, and changes nothing. Three other errors close the connection: `bad_token`, `bad_request` and `unavailable`.
+### Refusals
 
-After `unavailable` or a lost connection, the last request may or may not have been saved, so reconnect and send it again. `NEXT` returns what's left of the cluster that the enumerator already has open, and the same `REPORT` counts once. A `LOAD` that repeats a cluster exactly, with the same IDs and streets in the same order, gets `OK` and changes nothing, whatever has happened to the cluster since, and even in a full office. Any other `LOAD` under that ID gets `cluster_exists`, **which means that it wasn't loaded.** A repeated `RETURN` or `RECALL` gets `not_held`, unless the enumerator has taken that cluster again, in which case it's taken back again. A repeated `BOOK` is a new one, so it replaces any booking that was made since, and is refused if an attempt has since tried its day-part or settled the address.
+A refused request gets `ERR` and one of these words. It changes nothing, and the connection stays open.
 
-### Hanging up
+| Word | Why |
+|-|-|
+| `forbidden` | The request is for the other role. |
+| `cluster_exists` | A cluster already has that ID, and the load isn't an exact repeat of it, **so it wasn't loaded.** |
+| `duplicate_address` | An address is listed twice, or is already in another cluster. |
+| `office_full` | The office would have over a million addresses. |
+| `no_such_cluster` | No cluster has that ID. |
+| `no_such_address` | No address has that ID. |
+| `not_held` | The cluster isn't open to that enumerator or, for a report or a return, theirs to report on late. |
+| `settled` | The address is already resolved, or marked for proxy follow-up. |
+| `repeated_day_part` | The address has already been tried in that day-part. |
+| `no_work` | No cluster that fits the shift came free in the seconds that were allowed. |
 
-A handheld that disconnects while it waits loses its place in line, and the requests that it sent behind its `NEXT` aren't run. **That's noticed behind up to 32 KB (32,768 bytes)** sent after the `NEXT`, so send reports first.
+Three other errors close the connection. `bad_token` means that the token is unknown, and `bad_request` that a line is malformed. `unavailable` means that the disk is failing, that the server is short of memory or connections, or that too many wrong tokens have come from that network address.
 
-A hang-up arrives only after all that was sent before it, and the server reads only so far ahead. So beyond 32 KB it may not be seen, depending on the system's buffers. The handheld then stays in `WAITING`, and can be given a cluster, after which some of its requests may be run. The same can happen to one that goes silent without disconnecting. `OPEN` shows that cluster, which stays theirs until they reconnect and return it, or it's recalled. A handheld that stays connected loses nothing by sending more: its requests run when the wait ends.
+### Retrying
 
-### Shifts
+After `unavailable` or a lost connection, the last request may or may not have been saved, so reconnect and send it again.
+
+- `NEXT` returns what's left of the cluster that the enumerator already has open.
+- A `REPORT` with the same enumerator, address, outcome, day and day-part is accepted, and counts once.
+- A `LOAD` with the same IDs and streets in the same order gets `OK` and changes nothing, whatever has happened to the cluster since, and even in a full office.
+- A repeated `RETURN` or `RECALL` gets `not_held`, unless the enumerator has taken that cluster again, in which case they lose it again.
+- A repeated `BOOK` is a new one, so it replaces any booking that was made since, and may be refused.
+
+### Shifts and waiting
 
 A **shift** is one to three different day-parts, joined by commas in any order, as in `NEXT evening,afternoon`. Plain `NEXT` means all three. An address is **due** in a shift if its schedule has one of the shift's day-parts, and a cluster **fits** a shift if it has such an address.
 
 - A handheld gets the first queued cluster that fits, and the reply lists only the addresses that are due, each with its whole schedule. An enumerator who has a cluster open gets that one, listed for the shift that they now name, even as `OK 0 cluster`.
 - The whole cluster is theirs. A shift puts no limit on `REPORT`, and is neither remembered nor compared with the clock.
 - If nothing fits, the handheld waits in the one line. A cluster goes to the handheld that has waited longest among those it fits. Clusters and handhelds that are passed over keep their places.
-- `seconds`, from 0 to 86400, limits the wait. The handheld then gets `ERR no_work` and leaves the line, and its connection stays open. With 0, it still gets its open cluster, or a queued one that fits and that no earlier handheld gets. Without `seconds`, there's no limit.
+- `seconds`, from 0 to 86400, limits the wait, after which the handheld gets `no_work` and leaves the line. With 0, it still gets its open cluster, or a queued one that fits and that no earlier handheld gets. Without `seconds`, there's no limit.
+- A handheld that disconnects while it waits loses its place, and the requests that it sent behind its `NEXT` aren't run. If it stays connected, they run when the wait ends.
 - `DUE` counts the queued clusters that fit each day-part, and their addresses that are due in it.
 
 ### Bookings
 
-When a household says when it's home, a supervisor's `BOOK` makes that day-part the address's whole schedule. `NEXT` and `DUE` go by that, and plain `NEXT` still lists it. Another `BOOK` replaces the booking.
+When a household says when it's home, a supervisor's `BOOK` makes that day-part the address's whole schedule. The address has to be unresolved, and **the day-part has to be untried.**
 
-- An address that's resolved or marked for proxy follow-up gets `settled`. **A day-part that was already tried can't be booked,** and gets `repeated_day_part`.
-- A booking makes no difference to which reports are accepted, and adds no line to `HISTORY`.
-- It ends with an attempt in the booked day-part, and the schedule goes round the day from that, or with one that resolves the address. **A failed attempt in another day-part is recorded, and leaves the booking standing,** whoever reports it. A report that's repeated or refused doesn't end it.
-- Earlier builds ended a booking at any new attempt, and one that they ended stays ended.
+- A booking ends when its day-part is tried, its address is resolved, or another `BOOK` replaces it. **A failed attempt in another day-part is recorded, and leaves it standing,** as does a report that's repeated or refused.
+- It makes no difference to which reports are accepted, and adds no line to `HISTORY`.
 - The cluster keeps its place in the queue, or stays with its holder, who only sees the booking when they send `NEXT` again.
 
 ### Late reports
 
-A handheld that looks lost may only have lost its signal. So an enumerator from whom a cluster was recalled may still report on its addresses until they send `RETURN` for it, through reconnects and restarts, and whatever other clusters they take. Several may be in that position for one cluster. A new report from anyone else but the holder gets `not_held`.
+A handheld that looks lost may only have lost its signal. So an enumerator from whom a cluster was recalled may still report on its addresses until they send `RETURN` for it, through reconnects and restarts, and whatever other clusters they take. Several may be in that position for one cluster. A new report from anyone else but the holder gets `not_held`, whatever the address's history.
 
 - A late report is judged and answered as the holder's would be, wherever the cluster now is. Where two reports clash, the first to arrive stands.
-- If it settles the last unresolved address of a queued cluster, that closes and leaves the queue. No other late report moves a cluster, and one that's open stays with its holder, even with nothing left in it.
-- **The holder's handheld isn't told of a late report.** It only sees what's left when it sends `NEXT` again. Until then it may visit a household that's settled, or in a day-part that was tried, and that report is refused.
+- If it settles the last unresolved address of a queued cluster, that closes and leaves the queue. No other late report moves a cluster.
+- **The holder's handheld isn't told of a late report,** and only sees what's left when it sends `NEXT` again. Until then it may visit a household that's settled, or in a day-part that was tried, and that report is refused.
 - `RETURN` of a recalled cluster gets `OK recalled`, and moves nothing. If the enumerator has that cluster open again, it's an ordinary return. Either way, it ends their late reports on it.
-- A connection's requests run in order, so a handheld that reconnects should send its reports before `NEXT`, which may wait.
-- A recall that was made by a build without late reports allows none.
 
-## What's proved
+## Limits
 
-**Of the office's records,** in src/addresses.stet, src/clusters.stet, src/backlogs.stet and src/office.stet:
+- **Text.** A request's lines have up to 512 bytes each. IDs and names are 1 to 64 of `a-z`, `0-9`, `-`, `_` and `.`. A street has up to 200 bytes, with no tabs, other control characters or marks of text direction. An address is known only by its ID, so a household that's loaded under two IDs counts as two.
+- **Addresses.** A cluster has 1 to 1,000, and the office up to a million. With the longest IDs and streets, a full office needs 3 GB of memory, and a snapshot holds up replies for some seconds. If memory is short, a large request can lose its connection without a reply.
+- **Staff.** There's room for about 3,000 enumerators. Linux limits `ENUMERATORS` and `SUPERVISORS` to 131,059 bytes each, if its pages are the usual 4 KB. A person takes the length of their name and token, and two bytes more, so 3,360 fit with 10-character names and 27-character tokens. With more, the server can't be launched.
+- **Connections.** The server's file descriptors limit these, so raise its hard limit (`ulimit -Hn`) to suit your staff. There's room for about 160 connections with 256 descriptors, and 700 with 1,024. **A full server turns away supervisors too,** with `unavailable`, and also a handheld that reconnects while its old connection still holds a place.
+- **Hang-ups.** A waiting handheld's disconnect is noticed behind up to 32 KB (32,768 bytes) sent after its `NEXT`, so send reports first. Beyond that, or if it goes silent without disconnecting, it may stay in line and be given a cluster, and some of its requests may then be run. `OPEN` shows that cluster, which stays theirs until it's returned or recalled.
+- **Damaged files.** Confirmed changes survive a restart, a crash, a power loss, and writes or syncs that fail. But **if the log is cut short after a kill, the server starts with confirmed changes missing.** It can't tell that from an unfinished write, and logs only that it removed some incomplete bytes.
 
-- No address has two attempts in one day-part. A booked address's schedule is that day-part alone, which is never one that was tried. Any other unresolved address's is exactly its untried day-parts, going round the day from its last attempt, or from the morning if it has none.
-- An address is marked for proxy follow-up exactly when an attempt has failed in each of the three day-parts.
-- An address is in one cluster, and two enumerators' open clusters never share an address.
-- A cluster with an unresolved address is either in the queue, once, or open to one enumerator.
-- No address is dropped, moved within its cluster or given another street, and no attempt is changed or removed. Apart from reading a snapshot at the start, only a load adds an address, only a report adds an attempt, and only a `BOOK` or a report changes a booking.
-- A **load** is accepted exactly when its cluster then has just the IDs and streets that it listed, in that order. One under an ID that's already loaded changes nothing, and is either accepted or gets `cluster_exists`.
-- A load of a new cluster is accepted exactly when its addresses are new, none is listed twice, and the office stays within a million. Each address then has its street, no attempts and no booking, no other address changes, and the cluster joins the back of the queue.
-- A **handout** is the enumerator's open cluster, or else the first in the queue that fits their shift. A queued cluster is held back if it also fits a day-part that an earlier handheld is said to be waiting for. The handout has each of the cluster's addresses that are due in the shift once, with its street and whole schedule, and no others. One from the queue has at least one address.
-- A booked address is in a handout only for a shift that has the booked day-part. A handout for the whole day has every unresolved address of its cluster, booked or not.
-- An enumerator **may report** on a cluster from when it's handed to them until they return it. Apart from reading a snapshot, nothing else changes who may, and a recall never changes which reports are accepted.
-- A new **report** is accepted exactly when its enumerator may report on the address's cluster, the address is unresolved, and the day-part is untried. It adds that one attempt to that address, ends its booking exactly when the attempt is in the booked day-part or resolves the address, and changes no other address. A repeat, with the same enumerator, outcome, day and day-part, is always accepted, and changes no address. A new report on a loaded address from anyone who may not report gets `not_held`, whatever its history.
-- No report changes who has which cluster open. One that leaves a queued cluster with no unresolved address closes it and takes it out of the queue, and no other changes the queue.
-- A **recall** is accepted exactly when that enumerator has that cluster open, and a **return** exactly when they may report on it. If it was open to them, it joins the back of the queue if it has an unresolved address, and otherwise closes. Any other return moves nothing.
-- A **booking** is accepted exactly when the address is loaded and unresolved, and the day-part is untried. It replaces that address's booking, and changes no history, no other address and no cluster's place. It never changes which reports are accepted.
-- A booking stands until its day-part is tried, its address is resolved, or another `BOOK` replaces it. The one exception is a report that's replayed from an earlier build's log. That today's reports aren't logged as that kind, and that a replayed one ends the booking as it did then, is only tested.
-- No load, handout, report, recall, return or booking reorders the rest of the queue, or changes another enumerator's open cluster.
-- The list for **`OPEN`** has every open cluster once, with its holder, and no other, in byte order of the names.
-- The counts for **`DUE`** are exactly the queued clusters that fit each day-part, and their addresses that are due in it. The office says that a shift has work exactly when a queued cluster fits it.
+## What's proved, and what's only tested
 
-**Of every command and query on those records,** in src/engine.stet: a refused command changes nothing, and none panics unless clusters have been queued 2^56 times.
+`stet prove --thorough` proves these rules for every input, and `stet prove --list-claims` gives their exact wording.
 
-These stop at the records. An address there is its ID, so a household that's loaded under two IDs counts as two. A handout is right when it's made, and a later booking or late report doesn't update the handheld's list.
+- No address is attempted twice in one day-part, or scheduled or booked for one that was tried. It's marked for proxy follow-up exactly when all three have failed.
+- An address is in one cluster, and a cluster with an unresolved address is either in the queue, once, or open to one enumerator. No address is dropped, and no attempt is changed or removed.
+- The office hands out the enumerator's open cluster, or else the first queued one that fits, unless the line says that an earlier handheld is waiting for it. The handout lists exactly the addresses that are then due in the shift.
+- The office accepts a load, report, booking, recall or return exactly when the rules above say so, and one that it refuses changes nothing. Its answers for `OPEN` and `DUE` match its records.
+- A booking ends only as described above, except when an earlier build's log is replayed.
+- A connection reaches the office only as the owner of a token that was accepted, and only in that role. Checking the token is left to Stet's library.
+- A `NEXT` that ends in `no_work` was itself handed no cluster.
 
-That a request is read rightly and reaches the right command, with the shift or day-part that it named, is only tested, as is that the reply says what the office answered. So is the word for each refusal, apart from `cluster_exists` and `not_held` above. A valid request can still get `unavailable` if the disk or memory is short, and a large one can lose its connection if memory is.
+First come, first served is only partly proved. The line is proved to keep its order, and to give the turn to the earliest handheld that has work, going by what it last heard of the queue. It's only tested that the line keeps up with the queue, and that a handheld waits for its turn, is woken for it, gives up on time and leaves when it hangs up.
 
-**Of who may do what,** in src/staff.stet and src/talk.stet: a connection reaches the office only after its token has been accepted, and then as the token's owner, in that token's role. Only a supervisor's request loads addresses, recalls, books, or shows a cluster, a history, the open clusters, the queue's counts or the line. Only an enumerator's takes a cluster or reports, and they take, report and return only in their own name. That each list of tokens is read for the right role, that a good token is accepted, and that a permitted request becomes the right command, is only tested. Checking the token itself is left to Stet's library.
-
-**Of the line,** in src/line.stet:
-
-- A handheld joins at the back, before the office is asked for its open cluster. One that leaves doesn't reorder the others.
-- The turn goes to the earliest handheld whose shift has work, as the line last heard from the office.
-- Each time that a handheld asks for a queued cluster, the line works out every day-part that's wanted by those ahead of a given place, and passes that on. That it's this handheld's place, and that the day-parts reach the office unchanged, is only tested.
-- A `NEXT` that ends in `no_work` was handed no cluster. That the enumerator's earlier connection wasn't handed one meanwhile is only tested.
-
-So first come, first served is only partly proved. It's also only tested that the line keeps up with the queue, and that a handheld waits for its turn, is woken for it, gives up on time and no sooner, and leaves when its connection ends.
-
-## What's checked as it runs
-
-IDs, names and streets are checked whenever they're read, from a request or from the disk. A snapshot is also checked, as it's loaded, against the rules above that can be told from the records alone, and the server won't start on one that breaks them.
-
-## What's only tested
-
-Besides what's named above: retries and reconnecting, timeouts, holding off wrong tokens, a server with no room for another connection, the limit of 1,000 addresses in a cluster, that a hang-up is noticed behind 32 KB, that earlier builds' data is still read and their logs replayed, and that confirmed changes, including bookings and who may report late, survive a restart, a crash, a power loss or a bad disk. The tests compare the office, and the whole server's replies and line, with a slow model. They also race callers against each other, script handhelds that drop, and run the built server with a million addresses, with 100,000 queued clusters that fit none of 200 waiting handhelds, with 3,360 enumerators who each have a cluster open, and until its memory is full.
+IDs, names and streets are checked whenever they're read, and a snapshot is checked as it's loaded. The code around the office is only tested: that a request is read rightly, is within its limits and becomes the right command, and that the reply says what the office answered. So are most refusals' words, reading the lists of tokens, timeouts, keeping confirmed changes through failures, and reading earlier builds' data. `stet test --thorough --scripts` compares the server with a slow model, races callers against each other, injects faults, and runs the built server with a million addresses and with 3,360 enumerators.
